@@ -1,0 +1,42 @@
+# Notes
+
+## Open questions
+- **What does "departments, locations or both" mean when both are chosen?** Here a person has to match both: Warehouse and Leeds reaches the warehouse staff in Leeds. Choosing neither reaches everyone. The editor spells the audience out and counts it before anything is published.
+- **Does someone who transfers out and back owe an announcement again?** Here they don't, unless it was substantially revised after they acknowledged it.
+- **Should someone who transfers in after the due date get extra time?** Here they don't. An announcement has one due date, so they're overdue at once.
+- **May a publisher revise another's announcement?** Here they may, since a policy outlasts its author. Each version records who wrote it.
+
+## Rules that must always hold
+
+### Who may see and do what
+- An **employee** reads the announcements that are addressed to them, and acknowledges them. They never see who else has.
+- Someone who has left an audience can still read the versions up to the last one that they acknowledged, and no later one.
+- A **publisher** is an employee who can also publish, revise and archive announcements, read all of them, and see who has acknowledged each.
+- A draft is seen and changed only by its author.
+- An **administrator** is a publisher who can also invite people, give roles, keep the lists of departments and locations, and record transfers and departures. Nobody else can do those, or see an email address.
+- A visitor who isn't signed in sees nothing.
+
+### Acknowledgments
+- An acknowledgment survives a minor revision.
+- An acknowledgment never satisfies a later substantial revision, even when it's sent from a screen that was left open.
+- Nobody acknowledges for someone else, or acknowledges what isn't addressed to them.
+- An acknowledgment is never changed or removed, and nor is a published version.
+
+### Audiences
+- Someone who transfers into an audience owes its announcements, and someone who transfers out stops owing them.
+- The people who have acknowledged and the people who are outstanding add up to the current audience, overall and in each department.
+- Nobody is placed in, and nothing is addressed to, a department or a location that doesn't exist.
+
+## Other rules
+- People join only by invitation.
+- Someone who has been invited is in their audiences at once, even before they've signed in.
+- Someone who has left the company is in no audience. Nor is the first administrator, until they give themselves a department and a location.
+- Publishers owe the announcements that are addressed to them, including their own.
+- Two departments can't share a name, whatever its capitals, and nor can two locations. Renaming one changes no audience.
+- A department or a location can't be removed while anyone's record or any published announcement names it.
+- A revision has to be marked minor or substantial, and neither is the default. A substantial one has to say what changed.
+- Changing only the audience or the due date makes no new version, and leaves acknowledgments as they are.
+- A due date is optional. It can't be set to a day that has ended everywhere, and a substantial revision can't keep such a day.
+- An announcement is overdue from the day after its due date, by the reader's own calendar. It can still be acknowledged.
+- Nobody owes an archived announcement, and it can't be acknowledged or revised until it's restored.
+- A reminder goes by email to those who have accepted their invitation and still owe the announcement when it's sent. Each announcement gets at most one round of reminders in 24 hours.
