@@ -1,0 +1,54 @@
+// The company's departments and locations.
+import calls { Edit, Seen }
+import extra/text_order
+import server/backend { Staff, Tx, User }
+import ./access
+import ./state { State }
+
+pub type GroupKind = state.GroupKind
+pub type GroupName = state.GroupName
+pub data Group { key id: Text, kind: GroupKind, name: GroupName }
+
+fn shown(id: Str, saved: state.Group) -> Group { Group { id, kind: saved.kind, name: saved.name } }
+
+export query list(user: User, db: State) -> List<Group> {
+  access.check_publisher(user.role)
+  var groups = db.groups.all().map(row => shown(row.key(), row.value()))
+  text_order.sort_by(edit groups, group => group.name)
+  groups
+}
+
+export mutation add(
+  _: Staff,
+  edit db: State,
+  edit tx: Tx,
+  kind: GroupKind,
+  name: GroupName,
+) -> Text {
+  id = tx.new_id()
+  group = state.Group { kind, name }
+  check_name_is_free(db, id, group)
+  db.groups.insert(id, group)
+  id
+}
+
+export mutation rename(_: Staff, edit db: State, id: Text, name: Edit<GroupName>) -> GroupName {
+  var group = db.groups.get(id) else fail calls.not_found("Someone has just removed that.")
+  group.name = name.over(group.name)
+  check_name_is_free(db, id, group)
+  db.groups.put(id, group)
+  group.name
+}
+
+export mutation remove(_: Staff, edit db: State, seen: Seen<Group>) {
+  id = seen.value.id
+  group = db.groups.get(id) else return
+  seen.check_unchanged(shown(id, group))
+  db.groups.remove(id)
+}
+
+fn check_name_is_free(db: State, id: Str, group: state.Group) {
+  if db.groups.has_conflict(id, group) {
+    fail calls.invalid("There's already a {group.kind.name} with that name.", field: "name")
+  }
+}
