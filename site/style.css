@@ -12,6 +12,13 @@ h1 { font-family: var(--font-reading); font-size: 1.9rem; overflow-wrap: anywher
 .account > a { display: flex; align-items: center; gap: 0.5rem; min-width: 0; color: inherit; text-decoration: none }
 .alone { padding-block-start: 12vh }
 .short { max-width: 28rem }
+.one-field { align-items: end }
+.person { display: flex; align-items: center; gap: 0.75rem }
+
+/* A name or a title, with a line of detail under it. */
+.titled { display: grid; min-width: 0 }
+.titled > a { font-weight: 600 }
+.titled > small { color: var(--muted-foreground); font-weight: 400 }
 
 .emblem {
   display: grid;

@@ -3,13 +3,14 @@ import server/scenarios { anonymous }
 import server/two_worlds
 import ./account { signed_in }
 import ./main { play }
-import ./people { invited }
+import ./company { Company, hired, invitation }
+import ./people
 
 // This fails if an employee can see or change what's another's, or use what's only for publishers
 // or administrators. It finds each export by itself.
 test "each route keeps users apart" with scenarios {
   set_time_limit(5m)
-  access_test.run(play, set_up_users, [:shared("/_calls/reset/*")])
+  access_test.run(play_in_company, set_up_users, [:shared("/_calls/reset/*")])
 }
 
 // This plays a scene twice, changing only a secret, and fails if any route then sends an outsider
@@ -17,31 +18,42 @@ test "each route keeps users apart" with scenarios {
 test "only an administrator can tell what someone's email address is" with scenarios {
   set_time_limit(5m)
   two_worlds.run(play, worlds => {
-    (admin, (bo, _)) = (signed_in("admin"), invited("bo"))
+    (firm, pat) = (Company(), hired("pat", :publisher))
+    ann = invitation("ann", firm.sales, firm.leeds)
     _ = worlds.secretly_either(
-      owner: admin,
-      outsiders: [bo, anonymous()],
-      () => admin.post_call(Server.people.invite("Ann", "ann@example.com", :employee)),
-      () => admin.post_call(Server.people.invite("Ann", "amy@example.com", :employee)),
+      owner: firm.admin,
+      outsiders: [pat.client, anonymous()],
+      () => firm.admin.post_call(Server.people.invite(ann)),
+      () => firm.admin.post_call(Server.people.invite(people.Invitation {
+        ..ann,
+        email: "amy@example.com",
+      })),
     )
   })
 }
 
 // List what a lower role may use after `except`, so that a route that's added later is refused too.
+fn play_in_company(scene: fn()) {
+  play(() => {
+    _ = Company()
+    scene()
+  })
+}
+
 const only_for_admins = "/_calls/people/* /_calls/groups/* except /_calls/groups/list"
 
 // This is called for each of two users, on one server. If the test can't make an export work, it
 // prints a line to add here, and a release waits for that.
 fn set_up_users(name: Str) -> Customer {
-  (user, signed_out, admin) = (invited(name).0, invited("old-{name}").0, signed_in("admin"))
+  (user, signed_out, admin) = (hired(name).client, hired("old-{name}").client, signed_in("admin"))
   expect signed_out.post("/_calls/sign_out", "").status() == 204
-  ((publisher, _), (leaver, leaver_id)) =
-    (invited("publisher-{name}", :publisher), invited("left-{name}", :publisher))
+  (publisher, leaver) =
+    (hired("publisher-{name}", :publisher).client, hired("left-{name}", :publisher))
   Customer {
     people: [user],
     staff: [copy admin, copy publisher],  // They may see every user's data.
     staff_only: ["/_calls/people/*", "/_calls/groups/*"],
     refused: [(signed_out, "/_calls/account/me"), (publisher, only_for_admins)],
-    leavers: [(leaver, admin.new_call(Server.people.set_disabled(leaver_id, true)))],
+    leavers: [(leaver.client, admin.new_call(Server.people.set_has_left(leaver.id, true)))],
   }
 }

@@ -5,7 +5,7 @@ import ./state { database, State }
 
 pub type UserName = state.UserName
 
-pub fn name_of(db: State, user_id: Str) -> Text { db.names.get(user_id) else "" }
+pub fn name_of(db: State, user_id: Str) -> Text { db.employees.get(user_id)?.name else "" }
 
 pub data Me { name: Text, is_publisher: Bool, is_admin: Bool }
 

@@ -1,8 +1,8 @@
-// Scenes get their users from `signed_in`, and from `invited` in people.tests.
+// Scenes get their users from `signed_in`, and from company.tests.
 import test_tabs { BrowserTab, open_tab }
 import server/scenarios { Checkpoint, TestClient, anonymous, as_user, becomes_true, last_as_reply }
 import ./main { play }
-import ./people { invited }
+import ./company { hired }
 
 // Returns the code in the newest mail to them, which starts with that or with a link that ends in
 // it.
@@ -27,7 +27,7 @@ pub fn sign_in_by_form(tab: BrowserTab, name: Str, password: Str) {
 
 test "signing in takes the right password, which its owner can change" with scenarios, test_tabs {
   play(() => {
-    (_, tab) = (invited("ann"), open_tab("/"))
+    (_, tab) = (hired("ann"), open_tab("/"))
     sign_in_by_form(tab, "ann", "a-wrong-one")
     expect tab.is_visible("Those details don't match an account.")
     sign_in_by_form(tab, "ann", "a-password")

@@ -11,6 +11,12 @@ pub data Group { key id: Text, kind: GroupKind, name: GroupName }
 
 fn shown(id: Str, saved: state.Group) -> Group { Group { id, kind: saved.kind, name: saved.name } }
 
+pub fn name_of(db: State, id: Str) -> Text { db.groups.get(id)?.name else "" }
+
+pub fn missing() -> calls.CallError {
+  calls.invalid("A department or a location that you chose no longer exists. Choose again.")
+}
+
 export query list(user: User, db: State) -> List<Group> {
   access.check_publisher(user.role)
   var groups = db.groups.all().map(row => shown(row.key(), row.value()))
@@ -44,6 +50,12 @@ export mutation remove(_: Staff, edit db: State, seen: Seen<Group>) {
   id = seen.value.id
   group = db.groups.get(id) else return
   seen.check_unchanged(shown(id, group))
+  if db.has_people_in(id) {
+    fail calls.invalid(
+      "{group.name} still has people, counting any who have left. Transfer them first."
+    )
+  }
+
   db.groups.remove(id)
 }
 

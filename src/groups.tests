@@ -2,7 +2,7 @@ import test_tabs { css }
 import server/scenarios
 import ./account { signed_in }
 import ./main { play }
-import ./people { invited }
+import ./company { hired }
 
 with scenarios
 
@@ -29,7 +29,7 @@ test "an administrator adds, renames and removes departments" with test_tabs {
 
 test "a publisher can list the departments but not change them, and an employee can do neither" {
   play(() => {
-    ((pat, _), (ann, _)) = (invited("pat", :publisher), invited("ann"))
+    (pat, ann) = (hired("pat", :publisher).client, hired("ann").client)
     _ = pat.send(Server.groups.list())
     expect pat.send(Server.groups.add(:department, "Legal")) fails e and e.kind is :forbidden
     expect ann.send(Server.groups.list()) fails e and e.kind is :forbidden

@@ -1,89 +1,175 @@
-// What administrators do to other people's accounts. They can demote or disable each other, but
-// not themselves, so one is always left.
+// What administrators do to people's records and accounts. They can demote or disable each other,
+// but not themselves, so one is always left.
 //
 // Nothing here sets a password or an address, since whoever can do that can sign in as anyone, and
-// read what's private to them. People choose their own passwords, by a link that's mailed to them.
+// acknowledge in their name. People choose their own passwords, by a link that's mailed to them.
+import calls { Edit }
 import server/backend { After, Staff, Tx }
-import server/members
+import server/members { Member }
 import server/password_reset
-import ./account
 import ./account { UserName }
 import ./account_mail
-import ./roles
+import ./audience { Placement }
+import ./groups
 import ./roles { Role }
-import ./state { database, State }
+import ./state { database, Employee, State }
 
-// If the role went to whoever joined first, a stranger could take over a new server. If no admin
-// can sign in, a new ADMIN_EMAIL adds another, who can then disable the old ones.
+// If the role went to whoever came first, a stranger could take over a new server. If no admin can
+// sign in, a new ADMIN_EMAIL adds another, who can then disable the old ones.
 pub fn add_first_admin() {
   members.add_admin_from_env_with(
     "ADMIN_EMAIL",
     "ADMIN_PASSWORD",
     database,
     Role.admin.rank(),
-    (draft, admin) => { draft.state.names.insert(admin.id, "Admin") },
+    (draft, admin) => {
+      draft.state.employees.insert(admin.id, Employee { name: "Admin" })
+    },
   )
 }
 
+// ## Records
+
 pub data Person {
   key id: Text,
-  name: Text,
+  name: UserName,
   email: Text,
   role: Role,
+  placement: Placement?,
+  department: Text,
+  location: Text,
   is_invited: Bool,
-  is_disabled: Bool,
-  may_change: Bool,
+  has_left: Bool,
+  is_me: Bool,
 }
+
+pub data Move { department: Text, location: Text, at: Moment, recorded_by: Text }
+
+// The newest move comes first.
+pub data Profile { person: Person, moves: List<Move> }
 
 export query list(staff: Staff) -> List<Person> {
-  database.members().list().items.map(member => Person {
+  db = database.state()
+  database.members().list().items.filter_map(member => shown(db, staff, member))
+}
+
+export query profile(staff: Staff, id: Text) -> Profile {
+  db = database.state()
+  member = database.members().get(id) else fail nobody()
+  person = shown(db, staff, member) else fail nobody()
+  moves = db.transfers.all().under(id).reversed().values().map(transfer => Move {
+    department: transfer.department,
+    location: transfer.location,
+    at: transfer.at,
+    recorded_by: account.name_of(db, transfer.admin_id),
+  })
+
+  Profile { person, moves }
+}
+
+fn shown(db: State, staff: Staff, member: Member) -> Person? {
+  employee = try db.employees.get(member.id)
+  Person {
     id: member.id,
-    name: account.name_of(database.state(), member.id),
+    name: employee.name,
     email: member.name,
     role: roles.with_rank(member.role),
+    placement: employee.placement,
+    department: groups.name_of(db, employee.placement?.department else ""),
+    location: groups.name_of(db, employee.placement?.location else ""),
     is_invited: member.invited,
-    is_disabled: member.disabled,
-    may_change: member.id != staff.id,
-  })
+    has_left: employee.has_left,
+    is_me: member.id == staff.id,
+  }
 }
 
-// Adds a member, and mails them a link. Until they've used it, inviting them again sends a new one.
+fn nobody() -> calls.CallError { calls.not_found("That person isn't on the list.") }
+
+export mutation rename(_: Staff, edit db: State, id: Text, name: Edit<UserName>) -> UserName {
+  var employee = db.employees.get(id) else fail nobody()
+  employee.name = name.over(employee.name)
+  db.employees.put(id, employee)
+  employee.name
+}
+
+export mutation transfer(
+  _: Staff,
+  edit db: State,
+  edit tx: Tx,
+  id: Text,
+  change: Edit<Placement?>,
+) -> Placement? {
+  employee = db.employees.get(id) else fail nobody()
+  placement =
+    change.over(employee.placement) else fail calls.invalid("Choose a department and a location.")
+  place(edit db, edit tx, id, employee, placement)
+  placement
+}
+
+// Saves the employee at this placement, and logs the move if it is one.
+fn place(edit db: State, edit tx: Tx, id: Str, employee: Employee, placement: Placement) {
+  if not db.has_placement(placement) { fail groups.missing() }
+  db.employees.put(id, Employee { ..employee, placement })
+  if employee.placement == placement { return }
+
+  transfer = state.Transfer {
+    department: groups.name_of(db, placement.department),
+    location: groups.name_of(db, placement.location),
+    at: tx.now,
+    admin_id: tx.user_id,
+  }
+
+  db.transfers.insert((id, tx.new_id()), transfer)
+}
+
+// ## Accounts
+
+pub data Invitation { name: UserName, email: Text, role: Role, department: Text, location: Text }
+
+// Adds a person, and mails them a link. Until they've used it, inviting them again sends a new one.
 // Checking the mail settings needs a port, which a transaction can't use. So this returns `After`,
 // and Invitation's `save` is the transaction.
-export mutation invite(_: Staff, name: UserName, email: Text, role: Role) -> After<Invitation, ()> {
+export mutation invite(_: Staff, invitation: Invitation) -> After<Invitation, ()> {
   account_mail.check_can_send()
-  After(Invitation { name, email, role })
+  After(invitation)
 }
-
-data Invitation { name: UserName, email: Text, role: Role }
 
 Invitation is backend.Change {
   fn save(self, staff: Staff, edit db: State, edit tx: Tx) {
     member = password_reset.invite(edit tx, @email, members.as_staff(staff), database)
     members.set_role(edit tx, member.id, @role.rank(), members.as_staff(staff), database)
-    db.names.put(member.id, @name)
+    var employee = db.employees.get(member.id) else Employee { name: @name }
+    employee.name = @name
+    placement = Placement { department: @department, location: @location }
+    place(edit db, edit tx, member.id, employee, placement)
   }
 }
 
 // Removes someone who hasn't accepted, which ends their link and frees their address.
 export mutation withdraw(staff: Staff, edit db: State, edit tx: Tx, id: Text) {
   members.withdraw_invitation(edit tx, id, members.as_staff(staff), database)
-  db.names.remove(id)
+  db.employees.remove(id)
+  _ = db.transfers.remove_range(:under(id))
 }
 
-export mutation set_role(staff: Staff, edit _db: State, edit tx: Tx, id: Text, role: Role) {
-  members.set_role(edit tx, id, role.rank(), members.as_staff(staff), database)
-}
-
-// For someone who has left. They're signed out and can't sign in, and their rows stay.
-export mutation set_disabled(
+export mutation set_role(
   staff: Staff,
   edit _db: State,
   edit tx: Tx,
   id: Text,
-  is_disabled: Bool,
-) {
-  if is_disabled {
+  change: Edit<Role>,
+) -> Role {
+  member = tx.members.get(id) else fail nobody()
+  role = change.over(roles.with_rank(member.role))
+  members.set_role(edit tx, id, role.rank(), members.as_staff(staff), database)
+  role
+}
+
+// Someone who has left is signed out, and is in no audience. Their acknowledgments stay.
+export mutation set_has_left(staff: Staff, edit db: State, edit tx: Tx, id: Text, has_left: Bool) {
+  employee = db.employees.get(id) else fail nobody()
+  db.employees.put(id, Employee { ..employee, has_left })
+  if has_left {
     members.disable(edit tx, id, members.as_staff(staff), database)
   } else {
     members.enable(edit tx, id, members.as_staff(staff), database)

@@ -1,60 +1,120 @@
-import test_tabs { open_tab }
-import server/scenarios { TestClient, anonymous, checkpoint }
+import calls { Seen }
+import test_tabs { css }
+import server/scenarios { anonymous, checkpoint, wait }
 import ./account { mailed_code, signed_in }
+import ./company { Company, hired, invitation }
 import ./main { play }
-import ./people
 import ./reset
-import ./roles { Role }
-import ./groups
 
-// Returns someone whom the admin has invited, and their account's id.
-pub fn invited(name: Str, role: Role = :employee) -> (TestClient, Text) {
-  (admin, since) = (signed_in("admin"), checkpoint())
-  admin.send(Server.people.invite(name, "{name}@example.com", role))
-  anonymous().send(Server.reset.set_password(mailed_code(name, since), "a-password"))
-  (signed_in(name), id_of(admin, name))
-}
+with scenarios
 
-fn id_of(staff: TestClient, name: Str) -> Text {
-  everyone = staff.send(Server.people.list())
-  copy (everyone.first_where(it => it.email == "{name}@example.com") else panic("not listed")).id
-}
-
-test "an admin invites someone as a publisher, demotes them, and disables them"
-    with scenarios, test_tabs {
+test "an administrator invites a publisher, demotes them, and records their departure"
+    with test_tabs {
   play(() => {
-    (office, since) = (signed_in("admin").open_tab("/account"), checkpoint())
-    office.click("People")
+    (office, since) = (Company().admin.open_tab("/people"), checkpoint())
+    office.click("Invite someone")
     office.type("Their name", "ann")
     office.type("Their email", "ann@example.com")
-    office.type("Their role", "publisher")
-    office.click("Invite")
+    office.type("Their department", "Warehouse")
+    office.type("Their location", "York")
+    office.type("Their role", "Publisher")
+    office.click("Send invitation")
+    expect office.texts(css("tbody tr:last-child td"))[1..]
+      == ["Warehouse", "York", "Publisher", "Invited"]
     anonymous().send(Server.reset.set_password(mailed_code("ann", since), "a-password"))
 
     ann = signed_in("ann")
     expect ann.send(Server.account.me()).is_publisher
-    office.click("Make ann@example.com employee")
+    office.click("ann")
+    office.type("Role", "Employee")
+    office.click("Save role")
     expect ann.send(Server.groups.list()) fails e and e.kind is :forbidden
-    office.click("Disable ann@example.com")
-    expect ann.send(Server.people.list()) fails e and e.kind is :signed_out
+    office.click("Record their departure")
+    office.click("Yes, they've left")
+    expect ann.send(Server.account.me()) fails e and e.kind is :signed_out
   })
 }
 
-test "a publisher can't invite anyone, give a role or disable an account" with scenarios {
+test "the first administrator names and places themselves, and each move is listed" with test_tabs {
   play(() => {
-    ((pat, _), (_, bo_id)) = (invited("pat", :publisher), invited("bo"))
-    inviting = Server.people.invite("cy", "cy@example.com", :employee)
+    office = Company().admin.open_tab("/people")
+    office.click(css("a.row-link"))
+    office.type("Name", "Ada")
+    office.click("Save name")
+    office.type("Department", "Sales")
+    for location in ["Leeds", "York", "York"] {
+      office.type("Location", location)
+      office.click("Record transfer")
+    }
+
+    expect office.texts(css(".moves strong")) == ["Sales, York", "Sales, Leeds"]
+    expect office.texts(css(".moves small"))[0] == "Recorded on Mar 1, 2027 by Ada"
+  })
+}
+
+test "an invitation can be sent again, or withdrawn" with test_tabs {
+  play(() => {
+    firm = Company()
+    firm.admin.send(Server.people.invite(invitation("ann", firm.sales, firm.york)))
+    wait(1h)
+    (office, since) = (firm.admin.open_tab("/people/{firm.id_of("ann")}"), checkpoint())
+    office.click("Invite again")
+    _ = mailed_code("ann", since)
+    office.click("Withdraw invitation")
+    expect office.texts(css("a.row-link")) == ["Admin"]
+  })
+}
+
+test "a transfer from a screen that's out of date doesn't undo a newer one" {
+  play(() => {
+    firm = Company()
+    ann = firm.hire("ann", firm.sales, firm.leeds)
+    was = Placement { department: firm.sales, location: firm.leeds }
+    firm.transfer(ann, firm.warehouse, firm.leeds)
+    late = Edit.of(some(was), some(Placement { ..was, location: firm.york }))
+    expect firm.admin.send(Server.people.transfer(ann.id, late)) fails e
+      and e.code == "changed_elsewhere"
+  })
+}
+
+test "people work in departments and at locations that exist" {
+  play(() => {
+    firm = Company()
+    ann = firm.hire("ann", firm.sales, firm.leeds)
+    leeds = Seen.of(groups.Group { id: firm.leeds, kind: :location, name: "Leeds" })
+    york = Seen.of(groups.Group { id: firm.york, kind: :location, name: "York" })
+    expect firm.admin.send(Server.groups.remove(leeds)) fails e
+      and e.message.contains("Transfer them")
+    firm.admin.send(Server.groups.remove(york))
+    expect firm.transfer(ann, firm.sales, firm.york) fails e and e.kind is :invalid
+    expect firm.transfer(ann, firm.leeds, firm.sales) fails e and e.kind is :invalid
+  })
+}
+
+test "a publisher can't invite or transfer anyone, give a role or record a departure" {
+  play(() => {
+    firm = Company()
+    (pat, bo) = (hired("pat", :publisher).client, hired("bo"))
+    was = Placement { department: firm.sales, location: firm.leeds }
+    inviting = Server.people.invite(invitation("cy", firm.sales, firm.leeds))
+    moving = Server.people.transfer(
+      bo.id,
+      Edit.of(some(was), some(Placement { ..was, location: firm.york })),
+    )
+    promoting = Server.people.set_role(bo.id, Edit.of(Role.employee, Role.publisher))
     expect pat.send(inviting) fails e and e.kind is :forbidden
-    expect pat.send(Server.people.set_role(bo_id, :publisher)) fails e and e.kind is :forbidden
-    expect pat.send(Server.people.set_disabled(bo_id, true)) fails e and e.kind is :forbidden
+    expect pat.send(moving) fails e and e.kind is :forbidden
+    expect pat.send(promoting) fails e and e.kind is :forbidden
+    expect pat.send(Server.people.set_has_left(bo.id, true)) fails e and e.kind is :forbidden
   })
 }
 
-test "an admin can disable another, even the first, but not themselves" with scenarios {
+test "an administrator can disable another, even the first, but not themselves" {
   play(() => {
-    ((ann, ann_id), first) = (invited("ann", :admin), signed_in("admin"))
-    ann.send(Server.people.set_disabled(id_of(ann, "admin"), true))
-    expect first.send(Server.people.list()) fails e and e.kind is :signed_out
-    expect ann.send(Server.people.set_disabled(ann_id, true)) fails e and e.kind is :forbidden
+    (firm, ann) = (Company(), hired("ann", :admin))
+    ann.client.send(Server.people.set_has_left(firm.id_of("admin"), true))
+    expect firm.admin.send(Server.people.list()) fails e and e.kind is :signed_out
+    expect ann.client.send(Server.people.set_has_left(ann.id, true)) fails e
+      and e.kind is :forbidden
   })
 }

@@ -4,6 +4,7 @@ import unicode
 import server/members
 import server/saved_state
 import server/store
+import ./audience { Placement }
 import ./roles { Role }
 
 // A form shows the message that follows each `where`.
@@ -26,13 +27,38 @@ pub GroupIndexes is store.Indexes<Text, Group> {
   }
 }
 
+// Only the first administrator starts out with no placement.
+pub data Employee { name: UserName, placement: Placement? = none, has_left: Bool = false }
+
+pub data EmployeeIndexes { group: store.Index<Text> }
+
+pub EmployeeIndexes is store.Indexes<Text, Employee> {
+  fn add_keys(edit self, _id: Text, employee: Employee) {
+    placement = employee.placement else return
+    @group.add(placement.department)
+    @group.add(placement.location)
+  }
+}
+
+// A line in someone's history. It has the names as they were, so it outlasts a group's removal.
+pub data Transfer { department: Text, location: Text, at: Moment, admin_id: Text }
+
 pub type State {
-  // By user id. Show these to others, and not email addresses.
-  pub names: store.Table<Text, UserName> = store.Table(),
+  pub employees: store.Table<Text, Employee, store.InMemory, EmployeeIndexes> = store.Table(),
+  pub transfers: store.Table<(Text, Text), Transfer> = store.Table(),  // by employee and id
   pub groups: store.Table<Text, Group, store.InMemory, GroupIndexes> = store.Table(),
 }
 
 pub State is store.Tables
+
+pub fn State.has_placement(self, placement: Placement) -> Bool {
+  @groups.get(placement.department)?.kind == :department
+    and @groups.get(placement.location)?.kind == :location
+}
+
+pub fn State.has_people_in(self, group_id: Str) -> Bool {
+  @employees.count_by(it => it.group, group_id) > 0
+}
 
 pub const database = saved_state.Database<State>.new()
 
@@ -55,11 +81,18 @@ pub State is saved_state.Stored {
   // This runs after every change, whichever mutation, job or sign-up made it. If a rule is broken,
   // nothing is saved. To add a rule, copy one of these, and test it in state.tests.
   fn rules(before: State, after: State, edit tx: saved_state.Tx) {
-    State { names, groups } = after
+    State { employees, transfers, groups } = after
     is_admin = tx.role >= Role.admin.rank()
 
-    only_own_name = names.all_changes(before.names, (member_id, _, _) => member_id == tx.user_id)
-    tx.guard_rule("only an administrator sets someone else's name", only_own_name or is_admin)
+    // The server adds the first administrator by itself, with no placement.
+    admin_keeps_records = transfers.all_changes(before.transfers, (_, _, _) => is_admin)
+      and employees.all_changes(before.employees, (_, was, now) => {
+        is_admin or (was is none and now is some(added) and added.placement is none)
+      })
+
+    kept_records =
+      tx.keeps_rule("only an administrator changes people's records", admin_keeps_records)
+    proved require kept_records
 
     admin_keeps_groups = groups.all_changes(before.groups, (_, _, _) => is_admin)
     kept_groups = tx.keeps_rule(
@@ -67,5 +100,22 @@ pub State is saved_state.Stored {
       admin_keeps_groups,
     )
     proved require kept_groups
+  }
+
+  fn invariants(before: State, after: State, edit checks: saved_state.Checks) {
+    placements_exist = after.employees.all_new_values(
+      before.employees,
+      employee => employee.placement,
+      placed => if placed is some(placement) { after.has_placement(placement) } else { true },
+    )
+    kept_placements = checks.keeps_rule("people are placed in groups that exist", placements_exist)
+    proved require kept_placements
+
+    used_groups_stay = after.groups.all_changes(
+      before.groups,
+      (id, _, now) => now is not none or not after.has_people_in(id),
+    )
+    kept_used_groups = checks.keeps_rule("a group that's in use isn't removed", used_groups_stay)
+    proved require kept_used_groups
   }
 }

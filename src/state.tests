@@ -6,7 +6,12 @@ fn sample_state() -> State {
   sample.groups.insert("sales", Group { kind: :department, name: "Sales" })
   sample.groups.insert("leeds", Group { kind: :location, name: "Leeds" })
   sample.groups.insert("york", Group { kind: :location, name: "York" })
+  sample.employees.insert("ann", in_sales_at("leeds"))
   sample
+}
+
+fn in_sales_at(location: Str) -> Employee {
+  Employee { name: "Someone", placement: Placement { department: "sales", location } }
 }
 
 // Returns whether the rules let this user make this edit to the sample.
@@ -23,7 +28,15 @@ test "only an administrator changes the departments and locations" {
   expect is_allowed("ann", role, db => db.groups.remove("york")) == (role == :admin)
 }
 
-test "only an administrator sets someone else's name" {
+test "only an administrator changes people's records, even their own" {
   role = each(Role.employee, Role.publisher, Role.admin)
-  expect is_allowed("bo", role, db => db.names.put("ann", "Ann")) == (role == :admin)
+  id = each("ann", "newcomer")
+  expect is_allowed("ann", role, db => db.employees.put(id, in_sales_at("york")))
+    == (role == :admin)
+}
+
+test "people are placed in groups that exist, and those aren't removed" {
+  misplaced = in_sales_at(each("mars", "sales"))
+  expect not is_allowed("ann", :admin, db => db.employees.put("ann", misplaced))
+  expect not is_allowed("ann", :admin, db => db.groups.remove(each("sales", "leeds")))
 }

@@ -6,6 +6,7 @@ import ./layout { Layout, Shell }
 import ./account_screen
 import ./organization_screen
 import ./people_screen
+import ./person_screen
 import ./reset_screens
 import ./sign_in { SignInForm }
 

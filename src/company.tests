@@ -1,0 +1,68 @@
+// A small company for the scenes to play in.
+import calls { Edit }
+import test_tabs { BrowserTab }
+import server/scenarios { TestClient, anonymous, checkpoint }
+import ./account { mailed_code, signed_in }
+import ./audience { Placement }
+import ./groups
+import ./people { Invitation }
+import ./reset
+import ./roles { Role }
+
+// The texts are the ids of two departments and two locations.
+pub data Company { admin: TestClient, sales: Text, warehouse: Text, leeds: Text, york: Text }
+
+pub data Colleague { id: Text, client: TestClient }
+
+pub fn Company.new() -> Company {
+  admin = signed_in("admin")
+  Company {
+    warehouse: group_id(admin, :department, "Warehouse"),
+    sales: group_id(admin, :department, "Sales"),
+    leeds: group_id(admin, :location, "Leeds"),
+    york: group_id(admin, :location, "York"),
+    admin,
+  }
+}
+
+fn group_id(admin: TestClient, kind: groups.GroupKind, name: Str) -> Text {
+  listed = admin.send(Server.groups.list())
+  listed.first_where(group => group.name == name)?.id else admin.send(Server.groups.add(kind, name))
+}
+
+pub fn invitation(name: Str, department: Str, location: Str, role: Role = :employee) -> Invitation {
+  Invitation { name, email: "{name}@example.com", role, department, location }
+}
+
+// Invites someone, has them accept, and signs them in.
+pub fn Company.hire(
+  self,
+  name: Str,
+  department: Str,
+  location: Str,
+  role: Role = :employee,
+) -> Colleague {
+  since = checkpoint()
+  @admin.send(Server.people.invite(invitation(name, department, location, role)))
+  anonymous().send(Server.reset.set_password(mailed_code(name, since), "a-password"))
+  Colleague { id: @id_of(name), client: signed_in(name) }
+}
+
+// For a scene in which it doesn't matter where they work.
+pub fn hired(name: Str, role: Role = :employee) -> Colleague {
+  company = Company()
+  company.hire(name, company.sales, company.leeds, role)
+}
+
+pub fn Company.id_of(self, name: Str) -> Text {
+  everyone = @admin.send(Server.people.list())
+  copy (everyone.first_where(it => it.email == "{name}@example.com") else panic("not listed")).id
+}
+
+pub fn Company.transfer(self, colleague: Colleague, department: Str, location: Str) {
+  was = @admin.send(Server.people.profile(colleague.id)).person.placement
+  change = Edit.of(was, some(Placement { department, location }))
+  _ = @admin.send(Server.people.transfer(colleague.id, change))
+}
+
+pub fn Colleague.open_tab(self, address: Str) -> BrowserTab { @client.open_tab(address) }
