@@ -1,11 +1,41 @@
 // Who may see and do what. Queries and mutations ask these functions, and don't test the user
 // themselves. An export that takes `Staff` is only for administrators.
 import calls
+import server/backend { User }
+import server/private_rows
+import ./content { Wording }
 import ./roles { Role }
+import ./state { Announcement, State }
 
 pub fn is_publisher(rank: Int) -> Bool { rank >= Role.publisher.rank() }
 pub fn is_admin(rank: Int) -> Bool { rank >= Role.admin.rank() }
 
 pub fn check_publisher(rank: Int) {
   if not is_publisher(rank) { fail calls.forbidden("That's only for publishers.") }
+}
+
+// Someone outside an audience gets the same answer as for an id that doesn't exist.
+fn not_addressed() -> calls.CallError {
+  calls.not_found("That announcement doesn't exist, or isn't addressed to you.")
+}
+
+// Returns how many of the announcement's versions the user may read, counting from the first.
+fn readable_versions(db: State, user: User, id: Str) -> Int {
+  saved = db.announcements.get(id) else return 0
+  if is_publisher(user.role) or db.is_asked(id, user.id) { saved.versions.size } else { 0 }
+}
+
+pub fn announcement(db: State, user: User, id: Str) -> Announcement {
+  if readable_versions(db, user, id) < 1 { fail not_addressed() }
+  db.announcements.get(id) else fail not_addressed()
+}
+
+pub fn wording(db: State, user: User, id: Str, number: Int) -> Wording {
+  claim if succeeds {
+    user.role >= Role.publisher.rank() or db.is_asked(id, user.id)
+  }
+
+  if not (1 <= number <= readable_versions(db, user, id)) { fail not_addressed() }
+  stored = db.wordings.get((id, number)) else fail not_addressed()
+  stored.read(private_rows.read_as(id)) else fail not_addressed()
 }

@@ -1,9 +1,9 @@
 import server/access_test { Customer }
 import server/scenarios { anonymous }
 import server/two_worlds
-import ./account { signed_in }
 import ./main { play }
-import ./company { Company, hired, invitation }
+import ./company { Company, hired, invitation, policy }
+import ./groups
 import ./people
 
 // This fails if an employee can see or change what's another's, or use what's only for publishers
@@ -42,18 +42,20 @@ fn play_in_company(scene: fn()) {
 
 const only_for_admins = "/_calls/people/* /_calls/groups/* except /_calls/groups/list"
 
-// This is called for each of two users, on one server. If the test can't make an export work, it
-// prints a line to add here, and a release waits for that.
+// This is called for each of two employees, on one server. Each has a department of their own.
 fn set_up_users(name: Str) -> Customer {
-  (user, signed_out, admin) = (hired(name).client, hired("old-{name}").client, signed_in("admin"))
+  firm = Company()
+  team = firm.admin.send(Server.groups.add(:department, "{name}'s team"))
+  (user, leaver) =
+    (firm.hire(name, team, firm.leeds), firm.hire("left-{name}", team, firm.leeds, :publisher))
+  (signed_out, publisher) = (hired("old-{name}").client, hired("pub-{name}", :publisher).client)
   expect signed_out.post("/_calls/sign_out", "").status() == 204
-  (publisher, leaver) =
-    (hired("publisher-{name}", :publisher).client, hired("left-{name}", :publisher))
+  _ = firm.publish(policy("For {name}", departments: [team]))
   Customer {
-    people: [user],
-    staff: [copy admin, copy publisher],  // They may see every user's data.
-    staff_only: ["/_calls/people/*", "/_calls/groups/*"],
+    people: [user.client],
+    staff: [copy firm.admin, copy publisher],
+    staff_only: ["/_calls/people/*", "/_calls/groups/*", "/_calls/publishing/*"],
     refused: [(signed_out, "/_calls/account/me"), (publisher, only_for_admins)],
-    leavers: [(leaver.client, admin.new_call(Server.people.set_has_left(leaver.id, true)))],
+    leavers: [(leaver.client, firm.admin.new_call(Server.people.set_has_left(leaver.id, true)))],
   }
 }

@@ -1,11 +1,14 @@
 // A small company for the scenes to play in.
 import calls { Edit }
 import test_tabs { BrowserTab }
+import time
 import server/scenarios { TestClient, anonymous, checkpoint }
 import ./account { mailed_code, signed_in }
-import ./audience { Placement }
+import ./audience { Audience, Placement }
+import ./content { Content }
 import ./groups
 import ./people { Invitation }
+import ./publishing
 import ./reset
 import ./roles { Role }
 
@@ -66,3 +69,13 @@ pub fn Company.transfer(self, colleague: Colleague, department: Str, location: S
 }
 
 pub fn Colleague.open_tab(self, address: Str) -> BrowserTab { @client.open_tab(address) }
+
+pub fn day(text: Str) -> time.Date { time.Date.parse(text) else panic("not a date") }
+
+pub fn policy(title: Str, departments: List<Text> = [], locations: List<Text> = []) -> Content {
+  Content { title, body: "Park in the north lot.", audience: Audience { departments, locations } }
+}
+
+pub fn Company.publish(self, written: Content) -> Text {
+  @admin.send(Server.publishing.publish(written))
+}

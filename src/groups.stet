@@ -3,15 +3,24 @@ import calls { Edit, Seen }
 import extra/text_order
 import server/backend { Staff, Tx, User }
 import ./access
+import ./audience { Audience }
 import ./state { State }
 
 pub type GroupKind = state.GroupKind
 pub type GroupName = state.GroupName
 pub data Group { key id: Text, kind: GroupKind, name: GroupName }
+pub data AudienceNames { departments: List<Text>, locations: List<Text> }
 
 fn shown(id: Str, saved: state.Group) -> Group { Group { id, kind: saved.kind, name: saved.name } }
 
 pub fn name_of(db: State, id: Str) -> Text { db.groups.get(id)?.name else "" }
+
+pub fn names_in(db: State, addressed: Audience) -> AudienceNames {
+  AudienceNames {
+    departments: addressed.departments.map(id => name_of(db, id)),
+    locations: addressed.locations.map(id => name_of(db, id)),
+  }
+}
 
 pub fn missing() -> calls.CallError {
   calls.invalid("A department or a location that you chose no longer exists. Choose again.")
@@ -54,6 +63,10 @@ export mutation remove(_: Staff, edit db: State, seen: Seen<Group>) {
     fail calls.invalid(
       "{group.name} still has people, counting any who have left. Transfer them first."
     )
+  }
+
+  if db.has_announcements_to(id) {
+    fail calls.invalid("An announcement is addressed to {group.name}. Change its audience first.")
   }
 
   db.groups.remove(id)

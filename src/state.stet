@@ -1,11 +1,17 @@
-// What the server saves, and the rules that it follows. Rows are held in memory, and each change is
-// synced to a log on disk before the reply is sent.
+// What the server saves. Rows are held in memory, and each change is synced to a log on disk before
+// the reply is sent.
+part rules
+
+import time
 import unicode
 import server/members
+import server/private_rows { Private }
 import server/saved_state
 import server/store
-import ./audience { Placement }
+import ./audience { Audience, Placement }
+import ./content { Wording }
 import ./roles { Role }
+import ./versions { Version }
 
 // A form shows the message that follows each `where`.
 pub type UserName = Text
@@ -30,6 +36,10 @@ pub GroupIndexes is store.Indexes<Text, Group> {
 // Only the first administrator starts out with no placement.
 pub data Employee { name: UserName, placement: Placement? = none, has_left: Bool = false }
 
+pub fn Employee.is_in(self, addressed: Audience) -> Bool {
+  not @has_left and @placement is some(placement) and addressed.reaches(placement)
+}
+
 pub data EmployeeIndexes { group: store.Index<Text> }
 
 pub EmployeeIndexes is store.Indexes<Text, Employee> {
@@ -43,17 +53,43 @@ pub EmployeeIndexes is store.Indexes<Text, Employee> {
 // A line in someone's history. It has the names as they were, so it outlasts a group's removal.
 pub data Transfer { department: Text, location: Text, at: Moment, admin_id: Text }
 
+// Its people aren't saved, but worked out from `audience` each time, so a transfer has nothing to
+// update.
+pub data Announcement { audience: Audience, due: time.Date?, versions: List<Version> }
+  where versions.size > 0
+
 pub type State {
   pub employees: store.Table<Text, Employee, store.InMemory, EmployeeIndexes> = store.Table(),
   pub transfers: store.Table<(Text, Text), Transfer> = store.Table(),  // by employee and id
   pub groups: store.Table<Text, Group, store.InMemory, GroupIndexes> = store.Table(),
+  pub announcements: store.Table<Text, Announcement> = store.Table(),
+
+  // By announcement and version. Each row's owner is its announcement.
+  pub wordings: store.Table<(Text, Int), Private<Wording>> = store.Table(),
 }
 
 pub State is store.Tables
 
+// Returns whether this announcement asks for this person's acknowledgment.
+pub fn State.is_asked(self, id: Str, employee_id: Str) -> Bool {
+  @announcements.get(id) is some(announcement)
+    and @employees.get(employee_id) is some(employee)
+    and employee.is_in(announcement.audience)
+}
+
+fn State.has_group(self, kind: GroupKind, id: Str) -> Bool { @groups.get(id)?.kind == kind }
+
 pub fn State.has_placement(self, placement: Placement) -> Bool {
-  @groups.get(placement.department)?.kind == :department
-    and @groups.get(placement.location)?.kind == :location
+  @has_group(:department, placement.department) and @has_group(:location, placement.location)
+}
+
+pub fn State.has_groups_of(self, addressed: Audience) -> Bool {
+  addressed.departments.all(id => @has_group(:department, id))
+    and addressed.locations.all(id => @has_group(:location, id))
+}
+
+pub fn State.has_announcements_to(self, group_id: Text) -> Bool {
+  @announcements.all().values().any(announcement => announcement.audience.names(group_id))
 }
 
 pub fn State.has_people_in(self, group_id: Str) -> Bool {
@@ -71,51 +107,4 @@ pub const store_options: saved_state.Options = saved_state.Options {
     // the rest, so say that in your README.
     top_role: Role.admin.rank(),
   },
-}
-
-pub State is saved_state.Stored {
-  keeps_members = true
-  keeps_jobs = true
-  staff_role = Role.admin.rank()  // The lowest rank for an export that takes `Staff`.
-
-  // This runs after every change, whichever mutation, job or sign-up made it. If a rule is broken,
-  // nothing is saved. To add a rule, copy one of these, and test it in state.tests.
-  fn rules(before: State, after: State, edit tx: saved_state.Tx) {
-    State { employees, transfers, groups } = after
-    is_admin = tx.role >= Role.admin.rank()
-
-    // The server adds the first administrator by itself, with no placement.
-    admin_keeps_records = transfers.all_changes(before.transfers, (_, _, _) => is_admin)
-      and employees.all_changes(before.employees, (_, was, now) => {
-        is_admin or (was is none and now is some(added) and added.placement is none)
-      })
-
-    kept_records =
-      tx.keeps_rule("only an administrator changes people's records", admin_keeps_records)
-    proved require kept_records
-
-    admin_keeps_groups = groups.all_changes(before.groups, (_, _, _) => is_admin)
-    kept_groups = tx.keeps_rule(
-      "only an administrator changes the departments and locations",
-      admin_keeps_groups,
-    )
-    proved require kept_groups
-  }
-
-  fn invariants(before: State, after: State, edit checks: saved_state.Checks) {
-    placements_exist = after.employees.all_new_values(
-      before.employees,
-      employee => employee.placement,
-      placed => if placed is some(placement) { after.has_placement(placement) } else { true },
-    )
-    kept_placements = checks.keeps_rule("people are placed in groups that exist", placements_exist)
-    proved require kept_placements
-
-    used_groups_stay = after.groups.all_changes(
-      before.groups,
-      (id, _, now) => now is not none or not after.has_people_in(id),
-    )
-    kept_used_groups = checks.keeps_rule("a group that's in use isn't removed", used_groups_stay)
-    proved require kept_used_groups
-  }
 }

@@ -7,8 +7,24 @@ fn sample_state() -> State {
   sample.groups.insert("leeds", Group { kind: :location, name: "Leeds" })
   sample.groups.insert("york", Group { kind: :location, name: "York" })
   sample.employees.insert("ann", in_sales_at("leeds"))
+  sample.groups.insert("hull", Group { kind: :location, name: "Hull" })
+  sample.announcements.insert("parking", parking([:substantial, :substantial, :minor]))
+  for number in 1..=3 {
+    sample.wordings.insert(("parking", number), worded("North lot"))
+  }
+
   sample
 }
+
+fn parking(kinds: [versions.Kind]) -> Announcement {
+  Announcement {
+    audience: Audience { locations: ["leeds", "hull"] },
+    due: none,
+    versions: kinds.map(kind => Version { kind, author_id: "pat", at: Moment.epoch() }),
+  }
+}
+
+fn worded(body: Str) -> Private<Wording> { Private("parking", Wording { title: "Parking", body }) }
 
 fn in_sales_at(location: Str) -> Employee {
   Employee { name: "Someone", placement: Placement { department: "sales", location } }
@@ -39,4 +55,29 @@ test "people are placed in groups that exist, and those aren't removed" {
   misplaced = in_sales_at(each("mars", "sales"))
   expect not is_allowed("ann", :admin, db => db.employees.put("ann", misplaced))
   expect not is_allowed("ann", :admin, db => db.groups.remove(each("sales", "leeds")))
+}
+
+test "audiences name groups that exist, and those aren't removed" {
+  astray = Announcement { ..parking([:substantial]), audience: Audience { locations: ["mars"] } }
+  expect not is_allowed("pat", :admin, db => db.announcements.put("new", astray))
+  expect not is_allowed("pat", :admin, db => db.groups.remove("hull"))
+}
+
+test "only a publisher changes announcements" {
+  role = each(Role.employee, Role.publisher, Role.admin)
+  may_publish = role != :employee
+  expect is_allowed("ann", role, db => db.announcements.put("new", parking([:substantial])))
+    == may_publish
+  expect is_allowed("ann", role, db => db.wordings.put(("parking", 4), worded("Anywhere")))
+    == may_publish
+}
+
+test "a published version never changes" {
+  relabeled = parking([:substantial, :minor, :minor])
+  expect not is_allowed("pat", :admin, db => db.announcements.put("parking", relabeled))
+  expect not is_allowed("pat", :admin, db => db.announcements.put("parking", parking([
+    :substantial,
+  ])))
+  expect not is_allowed("pat", :admin, db => db.announcements.remove("parking"))
+  expect not is_allowed("pat", :admin, db => db.wordings.put(("parking", 3), worded("Anywhere")))
 }

@@ -1,0 +1,75 @@
+// The rules that every change has to follow, whichever mutation or job makes it. If one is broken,
+// nothing is saved. Each `proved require` has `stet prove` show that no code can break its rule.
+part of state
+
+pub State is saved_state.Stored {
+  keeps_members = true
+  keeps_jobs = true
+  staff_role = Role.admin.rank()  // The lowest rank for an export that takes `Staff`.
+
+  fn rules(before: State, after: State, edit tx: saved_state.Tx) {
+    State { employees, transfers, groups, announcements, wordings } = after
+    is_admin = tx.role >= Role.admin.rank()
+
+    // The server adds the first administrator by itself, with no placement.
+    admin_keeps_records = transfers.all_changes(before.transfers, (_, _, _) => is_admin)
+      and employees.all_changes(before.employees, (_, was, now) => {
+        is_admin or (was is none and now is some(added) and added.placement is none)
+      })
+
+    kept_records =
+      tx.keeps_rule("only an administrator changes people's records", admin_keeps_records)
+    proved require kept_records
+
+    admin_keeps_groups = groups.all_changes(before.groups, (_, _, _) => is_admin)
+    kept_groups = tx.keeps_rule(
+      "only an administrator changes the departments and locations",
+      admin_keeps_groups,
+    )
+    proved require kept_groups
+
+    is_publisher = tx.role >= Role.publisher.rank()
+    publishers_write = announcements.all_changes(before.announcements, (_, _, _) => is_publisher)
+      and wordings.all_changes(before.wordings, (_, _, _) => is_publisher)
+    kept_publishers = tx.keeps_rule("only a publisher changes announcements", publishers_write)
+    proved require kept_publishers
+
+    history_is_fixed = wordings.all_old_rows(before.wordings, _ => false)
+      and announcements.all_changes(before.announcements, (_, was, now) => {
+        earlier = was else return true
+        now is some(later) and only_grew(earlier.versions, later.versions)
+      })
+
+    kept_history = tx.keeps_rule("a published version never changes", history_is_fixed)
+    proved require kept_history
+  }
+
+  fn invariants(before: State, after: State, edit checks: saved_state.Checks) {
+    placements_exist = after.employees.all_new_values(
+      before.employees,
+      employee => employee.placement,
+      placed => if placed is some(placement) { after.has_placement(placement) } else { true },
+    )
+    kept_placements = checks.keeps_rule("people are placed in groups that exist", placements_exist)
+    proved require kept_placements
+
+    audiences_exist = after.announcements.all_new_values(
+      before.announcements,
+      announcement => announcement.audience,
+      addressed => after.has_groups_of(addressed),
+    )
+    kept_audiences = checks.keeps_rule("audiences name groups that exist", audiences_exist)
+    proved require kept_audiences
+
+    used_groups_stay = after.groups.all_changes(before.groups, (id, _, now) => {
+      now is not none or not (after.has_people_in(id) or after.has_announcements_to(id))
+    })
+
+    kept_used_groups = checks.keeps_rule("a group that's in use isn't removed", used_groups_stay)
+    proved require kept_used_groups
+  }
+}
+
+fn only_grew<T: Equal>(earlier: [T], later: [T]) -> Bool {
+  earlier.size <= later.size and later[..earlier.size] == earlier
+}
