@@ -6,6 +6,7 @@ import server/private_rows
 import ./content { Wording }
 import ./roles { Role }
 import ./state { Announcement, State }
+import ./versions { Acknowledgment }
 
 pub fn is_publisher(rank: Int) -> Bool { rank >= Role.publisher.rank() }
 pub fn is_admin(rank: Int) -> Bool { rank >= Role.admin.rank() }
@@ -20,9 +21,11 @@ fn not_addressed() -> calls.CallError {
 }
 
 // Returns how many of the announcement's versions the user may read, counting from the first.
-fn readable_versions(db: State, user: User, id: Str) -> Int {
+// Someone who is no longer asked keeps what they acknowledged.
+pub fn readable_versions(db: State, user: User, id: Str) -> Int {
   saved = db.announcements.get(id) else return 0
-  if is_publisher(user.role) or db.is_asked(id, user.id) { saved.versions.size } else { 0 }
+  if is_publisher(user.role) or db.is_asked(id, user.id) { return saved.versions.size }
+  db.last_acknowledgment(id, user.id)?.version else 0
 }
 
 pub fn announcement(db: State, user: User, id: Str) -> Announcement {
@@ -32,10 +35,16 @@ pub fn announcement(db: State, user: User, id: Str) -> Announcement {
 
 pub fn wording(db: State, user: User, id: Str, number: Int) -> Wording {
   claim if succeeds {
-    user.role >= Role.publisher.rank() or db.is_asked(id, user.id)
+    user.role >= Role.publisher.rank()
+      or db.is_asked(id, user.id)
+      or (db.last_acknowledgment(id, user.id) is some(given) and number <= given.version)
   }
 
   if not (1 <= number <= readable_versions(db, user, id)) { fail not_addressed() }
   stored = db.wordings.get((id, number)) else fail not_addressed()
   stored.read(private_rows.read_as(id)) else fail not_addressed()
+}
+
+pub fn own_acknowledgments(db: State, user: User, id: Str) -> List<Acknowledgment> {
+  db.acknowledgments.get((id, user.id)) else []
 }

@@ -1,11 +1,12 @@
 // The notice board, as one employee sees it.
+import calls
 import time
-import server/backend { User }
+import server/backend { Tx, User }
 import ./access
 import ./account
 import ./groups { AudienceNames }
 import ./state { State }
-import ./versions { Kind }
+import ./versions { Acknowledgment, Kind, Standing }
 
 pub data Revision {
   key number: Int,
@@ -17,39 +18,136 @@ pub data Revision {
   at: Moment,
 }
 
+// What an announcement asks of someone in its audience.
+pub data Duty { standing: Standing, due: time.Date?, audience: AudienceNames }
+
+pub data Notice {
+  key id: Text,
+  title: Text,
+  excerpt: Text,
+  updated_at: Moment,
+  duty: Duty?,
+  acknowledged_at: Moment?,
+}
+
+// `past` has what the user once acknowledged, and is no longer asked to.
+pub data Board { owed: List<Notice> = [], acknowledged: List<Notice> = [], past: List<Notice> = [] }
+
+// One of the user's own acknowledgments.
+pub data Receipt { version: Int, at: Moment }
+
 // `current` is the newest version that the user may read, and `earlier` has the rest, oldest first.
 pub data Reading {
   id: Text,
   current: Revision,
   earlier: List<Revision>,
-  audience: AudienceNames,
-  due: time.Date?,
-  is_asked: Bool,
+  duty: Duty?,
+  receipts: List<Receipt>,
+}
+
+const excerpt_bytes = 400
+
+// What's owed comes in the order that it's due, and everything else newest first.
+export query mine(user: User, db: State) -> Board {
+  var board = Board {}
+  for id in db.announcements.all().reversed().keys() {
+    notice = notice_of(db, user, id) else continue
+    match notice.duty?.standing {
+      none => board.past.push(notice)
+      some(:acknowledged) => board.acknowledged.push(notice)
+      else => board.owed.push(notice)
+    }
+  }
+
+  board.owed.sort_with((a, b) => is_due_sooner(a.duty?.due, b.duty?.due))
+  board
+}
+
+fn is_due_sooner(first: time.Date?, second: time.Date?) -> Bool {
+  day = first else return false
+  other_day = second else return true
+  day < other_day
+}
+
+export query owed_count(user: User, db: State) -> Int {
+  db.announcements.all().keys().count(id => db.owes(id, user.id))
+}
+
+fn notice_of(db: State, user: User, id: Str) -> Notice? {
+  duty = duty_of(db, user, id)
+  acknowledged_at = access.own_acknowledgments(db, user, id).last()?.at
+  if duty is none and acknowledged_at is none { return none }
+  current = revision(db, user, id, access.readable_versions(db, user, id))
+  excerpt = current.body.first_bytes(excerpt_bytes)
+  Notice { id, title: current.title, excerpt, updated_at: current.at, duty, acknowledged_at }
+}
+
+fn duty_of(db: State, user: User, id: Str) -> Duty? {
+  if not db.is_asked(id, user.id) { return none }
+  announcement = access.announcement(db, user, id)
+  Duty {
+    standing: db.standing(id, user.id),
+    due: announcement.due,
+    audience: groups.names_in(db, announcement.audience),
+  }
 }
 
 export query reading(user: User, db: State, id: Text) -> Reading {
-  announcement = access.announcement(db, user, id)
-  var revisions = List<Revision>()
-  for index, version in announcement.versions {
-    wording = access.wording(db, user, id, index + 1)
-    revisions.push(Revision {
-      number: index + 1,
-      kind: version.kind,
-      title: wording.title,
-      body: wording.body,
-      note: wording.note,
-      author: account.name_of(db, version.author_id),
-      at: version.at,
-    })
-  }
-
-  current = revisions.pop() else panic("an announcement has a first version")
+  newest = access.readable_versions(db, user, id)
+  var earlier = List<Revision>()
+  for number in 1..newest { earlier.push(revision(db, user, id, number)) }
+  given = access.own_acknowledgments(db, user, id)
   Reading {
     id,
-    current,
-    earlier: revisions,
-    audience: groups.names_in(db, announcement.audience),
-    due: announcement.due,
-    is_asked: db.is_asked(id, user.id),
+    current: revision(db, user, id, newest),
+    earlier,
+    duty: duty_of(db, user, id),
+    receipts: given.map(it => Receipt { version: it.version, at: it.at }),
   }
+}
+
+fn revision(db: State, user: User, id: Str, number: Int) -> Revision {
+  wording = access.wording(db, user, id, number)
+  announcement = access.announcement(db, user, id)
+  version = announcement.versions[number - 1]
+  Revision {
+    number,
+    kind: version.kind,
+    title: wording.title,
+    body: wording.body,
+    note: wording.note,
+    author: account.name_of(db, version.author_id),
+    at: version.at,
+  }
+}
+
+// `version` is the one on the user's screen. It isn't a `Seen`, since that would be refused after
+// any revision, and this has to be accepted after a minor one.
+export mutation acknowledge(user: User, edit db: State, edit tx: Tx, id: Text, version: Int) {
+  claim if succeeds { not db.owes(id, tx.user_id) }
+
+  // A screen that was left open through a substantial revision is always refused.
+  claim if succeeds and db.announcements.row(id) is some(saved) {
+    every later in version..saved.versions.size { saved.versions[later].kind != :substantial }
+  }
+
+  announcement = access.announcement(db, user, id)
+  if not db.is_asked(id, tx.user_id) {
+    fail calls.forbidden("You aren't being asked to acknowledge this announcement.")
+  }
+
+  if not (1 <= version <= announcement.versions.size) {
+    fail calls.invalid("There's no such version.")
+  }
+
+  if not versions.satisfies(announcement.versions, version) {
+    fail calls.invalid(
+      "This was substantially revised after you opened it. Read the new version first."
+    )
+  }
+
+  if not db.owes(id, tx.user_id) { return }
+  var given = db.acknowledgments.get((id, tx.user_id)) else []
+  given.push(Acknowledgment { version, at: tx.now })
+  db.acknowledgments.put((id, tx.user_id), given)
 }

@@ -5,6 +5,7 @@ import time
 import server/scenarios { TestClient, anonymous, checkpoint }
 import ./account { mailed_code, signed_in }
 import ./audience { Audience, Placement }
+import ./board
 import ./content { Content }
 import ./groups
 import ./people { Invitation }
@@ -78,4 +79,13 @@ pub fn policy(title: Str, departments: List<Text> = [], locations: List<Text> = 
 
 pub fn Company.publish(self, written: Content) -> Text {
   @admin.send(Server.publishing.publish(written))
+}
+
+pub fn Colleague.acknowledge(self, id: Str, version: Int) {
+  @client.send(Server.board.acknowledge(id, version))
+}
+
+// Returns the titles of what they owe.
+pub fn Colleague.owed(self) -> List<Text> {
+  @client.send(Server.board.mine()).owed.map(notice => notice.title)
 }

@@ -99,6 +99,18 @@ export mutation transfer(
   id: Text,
   change: Edit<Placement?>,
 ) -> Placement? {
+  // They then owe every announcement that reaches their new placement, unless they had already
+  // acknowledged it as it stands, and they owe no other.
+  claim if succeeds and db.employees.row(id)?.has_left == false {
+    result is some(placed) and every notice: Text {
+      if db.announcements.row(notice) is some(announcement) {
+        db.owes(notice, id)
+          == (announcement.audience.reaches(placed)
+            and (old db).standing(notice, id) != :acknowledged)
+      }
+    }
+  }
+
   employee = db.employees.get(id) else fail nobody()
   placement =
     change.over(employee.placement) else fail calls.invalid("Choose a department and a location.")

@@ -11,8 +11,9 @@ test "an announcement is read by its audience and by publishers, and by nobody e
     (ann, bo) = (firm.hire("ann", firm.sales, firm.leeds), firm.hire("bo", firm.sales, firm.york))
     id = firm.publish(policy("Parking", departments: [firm.sales], locations: [firm.leeds]))
     call = Server.board.reading(id)
-    expect ann.client.send(call).current.title == "Parking" and ann.client.send(call).is_asked
-    expect not firm.admin.send(call).is_asked
+    expect ann.client.send(call).current.title == "Parking"
+      and ann.client.send(call).duty is not none
+    expect firm.admin.send(call).duty is none
     expect bo.client.send(call) fails e and e.kind is :not_found
     expect anonymous().send(call) fails e and e.kind is :signed_out
   })

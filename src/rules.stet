@@ -8,7 +8,7 @@ pub State is saved_state.Stored {
   staff_role = Role.admin.rank()  // The lowest rank for an export that takes `Staff`.
 
   fn rules(before: State, after: State, edit tx: saved_state.Tx) {
-    State { employees, transfers, groups, announcements, wordings } = after
+    State { employees, transfers, groups, announcements, wordings, acknowledgments } = after
     is_admin = tx.role >= Role.admin.rank()
 
     // The server adds the first administrator by itself, with no placement.
@@ -42,6 +42,28 @@ pub State is saved_state.Stored {
 
     kept_history = tx.keeps_rule("a published version never changes", history_is_fixed)
     proved require kept_history
+
+    only_own = acknowledgments.all_changes(before.acknowledgments, (key, _, _) => {
+      key.1 == tx.user_id and after.is_asked(key.0, key.1)
+    })
+
+    kept_own = tx.keeps_rule("people acknowledge only for themselves, when asked", only_own)
+    proved require kept_own
+
+    only_current = acknowledgments.all_changes(before.acknowledgments, (key, _, _) => {
+      after.standing(key.0, key.1) == :acknowledged
+    })
+
+    kept_current = tx.keeps_rule("nobody acknowledges superseded wording", only_current)
+    proved require kept_current
+
+    only_added = acknowledgments.all_changes(before.acknowledgments, (_, was, now) => {
+      earlier = was else return true
+      now is some(later) and only_grew(earlier, later)
+    })
+
+    kept_acknowledgments = tx.keeps_rule("an acknowledgment never changes", only_added)
+    proved require kept_acknowledgments
   }
 
   fn invariants(before: State, after: State, edit checks: saved_state.Checks) {

@@ -11,7 +11,7 @@ import server/store
 import ./audience { Audience, Placement }
 import ./content { Wording }
 import ./roles { Role }
-import ./versions { Version }
+import ./versions { Acknowledgment, Standing, Version }
 
 // A form shows the message that follows each `where`.
 pub type UserName = Text
@@ -66,6 +66,9 @@ pub type State {
 
   // By announcement and version. Each row's owner is its announcement.
   pub wordings: store.Table<(Text, Int), Private<Wording>> = store.Table(),
+
+  // By announcement and employee, oldest first.
+  pub acknowledgments: store.Table<(Text, Text), List<Acknowledgment>> = store.Table(),
 }
 
 pub State is store.Tables
@@ -75,6 +78,20 @@ pub fn State.is_asked(self, id: Str, employee_id: Str) -> Bool {
   @announcements.get(id) is some(announcement)
     and @employees.get(employee_id) is some(employee)
     and employee.is_in(announcement.audience)
+}
+
+pub fn State.last_acknowledgment(self, id: Str, employee_id: Str) -> Acknowledgment? {
+  given = try @acknowledgments.get((id, employee_id))
+  given.last()
+}
+
+pub fn State.standing(self, id: Str, employee_id: Str) -> Standing {
+  announcement = @announcements.get(id) else return :unacknowledged
+  versions.standing(announcement.versions, @last_acknowledgment(id, employee_id))
+}
+
+pub fn State.owes(self, id: Str, employee_id: Str) -> Bool {
+  @is_asked(id, employee_id) and @standing(id, employee_id) != :acknowledged
 }
 
 fn State.has_group(self, kind: GroupKind, id: Str) -> Bool { @groups.get(id)?.kind == kind }

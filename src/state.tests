@@ -13,7 +13,14 @@ fn sample_state() -> State {
     sample.wordings.insert(("parking", number), worded("North lot"))
   }
 
+  sample.employees.insert("bo", in_sales_at("leeds"))
+  sample.employees.insert("cy", Employee { ..in_sales_at("leeds"), has_left: true })
+  sample.acknowledgments.insert(("parking", "ann"), of_versions([1]))
   sample
+}
+
+fn of_versions(numbers: [Int]) -> List<Acknowledgment> {
+  numbers.map(version => Acknowledgment { version, at: Moment.epoch() })
 }
 
 fn parking(kinds: [versions.Kind]) -> Announcement {
@@ -80,4 +87,25 @@ test "a published version never changes" {
   ])))
   expect not is_allowed("pat", :admin, db => db.announcements.remove("parking"))
   expect not is_allowed("pat", :admin, db => db.wordings.put(("parking", 3), worded("Anywhere")))
+}
+
+fn may_record(user_id: Str, employee_id: Str, numbers: [Int]) -> Bool {
+  given = of_versions(numbers)
+  is_allowed(user_id, :admin, db => db.acknowledgments.put(("parking", employee_id), given))
+}
+
+test "people acknowledge only for themselves, when asked" {
+  expect may_record("bo", "bo", [3])
+  expect not may_record("ann", "bo", [3])
+  expect not may_record("cy", "cy", [3])
+}
+
+test "nobody acknowledges superseded wording, or a version that's still to come" {
+  expect may_record("bo", "bo", [2])
+  expect not may_record("bo", "bo", [each(1, 4)])
+}
+
+test "an acknowledgment never changes" {
+  expect may_record("ann", "ann", [1, 3])
+  expect not may_record("ann", "ann", [3])
 }
