@@ -5,6 +5,8 @@ import ./main { play }
 import ./company { Company, hired, invitation, policy }
 import ./groups
 import ./people
+import ./publishing
+import ./board
 
 // This fails if an employee can see or change what's another's, or use what's only for publishers
 // or administrators. It finds each export by itself.
@@ -33,6 +35,37 @@ test "only an administrator can tell what someone's email address is" with scena
 }
 
 // List what a lower role may use after `except`, so that a route that's added later is refused too.
+test "nobody outside an audience can tell what it was sent, even if they were once in it"
+    with scenarios {
+  set_time_limit(5m)
+  two_worlds.run(play, worlds => {
+    firm = Company()
+    (ann, bo) = (firm.hire("ann", firm.sales, firm.leeds), firm.hire("bo", firm.sales, firm.york))
+    was = policy("Parking", locations: [firm.leeds])
+    id = firm.publish(was)
+    ann.acknowledge(id, 1)
+    firm.transfer(ann, firm.sales, firm.york)
+    change = calls.Edit.of(was, policy("Closure", locations: [firm.leeds]))
+    _ = worlds.secretly(
+      owner: firm.admin,
+      outsiders: [ann.client, bo.client, anonymous()],
+      () => firm.admin.post_call(Server.publishing.revise(id, change, :substantial, "Closing")),
+    )
+  })
+}
+
+test "an employee can't tell whether a colleague has acknowledged" with scenarios {
+  set_time_limit(5m)
+  two_worlds.run(play, worlds => {
+    (ann, bo, id) = (hired("ann"), hired("bo"), Company().publish(policy("Parking")))
+    _ = worlds.secretly(
+      owner: ann.client,
+      outsiders: [bo.client],
+      () => ann.client.post_call(Server.board.acknowledge(id, 1)),
+    )
+  })
+}
+
 fn play_in_company(scene: fn()) {
   play(() => {
     _ = Company()

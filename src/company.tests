@@ -12,6 +12,7 @@ import ./people { Invitation }
 import ./publishing
 import ./reset
 import ./roles { Role }
+import ./versions { Kind }
 
 // The texts are the ids of two departments and two locations.
 pub data Company { admin: TestClient, sales: Text, warehouse: Text, leeds: Text, york: Text }
@@ -79,6 +80,12 @@ pub fn policy(title: Str, departments: List<Text> = [], locations: List<Text> = 
 
 pub fn Company.publish(self, written: Content) -> Text {
   @admin.send(Server.publishing.publish(written))
+}
+
+pub fn Company.revise(self, id: Str, kind: Kind, body: Str) {
+  was = @admin.send(Server.publishing.current(id))
+  change = Edit.of(was, Content { ..was, body })
+  _ = @admin.send(Server.publishing.revise(id, change, kind, "The lot has moved."))
 }
 
 pub fn Colleague.acknowledge(self, id: Str, version: Int) {

@@ -1,13 +1,13 @@
 // What publishers do to announcements.
-import calls
+import calls { Edit }
 import time
-import server/backend { Tx }
+import server/backend { Tx, User }
 import server/private_rows { Private }
 import ./access
-import ./content { Content, Wording }
+import ./content { ChangeNote, Content, Wording }
 import ./groups
 import ./state { Announcement, State }
-import ./versions { Version }
+import ./versions { Kind, Version }
 
 // Returns the new announcement's id.
 export mutation publish(edit db: State, edit tx: Tx, written: Content) -> Text {
@@ -21,6 +21,62 @@ export mutation publish(edit db: State, edit tx: Tx, written: Content) -> Text {
   db.announcements.insert(id, Announcement { audience, due, versions: [first] })
   db.wordings.insert((id, 1), Private(id, Wording { title, body }))
   id
+}
+
+export query current(user: User, db: State, id: Text) -> Content {
+  access.check_publisher(user.role)
+  announcement = access.announcement(db, user, id)
+  Wording { title, body, .. } = access.wording(db, user, id, announcement.versions.size)
+  Content { title, body, audience: announcement.audience, due: announcement.due }
+}
+
+// A change to the wording makes a new version. So does a substantial revision with no change, which
+// is how to ask again after a revision that was wrongly marked minor.
+export mutation revise(
+  user: User,
+  edit db: State,
+  edit tx: Tx,
+  id: Text,
+  change: Edit<Content>,
+  kind: Kind?,
+  note: ChangeNote,
+) -> Content {
+  // Those who were up to date still are, unless this revision is substantial.
+  claim every employee_id: Text {
+    if succeeds and (old db).standing(id, employee_id) == :acknowledged {
+      (db.standing(id, employee_id) == :acknowledged) == (kind != :substantial)
+    }
+  }
+
+  access.check_publisher(tx.role)
+  var announcement = access.announcement(db, user, id)
+  was = current(user, db, id)
+  now = change.over(was)
+  is_reworded = now.title != was.title or now.body != was.body
+  check_marking(kind, note, is_reworded)
+  if not db.has_groups_of(now.audience) { fail groups.missing() }
+  if now.due != was.due or kind == :substantial { check_not_past(now.due, tx.now) }
+
+  announcement.audience = now.audience
+  announcement.due = now.due
+  if kind is some(marked) and (is_reworded or marked == :substantial) {
+    announcement.versions.push(Version { kind: marked, author_id: tx.user_id, at: tx.now })
+    wording = Wording { title: now.title, body: now.body, note }
+    db.wordings.insert((id, announcement.versions.size), Private(id, wording))
+  }
+
+  db.announcements.put(id, announcement)
+  now
+}
+
+fn check_marking(kind: Kind?, note: Str, is_reworded: Bool) {
+  if is_reworded and kind is none {
+    fail calls.invalid("Mark this revision as minor or substantial.", field: "kind")
+  }
+
+  if kind == :substantial and note.is_blank() {
+    fail calls.invalid("Tell people why they're being asked again.", field: "note")
+  }
 }
 
 // The publisher's zone isn't known, so this goes by the last place on Earth where a day ends.
