@@ -17,7 +17,8 @@ h1 { font-family: var(--font-reading); font-size: 1.9rem; overflow-wrap: anywher
 
 /* A name or a title, with a line of detail under it. */
 .titled { display: grid; min-width: 0 }
-.titled > a { font-weight: 600 }
+.titled > a { font-weight: 600; color: inherit }
+.titled > a:not(:hover) { text-decoration: none }
 .titled > small { color: var(--muted-foreground); font-weight: 400 }
 
 .emblem {
@@ -31,6 +32,9 @@ h1 { font-family: var(--font-reading); font-size: 1.9rem; overflow-wrap: anywher
   background: var(--selected);
   color: var(--primary-text);
 }
+
+.emblem.done { background: var(--success-soft); color: var(--success) }
+.audience { display: flex; align-items: center; gap: 0.5rem }
 
 .sign-in { width: 100%; max-width: 24rem; margin-inline: auto }
 .signed-out { visibility: hidden }

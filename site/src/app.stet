@@ -2,18 +2,18 @@
 // import that file here.
 import calls { CallError }
 import site
-import ./layout { Layout, Shell }
+import ./layout { Layout }
 import ./account_screen
+import ./board_screen
 import ./organization_screen
 import ./people_screen
 import ./person_screen
+import ./reading_screen
 import ./reset_screens
 import ./sign_in { SignInForm }
 
 // The page's settings, which an ordinary app leaves as they are.
 const config = site.Config {}
-
-view BoardScreen() at "/" in Shell { <h1>"Notice board"</h1> }
 
 // This takes a screen's place if there's no such address, or if a query that the screen awaits is
 // refused.

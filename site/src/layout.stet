@@ -5,6 +5,7 @@ import router
 import widgets/dialog
 import widgets/toasts
 import ../../src/account
+import ../../src/board
 import ./sign_in { SignInAgain }
 
 // Goes around every screen.
@@ -24,6 +25,7 @@ pub view Layout(children: view()) {
 // Goes around the screens that need an account.
 pub view Shell(children: view()) in Layout {
   live me = await Server.account.me()
+  live owed_count = await Server.board.owed_count()
   live section = router.segments().first() else ""
 
   task live { await Server.follow_changes() }
@@ -32,6 +34,12 @@ pub view Shell(children: view()) in Layout {
     <header>
       <a class="brand" href="/"><Icon name={icons.megaphone}/>"Must Read"</a>
       <nav>
+        <a href="/" aria-current={if @section is "" | "announcements" { "page" }}>
+          <Icon name={icons.inbox}/>"Notice board"
+          if @owed_count > 0 {
+            <span class="badge primary end wide-only">"{@owed_count}"</span>
+          }
+        </a>
         if @me.is_admin {
           <a href="/people" aria-current={if @section == "people" { "page" }}>
             <Icon name={icons.users}/>"People"

@@ -1,0 +1,76 @@
+// The first screen, with what this employee owes and what they've acknowledged.
+import icons { Icon }
+import locale
+import ../../src/board { Notice }
+import ./labels { audience_label, DueBadge, has_passed }
+import ./layout { Shell }
+
+view BoardScreen() at "/" in Shell {
+  live mine = await Server.board.mine()
+
+  <title>"Notice board"</title>
+  <hgroup>
+    <h1>"Notice board"</h1>
+    if not @mine.owed.is_empty() { <p>{summary(@mine.owed)}</p> }
+  </hgroup>
+  if @mine.owed.is_empty() {
+    <div class="empty">
+      <span class="emblem done"><Icon name={icons.check}/></span>
+      <h2>"You're up to date"</h2>
+      <p>"Anything that needs your acknowledgment will appear here."</p>
+    </div>
+  } else {
+    <ul class="notices" aria-label="To acknowledge">
+      for notice in @mine.owed { <NoticeCard notice={notice}/> }
+    </ul>
+  }
+  <Filed class="acknowledged" heading="Acknowledged" notices={@mine.acknowledged}/>
+  <Filed class="past" heading="No longer asked of you" notices={@mine.past}/>
+}
+
+fn summary(owed: [Notice]) -> Text {
+  waiting = "{owed.size.with_noun("announcement needs", "announcements need")} your acknowledgment"
+  overdue = owed.count(notice => has_passed(notice.duty?.due))
+  if overdue == 0 {
+    "{waiting}."
+  } else {
+    "{waiting}, and {overdue.with_noun("is", "are")} overdue."
+  }
+}
+
+view NoticeCard(notice: Notice) {
+  duty = notice.duty else return
+
+  <li class="card notice" class.overdue={has_passed(duty.due)}>
+    <h2><a href="/announcements/{notice.id}">{notice.title}</a></h2>
+    <small class="muted">
+      "{audience_label(duty.audience)} · {locale.moment_date(notice.updated_at)}"
+    </small>
+    <p class="excerpt">{notice.excerpt}</p>
+    <div class="row">
+      if duty.standing == :outdated { <span class="badge primary">"Revised"</span> }
+      <DueBadge due={duty.due}/>
+      <span class="end read" aria-hidden="true">"Read" <Icon name={icons.arrow_right}/></span>
+    </div>
+  </li>
+}
+
+view Filed(heading: Str, notices: [Notice], ...section) {
+  if notices.is_empty() { return }
+  <section ...>
+    <h2>{heading}</h2>
+    <ul class="list">
+      for notice in notices {
+        <li>
+          <Icon name={icons.circle_check} class="success"/>
+          <div class="titled">
+            <a href="/announcements/{notice.id}">{notice.title}</a>
+            if notice.acknowledged_at is some(at) {
+              <small>"You acknowledged it on {locale.moment_date(at)}"</small>
+            }
+          </div>
+        </li>
+      }
+    </ul>
+  </section>
+}

@@ -1,0 +1,68 @@
+// What has changed between an announcement's versions.
+import locale
+import extra/diff_view
+import extra/prose_diff
+import ../../src/board { Receipt, Revision }
+
+// Draws nothing if no version has that number, as for someone who hasn't read one.
+pub view ChangesSince(number: Int, revisions: [Revision]) {
+  was = revisions.get(number - 1) else return
+  now = revisions.last() else return
+
+  <aside class="card stack changes">
+    <h2>"What has changed since version {number}, which you read"</h2>
+    <ul>
+      for later in revisions if later.number > number and not later.note.is_blank() {
+        <li>{later.note}</li>
+      }
+    </ul>
+    <Difference was={was} now={now}/>
+  </aside>
+}
+
+pub view History(revisions: [Revision], receipts: [Receipt]) {
+  <section class="history">
+    <h2>"History"</h2>
+    for revision in revisions.reversed() {
+      <Entry
+        revision={revision}
+        previous={revisions.get(revision.number - 2)}
+        is_acknowledged={receipts.any(receipt => receipt.version == revision.number)}
+      />
+    }
+  </section>
+}
+
+view Entry(revision: Revision, previous: Revision?, is_acknowledged: Bool) {
+  <details name="history">
+    <summary>
+      <span class="row">
+        <strong>"Version {revision.number}"</strong>
+        if previous is none {
+          <span class="badge">"Published"</span>
+        } else if revision.kind == :minor {
+          <span class="badge">"Minor"</span>
+        } else {
+          <span class="badge primary">"Substantial"</span>
+        }
+        if is_acknowledged { <span class="badge success">"You acknowledged this"</span> }
+        <small class="muted">"{revision.author} · {locale.moment_date(revision.at)}"</small>
+      </span>
+    </summary>
+    <div class="stack">
+      if not revision.note.is_blank() { <p><em>{revision.note}</em></p> }
+      if previous is some(was) {
+        <Difference was={was} now={revision}/>
+      } else {
+        <p class="original">{revision.body}</p>
+      }
+    </div>
+  </details>
+}
+
+view Difference(was: Revision, now: Revision) {
+  <diff_view.Prose
+    before={prose_diff.from_text("{was.title}\n{was.body}")}
+    after={prose_diff.from_text("{now.title}\n{now.body}")}
+  />
+}

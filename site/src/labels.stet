@@ -1,0 +1,43 @@
+// How several screens describe an announcement's audience and its due date.
+import locale
+import time
+import ../../src/groups { AudienceNames }
+
+var today = local_day()
+
+// A tab may be left open overnight.
+task follow_the_calendar {
+  loop {
+    await sleep(1m)
+    @today = local_day()
+  }
+}
+
+fn local_day() -> time.Date {
+  now = Clock.now()
+  locale.local_date(now) else time.date(now)
+}
+
+pub fn has_passed(due: time.Date?) -> Bool { due is some(day) and day < @today }
+
+pub view DueBadge(due: time.Date?) {
+  day = due else return
+
+  if has_passed(day) {
+    <span class="badge danger">"Overdue, was due {locale.date(day)}"</span>
+  } else if day == @today {
+    <span class="badge warning">"Due today"</span>
+  } else {
+    <span class="badge">"Due {locale.date(day)}"</span>
+  }
+}
+
+pub fn audience_label(names: AudienceNames) -> Text {
+  who = if names.departments.is_empty() { "Everyone" } else { listed(names.departments, "and") }
+  if names.locations.is_empty() { who } else { "{who} in {listed(names.locations, "or")}" }
+}
+
+fn listed(names: [Text], conjunction: Str) -> Text {
+  if names.size < 2 { return names.join("") }
+  "{names[..names.size - 1].join(", ")} {conjunction} {names[names.size - 1]}"
+}

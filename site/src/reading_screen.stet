@@ -1,0 +1,85 @@
+// One announcement, and the button that acknowledges it.
+import icons { Icon }
+import locale
+import ../../src/board { Reading, Receipt, Revision }
+import ./history { ChangesSince, History }
+import ./labels { audience_label, DueBadge }
+import ./layout { Shell }
+
+view ReadingScreen(id: Text) at "/announcements/{id}" in Shell {
+  live reading = await Server.board.reading(id)
+  live current = @reading.current
+  live revisions = @reading.earlier + [@current]
+  live is_owed = @reading.duty is some(duty) and duty.standing != :acknowledged
+
+  // The text follows the server, so it can change under someone who has just finished reading it.
+  // Their button is then taken away until they've been shown the change.
+  var opened = @current.number
+  var compared_with: Int? = none
+  live is_interrupted = @revisions.any(it => it.number > @opened and it.kind == :substantial)
+  live last_read = @reading.receipts.last()?.version else (@compared_with else 0)
+
+  fn show_changes() {
+    @compared_with = @opened
+    @opened = @current.number
+    Window.focus("announcement")
+    Window.scroll_to("announcement")
+  }
+
+  <title>{@current.title}</title>
+  <article id="announcement" class="stack reading" tabindex="-1">
+    <Heading reading={@reading} is_owed={@is_owed}/>
+    if @is_owed {
+      <ChangesSince number={@last_read} revisions={@revisions}/>
+    }
+    <div class="wording">{@current.body}</div>
+    <div class="card sign-off" class.is-owed={@is_owed} aria-live="polite">
+      if not @is_owed {
+        <Settled receipt={@reading.receipts.last()} reading={@reading}/>
+      } else if @is_interrupted {
+        <p>"This was substantially revised while you had it open."</p>
+        <button on.click={show_changes()}>"Show me what changed"</button>
+      } else {
+        <p>"By acknowledging, you confirm that you've read version {@current.number}."</p>
+        <button class="primary" on.click={await Server.board.acknowledge(id, @current.number)}>
+          <Icon name={icons.check}/>"Acknowledge"
+        </button>
+      }
+    </div>
+    if @revisions.size > 1 {
+      <History revisions={@revisions} receipts={@reading.receipts}/>
+    }
+  </article>
+}
+
+view Heading(reading: Reading, is_owed: Bool) {
+  current = reading.current
+
+  <hgroup>
+    <h1>{current.title}</h1>
+    <p>"Version {current.number} · {current.author} · {locale.moment_date(current.at)}"</p>
+  </hgroup>
+  <div class="row">
+    if reading.duty is some(duty) {
+      <span class="audience"><Icon name={icons.users}/>{audience_label(duty.audience)}</span>
+      if is_owed { <DueBadge due={duty.due}/> }
+    }
+  </div>
+}
+
+view Settled(receipt: Receipt?, reading: Reading) {
+  if receipt is some(given) {
+    <span class="emblem done"><Icon name={icons.check}/></span>
+    <p class="titled">
+      <strong>"You acknowledged version {given.version} on {locale.moment_date(given.at)}."</strong>
+      if reading.duty is none {
+        <small>"It's no longer asked of you."</small>
+      } else if given.version < reading.current.number {
+        <small>"The revisions since then are minor, so that still counts."</small>
+      }
+    </p>
+  } else {
+    <p>"You aren't being asked to acknowledge this."</p>
+  }
+  <a class="button" href="/">"Back to the board"</a>
+}

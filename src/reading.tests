@@ -1,0 +1,115 @@
+// What an employee sees and does through the page.
+import test_tabs { css, open_tab }
+import server/scenarios { becomes_true, wait }
+import ./account { sign_in_by_form }
+import ./company { Company, day, hired, policy }
+import ./content { Content }
+import ./main { play }
+
+with scenarios
+
+test "the board lists what's owed by its due date, and notices when that passes" with test_tabs {
+  play(() => {
+    (firm, ann) = (Company(), hired("ann"))
+    tab = ann.open_tab("/")
+    expect tab.is_visible("You're up to date") and tab.texts(css("nav a")) == ["Notice board"]
+    _ = firm.publish(Content {
+      ..policy("Soon", departments: [firm.sales]),
+      due: day("2027-03-01"),
+    })
+
+    _ = firm.publish(Content { ..policy("Later"), due: day("2027-04-01") })
+    _ = firm.publish(policy("Whenever", locations: [firm.leeds, firm.york]))
+    _ = firm.publish(policy("Not hers", locations: [firm.york]))
+    ann.acknowledge(firm.publish(policy("Done")), 1)
+    wait(15s)
+    expect tab.texts(css(".notice h2")) == ["Soon", "Later", "Whenever"]
+    expect tab.texts(css(".notice .badge")) == ["Due today", "Due Apr 1, 2027"]
+    expect tab.is_visible("Everyone in Leeds or York · Mar 1, 2027")
+    expect tab.texts(css(".acknowledged a")) == ["Done"] and tab.texts(css("nav .badge")) == ["3"]
+    expect tab.is_visible("3 announcements need your acknowledgment.")
+
+    wait(24h)
+    expect tab.is_visible("Overdue, was due Mar 1, 2027")
+    expect tab.is_visible("3 announcements need your acknowledgment, and 1 is overdue.")
+  })
+}
+
+test "an employee acknowledges, whatever the network does" with test_tabs {
+  play(() => {
+    _ = Company().publish(policy("Parking"))
+    tab = hired("ann").open_tab("/")
+    tab.click("Parking")
+    expect tab.is_visible("Park in the north lot.")
+    tab.set_network(each(:ok, :lost_request(1), :lost_reply(1), :repeat(5s)))
+    tab.click("Acknowledge")
+    wait(45s)
+    expect tab.is_visible("You acknowledged version 1 on Mar 1, 2027.")
+    tab.click("Back to the board")
+    expect tab.is_visible("You're up to date") and tab.count(css("nav .badge")) == 0
+  })
+}
+
+test "a substantial revision takes the button from an open screen, until it has been shown"
+    with test_tabs {
+  play(() => {
+    firm = Company()
+    id = firm.publish(policy("Parking"))
+    tab = hired("ann").open_tab("/announcements/{id}")
+    firm.revise(id, :substantial, "Park in the south lot.")
+    expect becomes_true(15s, () => not tab.is_visible("Acknowledge"))
+    tab.click("Show me what changed")
+    expect tab.texts(css(".changes del")) == ["north"]
+      and tab.texts(css(".changes ins")) == ["south"]
+    tab.click("Acknowledge")
+    expect tab.is_visible("You acknowledged version 2 on Mar 1, 2027.")
+  })
+}
+
+test "a press that a revision overtakes counts only if the revision is minor" with test_tabs {
+  play(() => {
+    (firm, ann) = (Company(), hired("ann"))
+    id = firm.publish(policy("Parking"))
+    tab = ann.open_tab("/announcements/{id}")
+    tab.set_network(:late_request(5s))
+    tab.click("Acknowledge")
+    is_minor = each(true, false)
+    firm.revise(id, if is_minor { :minor } else { :substantial }, "Park in the south lot.")
+    wait(20s)
+    expect ann.owed().is_empty() == is_minor
+    expect tab.is_visible("The revisions since then are minor, so that still counts.") == is_minor
+    expect tab.is_visible("This was substantially revised while you had it open.") != is_minor
+  })
+}
+
+test "someone who is asked again sees what has changed since they acknowledged" with test_tabs {
+  play(() => {
+    (firm, ann) = (Company(), hired("ann"))
+    id = firm.publish(policy("Parking", locations: [firm.leeds]))
+    ann.acknowledge(id, 1)
+    firm.revise(id, :substantial, "Park in the suoth lot.")
+    firm.revise(id, :minor, "Park in the south lot.")
+    tab = ann.open_tab("/")
+    expect tab.texts(css(".notice .badge")) == ["Revised"]
+    tab.click("Parking")
+    expect tab.texts(css(".changes del")) == ["north"]
+      and tab.texts(css(".changes ins")) == ["south"]
+    expect tab.texts(css(".history .badge"))
+      == ["Minor", "Substantial", "Published", "You acknowledged this"]
+
+    firm.transfer(ann, firm.sales, firm.york)
+    tab.visit("/")
+    expect tab.is_visible("You're up to date") and tab.texts(css(".past a")) == ["Parking"]
+  })
+}
+
+test "signing out clears every tab" with test_tabs {
+  play(() => {
+    _ = (hired("ann"), Company().publish(policy("Parking")))
+    tab = open_tab("/")
+    sign_in_by_form(tab, "ann", "a-password")
+    expect tab.is_visible("Parking")
+    open_tab("/").click("Sign out")
+    expect tab.is_visible("Sign in") and not tab.is_visible("Parking")
+  })
+}
