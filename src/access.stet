@@ -6,6 +6,7 @@ import server/private_rows
 import ./content { Wording }
 import ./roles { Role }
 import ./state { Announcement, State }
+import ./tally { Addressee }
 import ./versions { Acknowledgment }
 
 pub fn is_publisher(rank: Int) -> Bool { rank >= Role.publisher.rank() }
@@ -47,4 +48,10 @@ pub fn wording(db: State, user: User, id: Str, number: Int) -> Wording {
 
 pub fn own_acknowledgments(db: State, user: User, id: Str) -> List<Acknowledgment> {
   db.acknowledgments.get((id, user.id)) else []
+}
+
+// Only publishers see where other people stand.
+pub fn addressees(db: State, user: User, id: Str) -> List<Addressee> {
+  check_publisher(user.role)
+  tally.addressees(db, id, announcement(db, user, id).audience)
 }

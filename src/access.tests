@@ -87,7 +87,9 @@ fn set_up_users(name: Str) -> Customer {
   Customer {
     people: [user.client],
     staff: [copy firm.admin, copy publisher],
-    staff_only: ["/_calls/people/*", "/_calls/groups/*", "/_calls/publishing/*"],
+    staff_only: [
+      "/_calls/people/*", "/_calls/groups/*", "/_calls/publishing/*", "/_calls/reports/*",
+    ],
     refused: [(signed_out, "/_calls/account/me"), (publisher, only_for_admins)],
     leavers: [(leaver.client, firm.admin.new_call(Server.people.set_has_left(leaver.id, true)))],
   }

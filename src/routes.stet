@@ -7,6 +7,7 @@ import ./board
 import ./groups
 import ./people
 import ./publishing
+import ./reports
 import ./reset
 import ./state { database }
 
@@ -24,6 +25,7 @@ pub fn add(edit router: backend.Router) {
   groups.add_routes(edit router)
   people.add_routes(edit router)
   publishing.add_routes(edit router)
+  reports.add_routes(edit router)
   reset.add_routes(edit router)
   backend.add_sign_out(edit router, database)
   router.background(() => account_mail.send_links(database))

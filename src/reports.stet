@@ -1,0 +1,102 @@
+// What publishers see of who has acknowledged each announcement.
+import time
+import extra/text_order
+import server/backend { User }
+import ./access
+import ./audience { Audience }
+import ./groups { AudienceNames }
+import ./state { State }
+import ./tally { Addressee, Tally }
+import ./versions { Standing }
+
+pub data Summary {
+  key id: Text,
+  title: Text,
+  version: Int,
+  updated_at: Moment,
+  audience: AudienceNames,
+  due: time.Date?,
+  total: Tally,
+}
+
+pub data DepartmentTotal { key name: Text, total: Tally }
+
+// The version and the time are those of their last acknowledgment, even if that's outdated.
+pub data Recipient {
+  key id: Text,
+  name: Text,
+  department: Text,
+  location: Text,
+  standing: Standing,
+  version: Int?,
+  acknowledged_at: Moment?,
+}
+
+pub data Report { summary: Summary, departments: List<DepartmentTotal>, people: List<Recipient> }
+
+// The newest announcement comes first.
+export query overview(user: User, db: State) -> List<Summary> {
+  access.check_publisher(user.role)
+  ids = db.announcements.all().reversed().keys()
+  ids.map(id => summarize(db, user, id, access.addressees(db, user, id)))
+}
+
+export query report(user: User, db: State, id: Text) -> Report {
+  // Those who have acknowledged and those who are outstanding add up to the audience as it is now.
+  claim if succeeds and db.announcements.row(id) is some(saved) {
+    headcount = db.employees.entries().count(entry => entry.1.is_in(saved.audience))
+    total = result.summary.total
+    total.acknowledged + total.outstanding == headcount and result.people.size == headcount
+  }
+
+  addressees = access.addressees(db, user, id)
+  Report {
+    summary: summarize(db, user, id, addressees),
+    departments: department_totals(db, addressees),
+    people: addressees.map(person => recipient(db, id, person)),
+  }
+}
+
+// Returns how many people an announcement to this audience would reach today.
+export query reach(user: User, db: State, addressed: Audience) -> Int {
+  access.check_publisher(user.role)
+  db.employees.all().values().count(employee => employee.is_in(addressed))
+}
+
+fn summarize(db: State, user: User, id: Str, addressees: [Addressee]) -> Summary {
+  announcement = access.announcement(db, user, id)
+  version = announcement.versions.size
+  Summary {
+    id,
+    title: access.wording(db, user, id, version).title,
+    version,
+    updated_at: announcement.versions[version - 1].at,
+    audience: groups.names_in(db, announcement.audience),
+    due: announcement.due,
+    total: tally.overall(addressees),
+  }
+}
+
+fn department_totals(db: State, addressees: [Addressee]) -> List<DepartmentTotal> {
+  var totals = List<DepartmentTotal>()
+  for id, total in tally.by_department(addressees) {
+    totals.push(DepartmentTotal { name: groups.name_of(db, id), total })
+  }
+
+  text_order.sort_by(edit totals, department => department.name)
+  totals
+}
+
+fn recipient(db: State, id: Str, person: Addressee) -> Recipient {
+  employee = db.employees.get(person.id) else panic("an addressee is an employee")
+  last = db.last_acknowledgment(id, person.id)
+  Recipient {
+    id: person.id,
+    name: employee.name,
+    department: groups.name_of(db, person.department),
+    location: groups.name_of(db, employee.placement?.location else ""),
+    standing: person.standing,
+    version: last?.version,
+    acknowledged_at: last?.at,
+  }
+}
