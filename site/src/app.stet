@@ -6,9 +6,11 @@ import ./layout { Layout }
 import ./account_screen
 import ./board_screen
 import ./organization_screen
+import ./overview_screen
 import ./people_screen
 import ./person_screen
 import ./reading_screen
+import ./report_screen
 import ./reset_screens
 import ./sign_in { SignInForm }
 

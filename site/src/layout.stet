@@ -40,6 +40,11 @@ pub view Shell(children: view()) in Layout {
             <span class="badge primary end wide-only">"{@owed_count}"</span>
           }
         </a>
+        if @me.is_publisher {
+          <a href="/publishing" aria-current={if @section == "publishing" { "page" }}>
+            <Icon name={icons.square_pen}/>"Publishing"
+          </a>
+        }
         if @me.is_admin {
           <a href="/people" aria-current={if @section == "people" { "page" }}>
             <Icon name={icons.users}/>"People"

@@ -1,0 +1,81 @@
+// A publisher's list of announcements, with how far each has got.
+import fields
+import time
+import extra/data_table { DataTable }
+import ../../src/reports { Summary }
+import ./labels { audience_label, DueBadge, has_passed }
+import ./layout { Shell }
+import ./progress { headcount, percent, Progress }
+
+data Row {
+  id: Text,
+  title: Text,
+  audience: Text,
+  due: time.Date?,
+  people: Int,
+  outstanding: Int,
+  share: Int?,
+}
+
+Row is fields.Fields
+
+fn Row.new(summary: Summary) -> Row {
+  Summary { id, title, due, total, .. } = summary
+  audience = audience_label(summary.audience)
+  Row {
+    id,
+    title,
+    audience,
+    due,
+    people: headcount(total),
+    outstanding: total.outstanding,
+    share: percent(total),
+  }
+}
+
+view OverviewScreen() at "/publishing" in Shell {
+  live published = await Server.reports.overview()
+  live unfinished = @published.filter(it => it.total.outstanding > 0)
+
+  <title>"Publishing"</title>
+  <header>
+    <hgroup><h1>"Publishing"</h1><p>"Open an announcement to see who still owes it."</p></hgroup>
+  </header>
+  <dl class="stats">
+    <div><dt>"On the board"</dt><dd>"{@published.size}"</dd></div>
+    <div>
+      <dt>"Acknowledgments owed"</dt><dd>"{@unfinished.sum(it => it.total.outstanding)}"</dd>
+    </div>
+    <div>
+      <dt>"Overdue announcements"</dt><dd>"{@unfinished.count(it => has_passed(it.due))}"</dd>
+    </div>
+  </dl>
+  <PublishedTable published={@published}/>
+}
+
+view PublishedTable(published: [Summary]) {
+  live columns = [
+    data_table.column("title", "Announcement", cell_class: "wrap", also_shows: ["audience"]),
+    data_table.column("due", "Due"),
+    data_table.column("people", "Audience"),
+    data_table.column("outstanding", "Outstanding"),
+    data_table.column("share", "Progress"),
+  ]
+  live rows = published.map(summary => Row(summary))
+  live table = data_table.table(@rows, row => row.id, @columns)
+
+  <DataTable table={@table} label="Announcements" empty="Nothing is on the board yet.">
+    view cell(row, field) {
+      match field {
+        "title" => <div class="titled">
+          <a class="row-link" href="/publishing/{row.id}/report">{row.title}</a>
+          <small>{row.audience}</small>
+        </div>
+        "due" if row.share == 100 => <span class="badge success">"Complete"</span>
+        "due" => if row.outstanding > 0 { <DueBadge due={row.due}/> }
+        "share" => <Progress share={row.share}/>
+        else => "{@table.cell_text(row, field)}"
+      }
+    }
+  </DataTable>
+}

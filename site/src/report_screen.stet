@@ -1,0 +1,47 @@
+// Who has acknowledged one announcement, and who hasn't.
+import locale
+import ../../src/reports
+import ./labels { audience_label, DueBadge }
+import ./layout { Shell }
+import ./progress { headcount, percent, Progress }
+import ./report_tables { DepartmentTable, PeopleTable }
+
+view ReportScreen(id: Text) at "/publishing/{id}/report" in Shell {
+  live report = await Server.reports.report(id)
+  live summary = @report.summary
+  live total = @summary.total
+
+  <title>{@summary.title}</title>
+  <header>
+    <hgroup>
+      <h1>{@summary.title}</h1>
+      <p>
+        "{audience_label(@summary.audience)} · Version {@summary.version}, {locale.moment_date(@summary.updated_at)} "
+        if @total.outstanding > 0 { <DueBadge due={@summary.due}/> }
+      </p>
+    </hgroup>
+    <div class="row">
+      <a class="button ghost" href="/announcements/{id}">"Read"</a>
+    </div>
+  </header>
+  <dl class="stats">
+    <div><dt>"Audience"</dt><dd>"{headcount(@total)}"</dd></div>
+    <div><dt>"Acknowledged"</dt><dd>"{@total.acknowledged}"</dd></div>
+    <div><dt>"Outstanding"</dt><dd>"{@total.outstanding}"</dd></div>
+    <div><dt>"Progress"</dt><dd><Progress share={percent(@total)}/></dd></div>
+  </dl>
+  if @report.people.is_empty() {
+    <p class="empty">
+      "Nobody is in this audience now. Anyone who transfers into it will be listed here."
+    </p>
+  } else {
+    <section class="stack departments">
+      <h2>"By department"</h2>
+      <DepartmentTable departments={@report.departments}/>
+    </section>
+    <section class="stack recipients">
+      <h2>"By person"</h2>
+      <PeopleTable people={@report.people}/>
+    </section>
+  }
+}

@@ -1,0 +1,74 @@
+// What a publisher's screens show, against figures that were worked out by hand.
+import test_tabs { css }
+import server/scenarios { wait }
+import ./company { Company, day, policy }
+import ./content { Content }
+import ./main { play }
+
+with scenarios
+
+test "a report shows each person and each department's totals, and follows a transfer"
+    with test_tabs {
+  play(() => {
+    firm = Company()
+    ann = firm.hire("ann", firm.sales, firm.leeds)
+    bo = firm.hire("bo", firm.warehouse, firm.leeds)
+    cy = firm.hire("cy", firm.warehouse, firm.leeds)
+    for name in ["di", "ed"] { _ = firm.hire(name, firm.warehouse, firm.leeds) }
+    flo = firm.hire("flo", firm.sales, firm.york)
+    id = firm.publish(policy("Parking", locations: [firm.leeds]))
+    cy.acknowledge(id, 1)
+    firm.revise(id, :substantial, "Park in the south lot.")
+    ann.acknowledge(id, 2)
+    firm.revise(id, :minor, "Park in the South Lot.")
+    bo.acknowledge(id, 3)
+
+    tab = firm.admin.open_tab("/publishing")
+    tab.click("Parking")
+    expect tab.texts(css(".stats dd")) == ["5", "2", "3", "40%"]
+    expect tab.attribute(css(".stats .fill"), "style") is some(style) and style.contains("40%")
+    expect tab.texts(css(".departments td")).join(" ").trim()
+      == "Sales 1 1 0 100% Warehouse 4 1 3 25%"
+    expect tab.texts(css(".recipients strong")) == ["cy", "di", "ed", "ann", "bo"]
+    expect tab.texts(css(".recipients .status"))
+      == List<Text>.filled(3, "Outstanding") + List<Text>.filled(2, "Acknowledged")
+    expect tab.texts(css(".last")) == [
+      "Version 1, Mar 1, 2027 (superseded)",
+      "Never",
+      "Never",
+      "Version 2, Mar 1, 2027",
+      "Version 3, Mar 1, 2027",
+    ]
+
+    firm.transfer(flo, firm.sales, firm.leeds)
+    firm.transfer(bo, firm.sales, firm.leeds)
+    wait(15s)
+    expect tab.texts(css(".stats dd")) == ["6", "2", "4", "33%"]
+    expect tab.texts(css(".departments td")).join(" ").trim()
+      == "Sales 3 2 1 66% Warehouse 3 0 3 0%"
+  })
+}
+
+test "the overview counts what's owed, and is only overdue where someone is" with test_tabs {
+  play(() => {
+    firm = Company()
+    tab = firm.admin.open_tab("/publishing")
+    expect tab.is_visible("Nothing is on the board yet.")
+    ann = firm.hire("ann", firm.sales, firm.leeds)
+    for name in ["bo", "cy"] { _ = firm.hire(name, firm.warehouse, firm.leeds) }
+    due = day("2027-03-01")
+    _ = firm.publish(Content { ..policy("Late"), due })
+    _ = firm.publish(Content { ..policy("Empty", locations: [firm.york]), due })
+    ann.acknowledge(firm.publish(Content { ..policy("Done", departments: [firm.sales]), due }), 1)
+    _ = firm.publish(policy("Open", departments: [firm.warehouse], locations: [firm.leeds]))
+    wait(24h)
+
+    expect tab.texts(css(".stats dd")) == ["4", "5", "1"]
+    expect tab.texts(css("td small"))
+      == ["Warehouse in Leeds", "Sales", "Everyone in York", "Everyone"]
+    expect tab.texts(css("td .badge")) == ["Complete", "Overdue, was due Mar 1, 2027"]
+    expect tab.texts(css("td:nth-child(3)")) == ["2", "1", "0", "3"]
+    expect tab.texts(css("td:nth-child(4)")) == ["2", "0", "0", "3"]
+    expect tab.texts(css("td:nth-child(5)")) == ["0%", "100%", "Nobody", "0%"]
+  })
+}
