@@ -12,6 +12,7 @@ import ./person_screen
 import ./reading_screen
 import ./report_screen
 import ./reset_screens
+import ./revise_screen
 import ./sign_in { SignInForm }
 
 // The page's settings, which an ordinary app leaves as they are.

@@ -22,6 +22,7 @@ view ReportScreen(id: Text) at "/publishing/{id}/report" in Shell {
     </hgroup>
     <div class="row">
       <a class="button ghost" href="/announcements/{id}">"Read"</a>
+      <a class="button primary" href="/publishing/{id}/revise">"Revise"</a>
     </div>
   </header>
   <dl class="stats">

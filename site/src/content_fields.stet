@@ -1,0 +1,79 @@
+// The fields for writing an announcement, and for revising one.
+import editing { Draft }
+import icons { Icon }
+import text_search
+import widgets/combobox { MultiSelect, Option }
+import ../../src/audience { Audience }
+import ../../src/content { Content }
+import ../../src/groups { AudienceNames, Group, GroupKind }
+import ../../src/reports
+import ./labels { audience_label }
+import ./layout { Field }
+
+pub view WordingFields(edit draft: Draft<Content>) {
+  <Field label="Title" value={edit @draft.title} required autocomplete="off"/>
+  <div><label>"Text" <textarea value={edit @draft.body} required></textarea></label></div>
+}
+
+pub view AudienceFields(edit draft: Draft<Content>, all_groups: [Group]) {
+  live addressed = @draft.audience.value() else Audience {}
+  live reach = Server.reports.reach(@addressed)
+  live names = AudienceNames {
+    departments: @addressed.departments.map(id => name_of(all_groups, id)),
+    locations: @addressed.locations.map(id => name_of(all_groups, id)),
+  }
+
+  <div class="card stack">
+    <h2>"Who must read it"</h2>
+    <GroupPicker
+      label="Departments"
+      kind={:department}
+      all_groups={all_groups}
+      ids={@addressed.departments}
+      on.change={@draft.audience.departments.set(value)}
+    />
+    <GroupPicker
+      label="Locations"
+      kind={:location}
+      all_groups={all_groups}
+      ids={@addressed.locations}
+      on.change={@draft.audience.locations.set(value)}
+    />
+    <p class="audience reach" role="status" class.warning={@reach == 0}>
+      <Icon name={icons.users}/>
+      <span>
+        {audience_label(@names)}
+        if @reach is some(count) { ": {count.with_noun("person", "people")} today" }
+      </span>
+    </p>
+    <Field label="Due date (optional)" type="date" value={edit @draft.due}/>
+  </div>
+}
+
+view GroupPicker(
+  label: Str,
+  kind: GroupKind,
+  all_groups: [Group],
+  ids: [Text],
+  on.change: List<Text>,
+) {
+  var search = ""
+  live matching =
+    all_groups.filter(group => group.kind == kind and text_search.contains(group.name, @search))
+
+  <div class="picker">
+    <label for="pick-{kind.name}">{label}</label>
+    <MultiSelect
+      id="pick-{kind.name}"
+      placeholder={if ids.is_empty() { "Every {kind.name}" }}
+      chosen={ids.map(id => Option { value: id, label: name_of(all_groups, id) })}
+      options={@matching.map(group => Option { value: group.id, label: group.name })}
+      on.search={@search = value}
+      on.change={on.change(value.map(option => option.value))}
+    />
+  </div>
+}
+
+fn name_of(all_groups: [Group], id: Str) -> Text {
+  all_groups.first_where(group => group.id == id)?.name else "(removed)"
+}
