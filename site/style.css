@@ -36,6 +36,15 @@ h1 { font-family: var(--font-reading); font-size: 1.9rem; overflow-wrap: anywher
 .emblem.done { background: var(--success-soft); color: var(--success) }
 .audience { display: flex; align-items: center; gap: 0.5rem }
 
+.reading { --gap: 1.25rem; width: 100%; max-width: 44rem; margin-inline: auto; outline: none; overflow-wrap: anywhere }
+.wording { font-family: var(--font-reading); font-size: 1.125rem; line-height: 1.65; white-space: pre-wrap }
+
+.editor { display: grid; grid-template-columns: minmax(0, 1fr); gap: 1.5rem 2rem; align-items: start; max-width: none }
+
+@media (min-width: 64rem) {
+  .editor { grid-template-columns: minmax(0, 1fr) 21rem }
+}
+
 .sign-in { width: 100%; max-width: 24rem; margin-inline: auto }
 .signed-out { visibility: hidden }
 .sign-in-again { width: 26rem; border: 0; background: none; box-shadow: none }

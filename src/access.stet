@@ -5,7 +5,7 @@ import server/backend { User }
 import server/private_rows
 import ./content { Wording }
 import ./roles { Role }
-import ./state { Announcement, State }
+import ./state { Announcement, SavedDraft, State }
 import ./tally { Addressee }
 import ./versions { Acknowledgment }
 
@@ -54,4 +54,13 @@ pub fn own_acknowledgments(db: State, user: User, id: Str) -> List<Acknowledgmen
 pub fn addressees(db: State, user: User, id: Str) -> List<Addressee> {
   check_publisher(user.role)
   tally.addressees(db, id, announcement(db, user, id).audience)
+}
+
+pub fn own_draft(db: State, user: User, id: Str) -> SavedDraft {
+  claim if succeeds { db.drafts.row((user.id, id))?.owner == user.id }
+
+  check_publisher(user.role)
+  gone = calls.not_found("That draft has been published or deleted.")
+  stored = db.drafts.get((user.id, id)) else fail gone
+  stored.read(private_rows.read_as(user.id)) else fail gone
 }

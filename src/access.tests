@@ -7,6 +7,7 @@ import ./groups
 import ./people
 import ./publishing
 import ./board
+import ./drafts
 
 // This fails if an employee can see or change what's another's, or use what's only for publishers
 // or administrators. It finds each export by itself.
@@ -66,6 +67,19 @@ test "an employee can't tell whether a colleague has acknowledged" with scenario
   })
 }
 
+test "nobody else can tell what a draft says, not even an administrator" with scenarios {
+  set_time_limit(5m)
+  two_worlds.run(play, worlds => {
+    pat = hired("pat", :publisher).client
+    _ = worlds.secretly_either(
+      owner: pat,
+      outsiders: [Company().admin, hired("ann").client],
+      () => pat.post_call(Server.drafts.add(policy("Bonuses"))),
+      () => pat.post_call(Server.drafts.add(policy("Layoffs"))),
+    )
+  })
+}
+
 fn play_in_company(scene: fn()) {
   play(() => {
     _ = Company()
@@ -88,7 +102,8 @@ fn set_up_users(name: Str) -> Customer {
     people: [user.client],
     staff: [copy firm.admin, copy publisher],
     staff_only: [
-      "/_calls/people/*", "/_calls/groups/*", "/_calls/publishing/*", "/_calls/reports/*",
+      "/_calls/people/*", "/_calls/groups/*", "/_calls/drafts/*", "/_calls/publishing/*",
+      "/_calls/reports/*",
     ],
     refused: [(signed_out, "/_calls/account/me"), (publisher, only_for_admins)],
     leavers: [(leaver.client, firm.admin.new_call(Server.people.set_has_left(leaver.id, true)))],

@@ -1,5 +1,5 @@
 // A small company for the scenes to play in.
-import calls { Edit }
+import calls { Edit, Seen }
 import test_tabs { BrowserTab }
 import time
 import server/scenarios { TestClient, anonymous, checkpoint }
@@ -7,6 +7,7 @@ import ./account { mailed_code, signed_in }
 import ./audience { Audience, Placement }
 import ./board
 import ./content { Content }
+import ./drafts { Unpublished }
 import ./groups
 import ./people { Invitation }
 import ./publishing
@@ -79,7 +80,8 @@ pub fn policy(title: Str, departments: List<Text> = [], locations: List<Text> = 
 }
 
 pub fn Company.publish(self, written: Content) -> Text {
-  @admin.send(Server.publishing.publish(written))
+  id = @admin.send(Server.drafts.add(written))
+  @admin.send(Server.drafts.publish(Seen.of(Unpublished { id, content: written })))
 }
 
 pub fn Company.revise(self, id: Str, kind: Kind, body: Str) {

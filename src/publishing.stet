@@ -10,7 +10,7 @@ import ./state { Announcement, State }
 import ./versions { Kind, Version }
 
 // Returns the new announcement's id.
-export mutation publish(edit db: State, edit tx: Tx, written: Content) -> Text {
+pub fn put_on_board(edit db: State, edit tx: Tx, written: Content) -> Text {
   access.check_publisher(tx.role)
   Content { title, body, audience, due } = written
   if not db.has_groups_of(audience) { fail groups.missing() }

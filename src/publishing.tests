@@ -1,7 +1,11 @@
+import calls { Seen }
 import server/scenarios { anonymous, kill, start, wait }
 import ./board
 import ./company { Company, day, hired, policy }
+import ./drafts { Unpublished }
 import ./main { play }
+import ./roles
+import ./people
 
 with scenarios
 
@@ -19,10 +23,15 @@ test "an announcement is read by its audience and by publishers, and by nobody e
   })
 }
 
-test "an employee can't publish" {
+test "an employee can't publish, even a draft from when they were a publisher" {
   play(() => {
-    publishing = Server.publishing.publish(policy("Free lunch"))
-    expect hired("ann").client.send(publishing) fails e and e.kind is :forbidden
+    (firm, pat) = (Company(), hired("pat", :publisher))
+    id = pat.client.send(Server.drafts.add(policy("Free lunch")))
+    demotion = Edit.of(roles.Role.publisher, roles.Role.employee)
+    _ = firm.admin.send(Server.people.set_role(pat.id, demotion))
+    seen = Seen.of(Unpublished { id, content: policy("Free lunch") })
+    expect pat.client.send(Server.drafts.publish(seen)) fails e and e.kind is :forbidden
+    expect pat.client.send(Server.drafts.add(policy("Tea"))) fails e and e.kind is :forbidden
   })
 }
 
@@ -33,7 +42,7 @@ test "an audience has to exist, and its groups then can't be removed" {
     expect firm.publish(policy("Parking", departments: [firm.york])) fails e and e.kind is :invalid
 
     _ = firm.publish(policy("Parking", locations: [firm.york]))
-    york = calls.Seen.of(groups.Group { id: firm.york, kind: :location, name: "York" })
+    york = Seen.of(groups.Group { id: firm.york, kind: :location, name: "York" })
     expect firm.admin.send(Server.groups.remove(york)) fails e
       and e.message.contains("is addressed to York")
   })
@@ -51,10 +60,24 @@ test "a due date is refused once that day has ended everywhere" {
 
 test "an announcement is published once, even if it's sent again after the server is killed" {
   play(() => {
-    same_call = Company().admin.with_header("idempotency-key", "k1")
-    id = same_call.send(Server.publishing.publish(policy("Parking")))
+    admin = Company().admin
+    draft = Unpublished { id: admin.send(Server.drafts.add(policy("Tea"))), content: policy("Tea") }
+    call = Server.drafts.publish(Seen.of(draft))
+    same_call = admin.with_header("idempotency-key", "k1")
+    id = same_call.send(call)
     kill()
     start([])
-    expect same_call.send(Server.publishing.publish(policy("Parking"))) == id
+    expect same_call.send(call) == id
+    expect admin.send(call) fails e and e.message == "That draft has been published or deleted."
+  })
+}
+
+test "a draft isn't published from a preview that's out of date" {
+  play(() => {
+    admin = Company().admin
+    id = admin.send(Server.drafts.add(policy("Tea")))
+    _ = admin.send(Server.drafts.update(id, Edit.of(policy("Tea"), policy("Coffee"))))
+    seen = Seen.of(Unpublished { id, content: policy("Tea") })
+    expect admin.send(Server.drafts.publish(seen)) fails e and e.code == "changed_elsewhere"
   })
 }

@@ -4,6 +4,7 @@ import server/http
 import ./account
 import ./account_mail
 import ./board
+import ./drafts
 import ./groups
 import ./people
 import ./publishing
@@ -22,6 +23,7 @@ pub fn config() -> http.Config {
 pub fn add(edit router: backend.Router) {
   account.add_routes(edit router)
   board.add_routes(edit router)
+  drafts.add_routes(edit router)
   groups.add_routes(edit router)
   people.add_routes(edit router)
   publishing.add_routes(edit router)

@@ -8,7 +8,7 @@ pub State is saved_state.Stored {
   staff_role = Role.admin.rank()  // The lowest rank for an export that takes `Staff`.
 
   fn rules(before: State, after: State, edit tx: saved_state.Tx) {
-    State { employees, transfers, groups, announcements, wordings, acknowledgments } = after
+    State { employees, transfers, groups, announcements, wordings, acknowledgments, drafts } = after
     is_admin = tx.role >= Role.admin.rank()
 
     // The server adds the first administrator by itself, with no placement.
@@ -64,6 +64,10 @@ pub State is saved_state.Stored {
 
     kept_acknowledgments = tx.keeps_rule("an acknowledgment never changes", only_added)
     proved require kept_acknowledgments
+
+    only_own_drafts = drafts.all_changes(before.drafts, (key, _, _) => key.0 == tx.user_id)
+    kept_drafts = tx.keeps_rule("only its author changes a draft", only_own_drafts)
+    proved require kept_drafts
   }
 
   fn invariants(before: State, after: State, edit checks: saved_state.Checks) {

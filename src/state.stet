@@ -9,7 +9,7 @@ import server/private_rows { Private }
 import server/saved_state
 import server/store
 import ./audience { Audience, Placement }
-import ./content { Wording }
+import ./content { Content, Wording }
 import ./roles { Role }
 import ./versions { Acknowledgment, Standing, Version }
 
@@ -58,6 +58,8 @@ pub data Transfer { department: Text, location: Text, at: Moment, admin_id: Text
 pub data Announcement { audience: Audience, due: time.Date?, versions: List<Version> }
   where versions.size > 0
 
+pub data SavedDraft { content: Content, at: Moment }
+
 pub type State {
   pub employees: store.Table<Text, Employee, store.InMemory, EmployeeIndexes> = store.Table(),
   pub transfers: store.Table<(Text, Text), Transfer> = store.Table(),  // by employee and id
@@ -69,6 +71,9 @@ pub type State {
 
   // By announcement and employee, oldest first.
   pub acknowledgments: store.Table<(Text, Text), List<Acknowledgment>> = store.Table(),
+
+  // By author and id.
+  pub drafts: store.Table<(Text, Text), Private<SavedDraft>> = store.Table(),
 }
 
 pub State is store.Tables

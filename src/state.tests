@@ -109,3 +109,10 @@ test "an acknowledgment never changes" {
   expect may_record("ann", "ann", [1, 3])
   expect not may_record("ann", "ann", [3])
 }
+
+test "only its author changes a draft" {
+  written = Content { title: "Lunch", body: "At noon." }
+  draft = Private("pat", SavedDraft { content: written, at: Moment.epoch() })
+  expect is_allowed("pat", :publisher, db => db.drafts.put(("pat", "1"), draft))
+  expect not is_allowed("ann", :admin, db => db.drafts.put(("pat", "1"), draft))
+}

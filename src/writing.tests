@@ -4,6 +4,7 @@ import server/scenarios
 import ./board
 import ./company { Company, hired, policy }
 import ./main { play }
+import ./drafts
 
 with scenarios
 
@@ -70,5 +71,43 @@ test "a minor revision doesn't quietly undo a colleague's substantial one" with 
     tab.click("Publish revision")
     expect tab.has_text(css("form"), "while you were editing")
     expect firm.admin.send(Server.board.reading(id)).current.body == "Walk."
+  })
+}
+
+test "a publisher drafts, previews, corrects and publishes an announcement" with test_tabs {
+  play(() => {
+    firm = Company()
+    ann = firm.hire("ann", firm.warehouse, firm.york)
+    tab = hired("pat", :publisher).open_tab("/publishing")
+    tab.click("New announcement")
+    tab.type("Title", " ")
+    tab.type("Text", "Sound the horn at corners.")
+    pick(tab, "Departments", "Warehouse")
+    tab.click("Save and preview")
+    expect tab.is_visible("Enter a title of up to 120 characters.")
+    tab.type("Title", "Froklifts")
+    tab.click("Save and preview")
+    expect tab.is_visible("Sound the horn at corners.") and ann.owed().is_empty()
+
+    tab.click("Edit")
+    tab.type("Title", "Forklifts")
+    tab.click("Save and preview")
+    tab.set_network(each(:ok, :lost_reply(1)))
+    tab.click("Publish to 1 person")
+    scenarios.wait(45s)
+    expect tab.texts(css(".stats dd")) == ["1", "0", "1", "0%"] and ann.owed() == ["Forklifts"]
+  })
+}
+
+test "a publisher finds their drafts, and deletes one" with test_tabs {
+  play(() => {
+    admin = Company().admin
+    for title in ["Tea", "Coffee"] { _ = admin.send(Server.drafts.add(policy(title))) }
+    tab = admin.open_tab("/publishing")
+    tab.click("Drafts (2)")
+    tab.click("Tea")
+    tab.click("Delete")
+    tab.click("Delete it")
+    expect tab.texts(css(".list a")) == ["Coffee"]
   })
 }

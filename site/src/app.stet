@@ -5,6 +5,7 @@ import site
 import ./layout { Layout }
 import ./account_screen
 import ./board_screen
+import ./draft_screens
 import ./organization_screen
 import ./overview_screen
 import ./people_screen

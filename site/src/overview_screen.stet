@@ -1,7 +1,11 @@
 // A publisher's list of announcements, with how far each has got.
 import fields
+import icons { Icon }
 import time
 import extra/data_table { DataTable }
+import widgets/relative_time { RelativeTime }
+import widgets/tabs
+import ../../src/drafts { Preview }
 import ../../src/reports { Summary }
 import ./labels { audience_label, DueBadge, has_passed }
 import ./layout { Shell }
@@ -33,13 +37,17 @@ fn Row.new(summary: Summary) -> Row {
   }
 }
 
-view OverviewScreen() at "/publishing" in Shell {
+type Shelf = published | drafts
+
+view OverviewScreen(edit shelf: Shelf = :published) at "/publishing" in Shell {
   live published = await Server.reports.overview()
+  live previews = await Server.drafts.mine()
   live unfinished = @published.filter(it => it.total.outstanding > 0)
 
   <title>"Publishing"</title>
   <header>
     <hgroup><h1>"Publishing"</h1><p>"Open an announcement to see who still owes it."</p></hgroup>
+    <a class="button primary" href="/publishing/new"><Icon name={icons.plus}/>"New announcement"</a>
   </header>
   <dl class="stats">
     <div><dt>"On the board"</dt><dd>"{@published.size}"</dd></div>
@@ -50,7 +58,43 @@ view OverviewScreen() at "/publishing" in Shell {
       <dt>"Overdue announcements"</dt><dd>"{@unfinished.count(it => has_passed(it.due))}"</dd>
     </div>
   </dl>
-  <PublishedTable published={@published}/>
+  <tabs.Tabs
+    id="shelves"
+    aria-label="Announcements"
+    items={Shelf.all}
+    selected={@shelf}
+    on.select={@shelf = value}
+  >
+    view label(tab) {
+      match tab {
+        :published => "Published ({@published.size})"
+        :drafts => "Drafts ({@previews.size})"
+      }
+    }
+  </tabs.Tabs>
+  <tabs.Panel id="shelves">
+    match @shelf {
+      :published => <PublishedTable published={@published}/>
+      :drafts => <DraftList previews={@previews}/>
+    }
+  </tabs.Panel>
+}
+
+view DraftList(previews: [Preview]) {
+  if previews.is_empty() { <p class="empty">"You have no drafts."</p> }
+  <ul class="list">
+    for preview in previews key preview.draft.id {
+      <li>
+        <div class="titled">
+          <a href="/publishing/{preview.draft.id}/preview">{preview.draft.content.title}</a>
+          <small>
+            "{audience_label(preview.audience)} · Saved "
+            <RelativeTime at={preview.saved_at} is_past={true}/>
+          </small>
+        </div>
+      </li>
+    }
+  </ul>
 }
 
 view PublishedTable(published: [Summary]) {

@@ -1,0 +1,97 @@
+// Writing a draft, previewing it and publishing it.
+import calls
+import editing { Draft }
+import icons { Icon }
+import router
+import widgets/dialog
+import widgets/toasts
+import ../../src/content { Content }
+import ../../src/drafts
+import ../../src/groups { Group }
+import ./content_fields { AudienceFields, WordingFields }
+import ./labels { audience_label, DueBadge }
+import ./layout { Shell }
+
+view NewDraftScreen() at "/publishing/new" in Shell {
+  live all_groups = await Server.groups.list()
+  var draft = Draft<Content>.blank()
+
+  <title>"New announcement"</title>
+  <h1>"New announcement"</h1>
+  <form
+    class="editor"
+    edits={edit @draft}
+    key={1}
+    on.submit={
+      id = await Server.drafts.add(form)
+      router.replace("/publishing/{id}/preview")
+    }
+  >
+    <DraftFields draft={edit @draft} all_groups={@all_groups}/>
+  </form>
+}
+
+view EditDraftScreen(id: Text) at "/publishing/{id}/edit" in Shell {
+  live preview = await Server.drafts.preview(id)
+  live all_groups = await Server.groups.list()
+  var draft = Draft.of(@preview.draft.content)
+
+  <title>"Edit draft"</title>
+  <h1>"Edit draft"</h1>
+  <form
+    class="editor"
+    edits={edit @draft}
+    key={id}
+    on.submit={
+      await Server.drafts.update(id, form)
+      router.push("/publishing/{id}/preview")
+    }
+  >
+    <DraftFields draft={edit @draft} all_groups={@all_groups}/>
+  </form>
+}
+
+view DraftFields(edit draft: Draft<Content>, all_groups: [Group]) {
+  <div class="stack"><WordingFields draft={edit @draft}/></div>
+  <AudienceFields draft={edit @draft} all_groups={all_groups}/>
+  <div class="row">
+    <button class="primary">"Save and preview"</button>
+    <button type="button" on.click={router.push("/publishing")}>"Cancel"</button>
+  </div>
+}
+
+view PreviewScreen(id: Text) at "/publishing/{id}/preview" in Shell {
+  live preview = await Server.drafts.preview(id)
+  live written = @preview.draft.content
+  live decision = calls.deciding_on(@preview.draft)
+
+  fn publish() {
+    published = await Server.drafts.publish(@decision.seen)
+    toasts.show("It's on the board.", kind: :success)
+    router.replace("/publishing/{published}/report")
+  }
+
+  fn delete() {
+    if await dialog.confirm("Delete this draft?", accept: "Delete it", is_destructive: true) {
+      await Server.drafts.delete(@decision.seen)
+      router.replace("/publishing?shelf=drafts")
+    }
+  }
+
+  <title>"Draft: {@written.title}"</title>
+  <article class="stack reading">
+    <hgroup><h1>{@written.title}</h1><p>"This is a draft, which only you can see."</p></hgroup>
+    <div class="row">
+      <span class="audience"><Icon name={icons.users}/>{audience_label(@preview.audience)}</span>
+      <DueBadge due={@written.due}/>
+    </div>
+    <div class="wording">{@written.body}</div>
+    <div class="card row">
+      <button class="primary" on.click={await publish()}>
+        "Publish to {@preview.reach.with_noun("person", "people")}"
+      </button>
+      <a class="button" href="/publishing/{id}/edit">"Edit"</a>
+      <button class="ghost end" on.click={await delete()}>"Delete"</button>
+    </div>
+  </article>
+}
