@@ -12,7 +12,8 @@ h1 { font-family: var(--font-reading); font-size: 1.9rem; overflow-wrap: anywher
 .account > a { display: flex; align-items: center; gap: 0.5rem; min-width: 0; color: inherit; text-decoration: none }
 .alone { padding-block-start: 12vh }
 .short { max-width: 28rem }
-.one-field { align-items: end }
+.one-field > button { align-self: end; min-width: 6.5rem }
+main > hgroup { margin-block-end: 0.5rem }
 .person { display: flex; align-items: center; gap: 0.75rem }
 
 /* A name or a title, with a line of detail under it. */

@@ -7,13 +7,14 @@ pub type UserName = state.UserName
 
 pub fn name_of(db: State, user_id: Str) -> Text { db.employees.get(user_id)?.name else "" }
 
-pub data Me { name: Text, is_publisher: Bool, is_admin: Bool }
+pub data Me { name: Text, is_publisher: Bool, is_admin: Bool, has_to_set_up: Bool }
 
 export query me(user: User, db: State) -> Me {
   Me {
     name: name_of(db, user.id),
     is_publisher: access.is_publisher(user.role),
     is_admin: access.is_admin(user.role),
+    has_to_set_up: access.is_admin(user.role) and db.employees.size() == 1,
   }
 }
 

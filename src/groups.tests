@@ -8,7 +8,8 @@ with scenarios
 
 test "an administrator adds, renames and removes departments" with test_tabs {
   play(() => {
-    tab = signed_in("admin").open_tab("/organization")
+    tab = signed_in("admin").open_tab("/")
+    tab.click("Add your departments and locations")
     expect tab.is_visible("No departments yet.")
     for name in ["Warehouse", "Sales", "SALES"] {
       tab.type("New department", name)

@@ -17,7 +17,7 @@
 
 .notice.overdue { border-top-color: var(--destructive) }
 .notice:hover { background: var(--muted) }
-.notice h2 { font-family: var(--font-reading); font-size: 1.3rem }
+.notice h2 { font-family: var(--font-reading); font-size: 1.3rem; margin: 0 }
 .notice h2 a { color: inherit; text-decoration: none }
 .notice .row { margin-top: auto }
 

@@ -1,11 +1,13 @@
 // The first screen, with what this employee owes and what they've acknowledged.
 import icons { Icon }
 import locale
+import ../../src/account
 import ../../src/board { Notice }
 import ./labels { audience_label, DueBadge, has_passed }
 import ./layout { Shell }
 
 view BoardScreen() at "/" in Shell {
+  live me = await Server.account.me()
   live mine = await Server.board.mine()
 
   <title>"Notice board"</title>
@@ -13,6 +15,7 @@ view BoardScreen() at "/" in Shell {
     <h1>"Notice board"</h1>
     if not @mine.owed.is_empty() { <p>{summary(@mine.owed)}</p> }
   </hgroup>
+  if @me.has_to_set_up { <FirstSteps/> }
   if @mine.owed.is_empty() {
     <div class="empty">
       <span class="emblem done"><Icon name={icons.check}/></span>
@@ -26,6 +29,17 @@ view BoardScreen() at "/" in Shell {
   }
   <Filed class="acknowledged" heading="Acknowledged" notices={@mine.acknowledged}/>
   <Filed class="past" heading="No longer asked of you" notices={@mine.past}/>
+}
+
+view FirstSteps() {
+  <div class="card stack">
+    <h2>"Set up your company"</h2>
+    <ol>
+      <li><a href="/organization">"Add your departments and locations"</a></li>
+      <li><a href="/people">"Invite your colleagues"</a></li>
+      <li><a href="/publishing/new">"Write the first announcement"</a></li>
+    </ol>
+  </div>
 }
 
 fn summary(owed: [Notice]) -> Text {

@@ -61,8 +61,10 @@ view Entry(revision: Revision, previous: Revision?, is_acknowledged: Bool) {
 }
 
 view Difference(was: Revision, now: Revision) {
-  <diff_view.Prose
-    before={prose_diff.from_text("{was.title}\n{was.body}")}
-    after={prose_diff.from_text("{now.title}\n{now.body}")}
-  />
+  <diff_view.Prose before={paragraphs(was)} after={paragraphs(now)}/>
+}
+
+fn paragraphs(revision: Revision) -> List<prose_diff.Paragraph> {
+  lines = revision.body.lines().filter(line => not line.is_blank())
+  prose_diff.from_text("{revision.title}\n{lines.join("\n")}")
 }

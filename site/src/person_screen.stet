@@ -73,7 +73,9 @@ view TransferForm(person: Person, all_groups: [Group]) {
 }
 
 view Moves(moves: [Move]) {
-  <ol class="list moves" aria-label="Transfers">
+  if moves.is_empty() { return }
+  <h3>"History"</h3>
+  <ol class="list moves">
     for i, move in moves key i {
       <li>
         <div>
