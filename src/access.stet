@@ -18,7 +18,7 @@ pub fn check_publisher(rank: Int) {
 
 // Someone outside an audience gets the same answer as for an id that doesn't exist.
 fn not_addressed() -> calls.CallError {
-  calls.not_found("That announcement doesn't exist, or isn't addressed to you.")
+  calls.not_found("That announcement is no longer on the board, or isn't addressed to you.")
 }
 
 // Returns how many of the announcement's versions the user may read, counting from the first.

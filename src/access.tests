@@ -102,8 +102,8 @@ fn set_up_users(name: Str) -> Customer {
     people: [user.client],
     staff: [copy firm.admin, copy publisher],
     staff_only: [
-      "/_calls/people/*", "/_calls/groups/*", "/_calls/drafts/*", "/_calls/publishing/*",
-      "/_calls/reports/*",
+      "/_calls/people/*", "/_calls/groups/*", "/_calls/archive/*", "/_calls/drafts/*",
+      "/_calls/publishing/*", "/_calls/reports/*",
     ],
     refused: [(signed_out, "/_calls/account/me"), (publisher, only_for_admins)],
     leavers: [(leaver.client, firm.admin.new_call(Server.people.set_has_left(leaver.id, true)))],

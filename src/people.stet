@@ -99,11 +99,11 @@ export mutation transfer(
   id: Text,
   change: Edit<Placement?>,
 ) -> Placement? {
-  // They then owe every announcement that reaches their new placement, unless they had already
-  // acknowledged it as it stands, and they owe no other.
+  // They then owe everything on the board that reaches their new placement, unless they had already
+  // acknowledged it as it stands, and they owe nothing else.
   claim if succeeds and db.employees.row(id)?.has_left == false {
     result is some(placed) and every notice: Text {
-      if db.announcements.row(notice) is some(announcement) {
+      if db.announcements.row(notice) is some(announcement) and announcement.archived_at is none {
         db.owes(notice, id)
           == (announcement.audience.reaches(placed)
             and (old db).standing(notice, id) != :acknowledged)

@@ -50,6 +50,10 @@ export mutation revise(
 
   access.check_publisher(tx.role)
   var announcement = access.announcement(db, user, id)
+  if announcement.archived_at is not none {
+    fail calls.invalid("This announcement has been archived. Restore it before you revise it.")
+  }
+
   was = current(user, db, id)
   now = change.over(was)
   is_reworded = now.title != was.title or now.body != was.body

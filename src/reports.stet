@@ -16,6 +16,7 @@ pub data Summary {
   updated_at: Moment,
   audience: AudienceNames,
   due: time.Date?,
+  archived_at: Moment?,
   total: Tally,
 }
 
@@ -34,10 +35,11 @@ pub data Recipient {
 
 pub data Report { summary: Summary, departments: List<DepartmentTotal>, people: List<Recipient> }
 
-// The newest announcement comes first.
+// Returns what's on the board, newest first.
 export query overview(user: User, db: State) -> List<Summary> {
   access.check_publisher(user.role)
-  ids = db.announcements.all().reversed().keys()
+  var ids = db.announcements.all().reversed().keys()
+  ids.retain(id => db.announcements.get(id)?.archived_at is none)
   ids.map(id => summarize(db, user, id, access.addressees(db, user, id)))
 }
 
@@ -73,6 +75,7 @@ fn summarize(db: State, user: User, id: Str, addressees: [Addressee]) -> Summary
     updated_at: announcement.versions[version - 1].at,
     audience: groups.names_in(db, announcement.audience),
     due: announcement.due,
+    archived_at: announcement.archived_at,
     total: tally.overall(addressees),
   }
 }

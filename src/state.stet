@@ -55,8 +55,12 @@ pub data Transfer { department: Text, location: Text, at: Moment, admin_id: Text
 
 // Its people aren't saved, but worked out from `audience` each time, so a transfer has nothing to
 // update.
-pub data Announcement { audience: Audience, due: time.Date?, versions: List<Version> }
-  where versions.size > 0
+pub data Announcement {
+  audience: Audience,
+  due: time.Date?,
+  versions: List<Version>,
+  archived_at: Moment? = none,
+} where versions.size > 0
 
 pub data SavedDraft { content: Content, at: Moment }
 
@@ -81,6 +85,7 @@ pub State is store.Tables
 // Returns whether this announcement asks for this person's acknowledgment.
 pub fn State.is_asked(self, id: Str, employee_id: Str) -> Bool {
   @announcements.get(id) is some(announcement)
+    and announcement.archived_at is none
     and @employees.get(employee_id) is some(employee)
     and employee.is_in(announcement.audience)
 }

@@ -1,10 +1,12 @@
 // A publisher's list of announcements, with how far each has got.
 import fields
 import icons { Icon }
+import locale
 import time
 import extra/data_table { DataTable }
 import widgets/relative_time { RelativeTime }
 import widgets/tabs
+import ../../src/archive { Archived }
 import ../../src/drafts { Preview }
 import ../../src/reports { Summary }
 import ./labels { audience_label, DueBadge, has_passed }
@@ -37,11 +39,12 @@ fn Row.new(summary: Summary) -> Row {
   }
 }
 
-type Shelf = published | drafts
+type Shelf = published | drafts | archived
 
 view OverviewScreen(edit shelf: Shelf = :published) at "/publishing" in Shell {
   live published = await Server.reports.overview()
   live previews = await Server.drafts.mine()
+  live archived = await Server.archive.list()
   live unfinished = @published.filter(it => it.total.outstanding > 0)
 
   <title>"Publishing"</title>
@@ -69,6 +72,7 @@ view OverviewScreen(edit shelf: Shelf = :published) at "/publishing" in Shell {
       match tab {
         :published => "Published ({@published.size})"
         :drafts => "Drafts ({@previews.size})"
+        :archived => "Archived ({@archived.size})"
       }
     }
   </tabs.Tabs>
@@ -76,6 +80,7 @@ view OverviewScreen(edit shelf: Shelf = :published) at "/publishing" in Shell {
     match @shelf {
       :published => <PublishedTable published={@published}/>
       :drafts => <DraftList previews={@previews}/>
+      :archived => <ArchiveList archived={@archived}/>
     }
   </tabs.Panel>
 }
@@ -91,6 +96,20 @@ view DraftList(previews: [Preview]) {
             "{audience_label(preview.audience)} · Saved "
             <RelativeTime at={preview.saved_at} is_past={true}/>
           </small>
+        </div>
+      </li>
+    }
+  </ul>
+}
+
+view ArchiveList(archived: [Archived]) {
+  if archived.is_empty() { <p class="empty">"Nothing has been archived."</p> }
+  <ul class="list">
+    for entry in archived {
+      <li>
+        <div class="titled">
+          <a href="/publishing/{entry.id}/report">{entry.title}</a>
+          <small>"Archived on {locale.moment_date(entry.archived_at)}"</small>
         </div>
       </li>
     }

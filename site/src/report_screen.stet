@@ -4,6 +4,7 @@ import ../../src/reports
 import ./labels { audience_label, DueBadge }
 import ./layout { Shell }
 import ./progress { headcount, percent, Progress }
+import ./report_actions { ReportActions }
 import ./report_tables { DepartmentTable, PeopleTable }
 
 view ReportScreen(id: Text) at "/publishing/{id}/report" in Shell {
@@ -17,14 +18,18 @@ view ReportScreen(id: Text) at "/publishing/{id}/report" in Shell {
       <h1>{@summary.title}</h1>
       <p>
         "{audience_label(@summary.audience)} · Version {@summary.version}, {locale.moment_date(@summary.updated_at)} "
-        if @total.outstanding > 0 { <DueBadge due={@summary.due}/> }
+        if @total.outstanding > 0 and @summary.archived_at is none {
+          <DueBadge due={@summary.due}/>
+        }
       </p>
     </hgroup>
-    <div class="row">
-      <a class="button ghost" href="/announcements/{id}">"Read"</a>
-      <a class="button primary" href="/publishing/{id}/revise">"Revise"</a>
-    </div>
+    <ReportActions summary={@summary}/>
   </header>
+  if @summary.archived_at is some(at) {
+    <p class="alert">
+      "This was archived on {locale.moment_date(at)}, so nobody owes it. Here's how it would stand if it were restored."
+    </p>
+  }
   <dl class="stats">
     <div><dt>"Audience"</dt><dd>"{headcount(@total)}"</dd></div>
     <div><dt>"Acknowledged"</dt><dd>"{@total.acknowledged}"</dd></div>

@@ -1,0 +1,42 @@
+// Taking an announcement off the board, and putting it back. Its acknowledgments stay either way.
+import calls { Seen }
+import server/backend { Tx, User }
+import ./access
+import ./state { Announcement, State }
+
+// What a publisher's decision to archive or restore depends on.
+pub data Filing { key id: Text, version: Int, archived_at: Moment? }
+
+pub data Archived { key id: Text, title: Text, archived_at: Moment }
+
+pub fn Filing.new(id: Str, saved: Announcement) -> Filing {
+  Filing { id, version: saved.versions.size, archived_at: saved.archived_at }
+}
+
+// The last to be archived comes first.
+export query list(user: User, db: State) -> List<Archived> {
+  access.check_publisher(user.role)
+  var found = List<Archived>()
+  for (id, saved) in db.announcements.all().to_list() {
+    archived_at = saved.archived_at else continue
+    title = access.wording(db, user, id, saved.versions.size).title
+    found.push(Archived { id, title, archived_at })
+  }
+
+  found.sorted_by(it => it.archived_at).reversed()
+}
+
+export mutation set_archived(
+  user: User,
+  edit db: State,
+  edit tx: Tx,
+  seen: Seen<Filing>,
+  is_archived: Bool,
+) {
+  access.check_publisher(tx.role)
+  id = seen.value.id
+  var announcement = access.announcement(db, user, id)
+  seen.check_unchanged(Filing(id, announcement))
+  announcement.archived_at = if is_archived { tx.now } else { none }
+  db.announcements.put(id, announcement)
+}
