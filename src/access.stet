@@ -46,6 +46,16 @@ pub fn wording(db: State, user: User, id: Str, number: Int) -> Wording {
   stored.read(private_rows.read_as(id)) else fail not_addressed()
 }
 
+// Returns the title for a reminder, or none if this person doesn't owe the announcement.
+pub fn owed_title(db: State, id: Str, employee_id: Str) -> Text? {
+  claim if result is not none { db.owes(id, employee_id) }
+
+  if not db.owes(id, employee_id) { return none }
+  saved = try db.announcements.get(id)
+  stored = try db.wordings.get((id, saved.versions.size))
+  stored.read(private_rows.read_as(id))?.title
+}
+
 pub fn own_acknowledgments(db: State, user: User, id: Str) -> List<Acknowledgment> {
   db.acknowledgments.get((id, user.id)) else []
 }

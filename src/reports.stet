@@ -17,6 +17,7 @@ pub data Summary {
   audience: AudienceNames,
   due: time.Date?,
   archived_at: Moment?,
+  reminded_at: Moment?,
   total: Tally,
 }
 
@@ -76,6 +77,7 @@ fn summarize(db: State, user: User, id: Str, addressees: [Addressee]) -> Summary
     audience: groups.names_in(db, announcement.audience),
     due: announcement.due,
     archived_at: announcement.archived_at,
+    reminded_at: announcement.reminded_at,
     total: tally.overall(addressees),
   }
 }

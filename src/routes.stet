@@ -9,6 +9,7 @@ import ./drafts
 import ./groups
 import ./people
 import ./publishing
+import ./reminders
 import ./reports
 import ./reset
 import ./state { database }
@@ -29,10 +30,12 @@ pub fn add(edit router: backend.Router) {
   groups.add_routes(edit router)
   people.add_routes(edit router)
   publishing.add_routes(edit router)
+  reminders.add_routes(edit router)
   reports.add_routes(edit router)
   reset.add_routes(edit router)
   backend.add_sign_out(edit router, database)
   router.background(() => account_mail.send_links(database))
+  router.background(() => reminders.send_queued())
 }
 
 // Says who sent each request.

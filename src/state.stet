@@ -60,6 +60,7 @@ pub data Announcement {
   due: time.Date?,
   versions: List<Version>,
   archived_at: Moment? = none,
+  reminded_at: Moment? = none,
 } where versions.size > 0
 
 pub data SavedDraft { content: Content, at: Moment }

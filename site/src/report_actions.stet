@@ -1,8 +1,12 @@
 // The buttons at the top of a report.
 import calls
 import icons { Icon }
+import locale
+import widgets/dialog
 import widgets/menus { Menu, MenuItem }
+import widgets/toasts
 import ../../src/archive { Filing }
+import ../../src/reminders
 import ../../src/reports { Summary }
 
 pub view ReportActions(summary: Summary) {
@@ -22,6 +26,7 @@ pub view ReportActions(summary: Summary) {
       <button class="primary" on.click={set_archived(false)}>"Restore"</button>
     } else {
       <a class="button primary" href="/publishing/{@id}/revise">"Revise"</a>
+      if summary.total.outstanding > 0 { <RemindButton summary={summary}/> }
     }
     <a class="button" href="/announcements/{@id}">"Read"</a>
     <Menu aria-label="More" class="ghost icon">
@@ -31,4 +36,27 @@ pub view ReportActions(summary: Summary) {
       }
     </Menu>
   </div>
+}
+
+view RemindButton(summary: Summary) {
+  fn remind() {
+    detail = match summary.reminded_at {
+      some(at) => "The last reminder went out on {locale.date_time(at)}."
+      none => "They haven't been reminded yet."
+    }
+
+    if await dialog.confirm(
+      "Email those who still owe this?",
+      detail: detail,
+      accept: "Send reminders",
+    ) {
+      count = await Server.reminders.send(summary.id)
+      toasts.show(
+        "A reminder is on its way to {count.with_noun("person", "people")}.",
+        kind: :success,
+      )
+    }
+  }
+
+  <button on.click={await remind()}><Icon name={icons.bell}/>"Remind"</button>
 }

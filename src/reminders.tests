@@ -1,0 +1,48 @@
+import tasks
+import test_tabs
+import server/scenarios { Checkpoint, checkpoint, last_as_reply, wait }
+import ./company { Company, hired, invitation, policy }
+import ./main { play }
+import ./people
+
+with scenarios
+
+fn mails_to(name: Str, since: Checkpoint) -> Int {
+  since.outgoing_calls("MAIL {name}@example.com").size
+}
+
+test "a reminder goes only to those who owe it, and at most once a day" with test_tabs {
+  play(() => {
+    (firm, ann, _) = (Company(), hired("ann"), hired("bo"))
+    _ = firm.hire("outsider", firm.sales, firm.york)
+    firm.admin.send(Server.people.invite(invitation("invitee", firm.sales, firm.leeds)))
+    id = firm.publish(policy("Parking", locations: [firm.leeds]))
+    ann.acknowledge(id, 1)
+    wait(1m)
+
+    (tab, since) = (firm.admin.open_tab("/publishing/{id}/report"), checkpoint())
+    tab.click("Remind")
+    tab.click("Send reminders")
+    expect tab.is_visible("A reminder is on its way to 1 person.")
+    tab.close()
+    wait(23h)
+    expect ["ann", "bo", "outsider", "invitee"].map(name => mails_to(name, since)) == [0, 1, 0, 0]
+    sent = last_as_reply(since.outgoing_calls("MAIL bo@example.com"))
+    expect sent.contains("Parking") and sent.contains("https://app.example/announcements/{id}")
+    expect firm.admin.send(Server.reminders.send(id)) fails e and e.message.contains("24 hours")
+    wait(1h)
+    expect firm.admin.send(Server.reminders.send(id)) == 1
+  })
+}
+
+test "two publishers who remind at once send one mail, and an employee can't send any" {
+  play(() => {
+    (firm, ann) = (Company(), hired("ann"))
+    publishers = [hired("pat", :publisher).client, copy firm.admin]
+    (call, since) = (Server.reminders.send(firm.publish(policy("Parking"))), checkpoint())
+    expect ann.client.send(call) fails e and e.kind is :forbidden
+    _ = simulate(only: [], () => tasks.map_index(2, i => publishers[i].post_call(call)))
+    wait(1m)
+    expect mails_to("ann", since) == 1
+  })
+}
