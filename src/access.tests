@@ -103,7 +103,7 @@ fn set_up_users(name: Str) -> Customer {
     staff: [copy firm.admin, copy publisher],
     staff_only: [
       "/_calls/people/*", "/_calls/groups/*", "/_calls/archive/*", "/_calls/drafts/*",
-      "/_calls/publishing/*", "/_calls/reminders/*", "/_calls/reports/*",
+      "/_calls/publishing/*", "/_calls/reminders/*", "/_calls/reports/*", "/reports/*",
     ],
     refused: [(signed_out, "/_calls/account/me"), (publisher, only_for_admins)],
     leavers: [(leaver.client, firm.admin.new_call(Server.people.set_has_left(leaver.id, true)))],

@@ -10,6 +10,7 @@ import ./groups
 import ./people
 import ./publishing
 import ./reminders
+import ./report_sheet
 import ./reports
 import ./reset
 import ./state { database }
@@ -33,6 +34,7 @@ pub fn add(edit router: backend.Router) {
   reminders.add_routes(edit router)
   reports.add_routes(edit router)
   reset.add_routes(edit router)
+  report_sheet.add_download(edit router)
   backend.add_sign_out(edit router, database)
   router.background(() => account_mail.send_links(database))
   router.background(() => reminders.send_queued())

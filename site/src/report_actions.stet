@@ -3,7 +3,7 @@ import calls
 import icons { Icon }
 import locale
 import widgets/dialog
-import widgets/menus { Menu, MenuItem }
+import widgets/menus { Menu, MenuItem, MenuLink }
 import widgets/toasts
 import ../../src/archive { Filing }
 import ../../src/reminders
@@ -31,6 +31,7 @@ pub view ReportActions(summary: Summary) {
     <a class="button" href="/announcements/{@id}">"Read"</a>
     <Menu aria-label="More" class="ghost icon">
       view label() { <Icon name={icons.ellipsis}/> }
+      <MenuLink href="/reports/{@id}/people.csv" download>"Download as CSV"</MenuLink>
       if not @is_archived {
         <MenuItem on.click={set_archived(true)}>"Archive"</MenuItem>
       }
