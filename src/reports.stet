@@ -36,6 +36,16 @@ pub data Recipient {
 
 pub data Report { summary: Summary, departments: List<DepartmentTotal>, people: List<Recipient> }
 
+// A line of one person's record. `version` is the last that they acknowledged.
+pub data RecordLine {
+  key id: Text,
+  title: Text,
+  is_asked: Bool,
+  is_owed: Bool,
+  version: Int?,
+  acknowledged_at: Moment?,
+}
+
 // Returns what's on the board, newest first.
 export query overview(user: User, db: State) -> List<Summary> {
   access.check_publisher(user.role)
@@ -58,6 +68,26 @@ export query report(user: User, db: State, id: Text) -> Report {
     departments: department_totals(db, addressees),
     people: addressees.map(person => recipient(db, id, person)),
   }
+}
+
+// Returns what this person owes, and then all that they've acknowledged, even if they've left.
+export query record_of(user: User, db: State, employee_id: Text) -> List<RecordLine> {
+  access.check_publisher(user.role)
+  var lines = List<RecordLine>()
+  for (id, announcement) in db.announcements.all().reversed().to_list() {
+    (is_asked, last) = (db.is_asked(id, employee_id), db.last_acknowledgment(id, employee_id))
+    if not is_asked and last is none { continue }
+    lines.push(RecordLine {
+      id,
+      title: access.wording(db, user, id, announcement.versions.size).title,
+      is_asked,
+      is_owed: db.owes(id, employee_id),
+      version: last?.version,
+      acknowledged_at: last?.at,
+    })
+  }
+
+  lines.sorted_by(line => not line.is_owed)
 }
 
 // Returns how many people an announcement to this audience would reach today.

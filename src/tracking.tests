@@ -72,3 +72,22 @@ test "the overview counts what's owed, and is only overdue where someone is" wit
     expect tab.texts(css("td:nth-child(5)")) == ["0%", "100%", "Nobody", "0%"]
   })
 }
+
+test "a person's record shows what a transfer does to what they owe" with test_tabs {
+  play(() => {
+    firm = Company()
+    ann = firm.hire("ann", firm.sales, firm.leeds)
+    _ = firm.publish(policy("Forklifts", departments: [firm.warehouse]))
+    _ = firm.publish(policy("Discounts", departments: [firm.sales]))
+    ann.acknowledge(firm.publish(policy("Commission", departments: [firm.sales])), 1)
+    tab = firm.admin.open_tab("/people/{ann.id}")
+    expect tab.texts(css(".record a")) == ["Discounts", "Commission"]
+    expect tab.texts(css(".record .status")) == ["Outstanding", "Acknowledged"]
+
+    tab.type("Department", "Warehouse")
+    tab.click("Record transfer")
+    expect tab.texts(css(".record a")) == ["Forklifts", "Commission"]
+    expect tab.texts(css(".record .status")) == ["Outstanding", "No longer asked"]
+    expect tab.texts(css(".record small")) == ["Acknowledged version 1 on Mar 1, 2027"]
+  })
+}

@@ -6,12 +6,15 @@ import widgets/dialog
 import widgets/toasts
 import ../../src/groups { Group }
 import ../../src/people { Invitation, Move, Person }
+import ../../src/reports
 import ./layout { Field, Shell }
 import ./person_fields { GroupOptions, role_label, RoleOptions, status_label }
+import ./person_record { PersonRecord }
 
 view PersonScreen(id: Text) at "/people/{id}" in Shell {
   live profile = await Server.people.profile(id)
   live all_groups = await Server.groups.list()
+  live record = await Server.reports.record_of(id)
   live person = @profile.person
 
   <title>{@person.name}</title>
@@ -40,6 +43,7 @@ view PersonScreen(id: Text) at "/people/{id}" in Shell {
       }
     </section>
   </div>
+  <PersonRecord lines={@record}/>
 }
 
 view TransferForm(person: Person, all_groups: [Group]) {
