@@ -28,7 +28,7 @@
 - Nobody is placed in, and nothing is addressed to, a department or a location that doesn't exist.
 
 ## Other rules
-- People join only by invitation.
+- People join only by invitation. Inviting someone again sends a new link, and leaves their record as it is.
 - Someone who has been invited is in their audiences at once, even before they've signed in.
 - Someone who has left the company is in no audience. Nor is the first administrator, until they give themselves a department and a location.
 - Publishers owe the announcements that are addressed to them, including their own.

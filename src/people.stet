@@ -138,9 +138,8 @@ fn place(edit db: State, edit tx: Tx, id: Str, employee: Employee, placement: Pl
 
 pub data Invitation { name: UserName, email: Text, role: Role, department: Text, location: Text }
 
-// Adds a person, and mails them a link. Until they've used it, inviting them again sends a new one.
-// Checking the mail settings needs a port, which a transaction can't use. So this returns `After`,
-// and Invitation's `save` is the transaction.
+// Adds a person, and mails them a link. Checking the mail settings needs a port, which a
+// transaction can't use. So this returns `After`, and Invitation's `save` is the transaction.
 export mutation invite(_: Staff, invitation: Invitation) -> After<Invitation, ()> {
   account_mail.check_can_send()
   After(invitation)
@@ -149,12 +148,27 @@ export mutation invite(_: Staff, invitation: Invitation) -> After<Invitation, ()
 Invitation is backend.Change {
   fn save(self, staff: Staff, edit db: State, edit tx: Tx) {
     member = password_reset.invite(edit tx, @email, members.as_staff(staff), database)
+    if db.employees.has(member.id) {
+      fail calls.invalid(
+        "They've already been invited. Open their record to invite them again.",
+        field: "email",
+      )
+    }
+
     members.set_role(edit tx, member.id, @role.rank(), members.as_staff(staff), database)
-    var employee = db.employees.get(member.id) else Employee { name: @name }
-    employee.name = @name
     placement = Placement { department: @department, location: @location }
-    place(edit db, edit tx, member.id, employee, placement)
+    place(edit db, edit tx, member.id, Employee { name: @name }, placement)
   }
+}
+
+// Mails a new link to someone who hasn't used theirs, and leaves their record as it is.
+export mutation invite_again(staff: Staff, edit _db: State, edit tx: Tx, id: Text) {
+  member = tx.members.get(id) else fail nobody()
+  if not member.invited {
+    fail calls.invalid("They've already accepted their invitation.")
+  }
+
+  _ = password_reset.invite(edit tx, member.name, members.as_staff(staff), database)
 }
 
 // Removes someone who hasn't accepted, which ends their link and frees their address.

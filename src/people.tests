@@ -65,6 +65,18 @@ test "an invitation can be sent again, or withdrawn" with test_tabs {
   })
 }
 
+test "inviting someone again doesn't change their placement or their role" {
+  play(() => {
+    firm = Company()
+    firm.admin.send(Server.people.invite(invitation("ann", firm.sales, firm.york, :publisher)))
+    second = Server.people.invite(invitation("ann", firm.sales, firm.leeds))
+    expect firm.admin.send(second) fails e and e.message.contains("already been invited")
+    firm.admin.send(Server.people.invite_again(firm.id_of("ann")))
+    ann = firm.admin.send(Server.people.profile(firm.id_of("ann"))).person
+    expect ann.location == "York" and ann.role == :publisher
+  })
+}
+
 test "a transfer from a screen that's out of date doesn't undo a newer one" {
   play(() => {
     firm = Company()

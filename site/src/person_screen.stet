@@ -5,7 +5,7 @@ import router
 import widgets/dialog
 import widgets/toasts
 import ../../src/groups { Group }
-import ../../src/people { Invitation, Move, Person }
+import ../../src/people { Move, Person }
 import ../../src/reports
 import ./layout { Field, Shell }
 import ./person_fields { GroupOptions, role_label, RoleOptions, status_label }
@@ -130,16 +130,7 @@ view RoleForm(person: Person) {
 
 view InvitationButtons(person: Person) {
   fn invite_again() {
-    Person { name, email, role, .. } = person
-    placement = person.placement else return
-    await Server.people.invite(Invitation {
-      name,
-      email,
-      role,
-      department: placement.department,
-      location: placement.location,
-    })
-
+    await Server.people.invite_again(person.id)
     toasts.show("The invitation is on its way.", kind: :success)
   }
 
