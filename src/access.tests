@@ -8,6 +8,7 @@ import ./people
 import ./publishing
 import ./board
 import ./drafts
+import ./reminders
 
 // This fails if an employee can see or change what's another's, or use what's only for publishers
 // or administrators. It finds each export by itself.
@@ -16,8 +17,8 @@ test "each route keeps users apart" with scenarios {
   access_test.run(play_in_company, set_up_users, [:shared("/_calls/reset/*")])
 }
 
-// This plays a scene twice, changing only a secret, and fails if any route then sends an outsider
-// something different.
+// Each of the tests below plays a scene twice, changing only a secret, and fails if any route then
+// sends an outsider something different.
 test "only an administrator can tell what someone's email address is" with scenarios {
   set_time_limit(5m)
   two_worlds.run(play, worlds => {
@@ -35,7 +36,6 @@ test "only an administrator can tell what someone's email address is" with scena
   })
 }
 
-// List what a lower role may use after `except`, so that a route that's added later is refused too.
 test "nobody outside an audience can tell what it was sent, even if they were once in it"
     with scenarios {
   set_time_limit(5m)
@@ -46,12 +46,15 @@ test "nobody outside an audience can tell what it was sent, even if they were on
     id = firm.publish(was)
     ann.acknowledge(id, 1)
     firm.transfer(ann, firm.sales, firm.york)
+    outsiders = [copy ann.client, copy bo.client, anonymous()]
     change = calls.Edit.of(was, policy("Closure", locations: [firm.leeds]))
     _ = worlds.secretly(
       owner: firm.admin,
-      outsiders: [ann.client, bo.client, anonymous()],
+      outsiders: outsiders,
       () => firm.admin.post_call(Server.publishing.revise(id, change, :substantial, "Closing")),
     )
+
+    for outsider in outsiders { _ = outsider.post_call(Server.reminders.send(id)) }
   })
 }
 
@@ -87,6 +90,7 @@ fn play_in_company(scene: fn()) {
   })
 }
 
+// List what a lower role may use after `except`, so that a route that's added later is refused too.
 const only_for_admins = "/_calls/people/* /_calls/groups/* except /_calls/groups/list"
 
 // This is called for each of two employees, on one server. Each has a department of their own.

@@ -9,7 +9,11 @@ pub data Audience { departments: List<Text> = [], locations: List<Text> = [] }
 pub fn Audience.reaches(self, placement: Placement) -> Bool {
   // Nobody who works where it was aimed is missed, and it never strays to another department or
   // location.
-  claim if @departments.has(placement.department) and @locations.has(placement.location) { result }
+  claim if (@departments.size == 0 or @departments.has(placement.department))
+      and (@locations.size == 0 or @locations.has(placement.location)) {
+    result
+  }
+
   claim if @departments.size > 0 and not @departments.has(placement.department) { not result }
   claim if @locations.size > 0 and not @locations.has(placement.location) { not result }
 

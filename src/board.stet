@@ -126,6 +126,14 @@ fn revision(db: State, user: User, id: Str, number: Int) -> Revision {
 export mutation acknowledge(user: User, edit db: State, edit tx: Tx, id: Text, version: Int) {
   claim if succeeds { not db.owes(id, tx.user_id) }
 
+  // Someone who is asked is never refused if only minor revisions have followed their version.
+  claim if user.id == tx.user_id
+      and (old db).is_asked(id, user.id)
+      and (old db).announcements.row(id) is some(saved)
+      and versions.satisfies(saved.versions, version) {
+    succeeds
+  }
+
   // A screen that was left open through a substantial revision is always refused.
   claim if succeeds and db.announcements.row(id) is some(saved) {
     every later in version..saved.versions.size { saved.versions[later].kind != :substantial }

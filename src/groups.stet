@@ -13,7 +13,7 @@ pub data AudienceNames { departments: List<Text>, locations: List<Text> }
 
 fn shown(id: Str, saved: state.Group) -> Group { Group { id, kind: saved.kind, name: saved.name } }
 
-pub fn name_of(db: State, id: Str) -> Text { db.groups.get(id)?.name else "" }
+pub fn name_of(db: State, id: Str) -> Text { db.groups.get(id)?.name else "(removed)" }
 
 pub fn names_in(db: State, addressed: Audience) -> AudienceNames {
   AudienceNames {

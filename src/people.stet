@@ -75,8 +75,8 @@ fn shown(db: State, staff: Staff, member: Member) -> Person? {
     email: member.name,
     role: roles.with_rank(member.role),
     placement: employee.placement,
-    department: groups.name_of(db, employee.placement?.department else ""),
-    location: groups.name_of(db, employee.placement?.location else ""),
+    department: employee.placement.map(it => groups.name_of(db, it.department)) else "",
+    location: employee.placement.map(it => groups.name_of(db, it.location)) else "",
     is_invited: member.invited,
     has_left: employee.has_left,
     is_me: member.id == staff.id,

@@ -48,6 +48,19 @@ test "an audience has to exist, and its groups then can't be removed" {
   })
 }
 
+test "a draft whose location has been removed isn't published, to everyone or to nobody" {
+  play(() => {
+    firm = Company()
+    id = firm.admin.send(Server.drafts.add(policy("Parking", locations: [firm.york])))
+    york = Seen.of(groups.Group { id: firm.york, kind: :location, name: "York" })
+    firm.admin.send(Server.groups.remove(york))
+    preview = firm.admin.send(Server.drafts.preview(id))
+    expect preview.audience.locations == ["(removed)"]
+    expect firm.admin.send(Server.drafts.publish(Seen.of(preview.draft))) fails e
+      and e.message.contains("no longer exists")
+  })
+}
+
 test "a due date is refused once that day has ended everywhere" {
   play(() => {
     firm = Company()
