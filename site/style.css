@@ -13,7 +13,8 @@ h1 { font-family: var(--font-reading); font-size: 1.9rem; overflow-wrap: anywher
 .alone { padding-block-start: 12vh }
 .short { max-width: 28rem }
 .one-field > button { align-self: end; min-width: 6.5rem }
-main > hgroup { margin-block-end: 0.5rem }
+main > hgroup { margin-block-end: 1.25rem }
+.moves > h3 { margin-block: 0.75rem 0 }
 .person { display: flex; align-items: center; gap: 0.75rem }
 
 /* A name or a title, with a line of detail under it. */

@@ -12,7 +12,10 @@ pub view PersonRecord(lines: [RecordLine]) {
           <div class="titled">
             <a href="/publishing/{line.id}/report">{line.title}</a>
             if line.version is some(version) and line.acknowledged_at is some(at) {
-              <small>"Acknowledged version {version} on {locale.moment_date(at)}"</small>
+              <small>
+                "Acknowledged version {version} on {locale.moment_date(at)}"
+                if line.is_owed { " (superseded)" }
+              </small>
             }
           </div>
           if line.is_owed {

@@ -78,17 +78,19 @@ view TransferForm(person: Person, all_groups: [Group]) {
 
 view Moves(moves: [Move]) {
   if moves.is_empty() { return }
-  <h3>"History"</h3>
-  <ol class="list moves">
-    for i, move in moves key i {
-      <li>
-        <div>
-          <strong>"{move.department}, {move.location}"</strong>
-          <small>"Recorded on {locale.moment_date(move.at)} by {move.recorded_by}"</small>
-        </div>
-      </li>
-    }
-  </ol>
+  <div class="moves">
+    <h3>"History"</h3>
+    <ol class="list">
+      for i, move in moves key i {
+        <li>
+          <div>
+            <strong>"{move.department}, {move.location}"</strong>
+            <small>"Recorded on {locale.moment_date(move.at)} by {move.recorded_by}"</small>
+          </div>
+        </li>
+      }
+    </ol>
+  </div>
 }
 
 view NameForm(person: Person) {
