@@ -31,6 +31,7 @@
 - People join only by invitation. Inviting someone again sends a new link, and leaves their record as it is.
 - Someone who has been invited is in their audiences at once, even before they've signed in.
 - Someone who has left the company is in no audience. Nor is the first administrator, until they give themselves a department and a location.
+- Someone in an audience can read all of the announcement's versions, including those from before they were in it.
 - Publishers owe the announcements that are addressed to them, including their own.
 - Two departments can't share a name, whatever its capitals, and nor can two locations. Renaming one changes no audience.
 - A department or a location can't be removed while anyone's record or any published announcement names it.
@@ -38,5 +39,6 @@
 - Changing only the audience or the due date makes no new version, and leaves acknowledgments as they are.
 - A due date is optional. It can't be set to a day that has ended everywhere, and a substantial revision can't keep such a day.
 - An announcement is overdue from the day after its due date, by the reader's own calendar. It can still be acknowledged.
-- Nobody owes an archived announcement, and it can't be acknowledged or revised until it's restored.
+- Nobody owes an archived announcement, and it can't be acknowledged or revised until it's restored. Its report shows how it would stand if it were.
+- A percentage is rounded down, so 100% means everyone.
 - A reminder goes by email to those who have accepted their invitation and still owe the announcement when it's sent. Each announcement gets at most one round of reminders in 24 hours.
