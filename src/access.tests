@@ -1,4 +1,5 @@
 import server/access_test { Customer }
+import server/request_search
 import server/scenarios { anonymous }
 import server/two_worlds
 import ./main { play }
@@ -112,4 +113,9 @@ fn set_up_users(name: Str) -> Customer {
     refused: [(signed_out, "/_calls/account/me"), (publisher, only_for_admins)],
     leavers: [(leaver.client, firm.admin.new_call(Server.people.set_has_left(leaver.id, true)))],
   }
+}
+
+test "no request breaks a rule or panics" (seed: request_search.Seed) with scenarios {
+  set_time_limit(10m)
+  request_search.run(play_in_company, seed, set_up_users)
 }

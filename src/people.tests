@@ -31,6 +31,7 @@ test "an administrator invites a publisher, demotes them, and records their depa
     expect ann.send(Server.groups.list()) fails e and e.kind is :forbidden
     office.click("Record their departure")
     office.click("Yes, they've left")
+    expect office.is_visible("ann@example.com · Employee · Left")
     expect ann.send(Server.account.me()) fails e and e.kind is :signed_out
   })
 }

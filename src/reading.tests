@@ -66,6 +66,19 @@ test "a substantial revision takes the button from an open screen, until it has 
   })
 }
 
+test "a minor revision leaves the button, which acknowledges the version that's shown"
+    with test_tabs {
+  play(() => {
+    firm = Company()
+    id = firm.publish(policy("Parking"))
+    tab = hired("ann").open_tab("/announcements/{id}")
+    firm.revise(id, :minor, "Park in the North Lot.")
+    expect becomes_true(15s, () => tab.is_visible("Version 2 · Admin · Mar 1, 2027"))
+    tab.click("Acknowledge")
+    expect tab.is_visible("You acknowledged version 2 on Mar 1, 2027.")
+  })
+}
+
 test "a press that a revision overtakes counts only if the revision is minor" with test_tabs {
   play(() => {
     (firm, ann) = (Company(), hired("ann"))
@@ -96,6 +109,9 @@ test "someone who is asked again sees what has changed since they acknowledged" 
       and tab.texts(css(".changes ins")) == ["south"]
     expect tab.texts(css(".history .badge"))
       == ["Minor", "Substantial", "Published", "You acknowledged this"]
+    expect tab.texts(css(".changes > ul > li")) == ["The lot has moved.", "The lot has moved."]
+    tab.click(css(".history details:first-of-type summary"))
+    expect tab.texts(css("details[open] del")) == ["suoth"]
 
     firm.transfer(ann, firm.sales, firm.york)
     tab.visit("/")

@@ -79,7 +79,8 @@ test "a person's record shows what a transfer does to what they owe" with test_t
     ann = firm.hire("ann", firm.sales, firm.leeds)
     _ = firm.publish(policy("Forklifts", departments: [firm.warehouse]))
     _ = firm.publish(policy("Discounts", departments: [firm.sales]))
-    ann.acknowledge(firm.publish(policy("Commission", departments: [firm.sales])), 1)
+    commission = firm.publish(policy("Commission", departments: [firm.sales]))
+    ann.acknowledge(commission, 1)
     tab = firm.admin.open_tab("/people/{ann.id}")
     expect tab.texts(css(".record a")) == ["Discounts", "Commission"]
     expect tab.texts(css(".record .status")) == ["Outstanding", "Acknowledged"]
@@ -89,5 +90,11 @@ test "a person's record shows what a transfer does to what they owe" with test_t
     expect tab.texts(css(".record a")) == ["Forklifts", "Commission"]
     expect tab.texts(css(".record .status")) == ["Outstanding", "No longer asked"]
     expect tab.texts(css(".record small")) == ["Acknowledged version 1 on Mar 1, 2027"]
+
+    firm.revise(commission, :substantial, "The rate has changed.")
+    tab.type("Department", "Sales")
+    tab.click("Record transfer")
+    expect tab.texts(css(".record .status")) == ["Outstanding", "Outstanding"]
+    expect tab.is_visible("Acknowledged version 1 on Mar 1, 2027 (superseded)")
   })
 }
