@@ -124,7 +124,18 @@ fn revision(db: State, user: User, id: Str, number: Int) -> Revision {
 // `version` is the one on the user's screen. It isn't a `Seen`, since that would be refused after
 // any revision, and this has to be accepted after a minor one.
 export mutation acknowledge(user: User, edit db: State, edit tx: Tx, id: Text, version: Int) {
-  claim if succeeds { not db.owes(id, tx.user_id) }
+  claim if succeeds { db.is_asked(id, tx.user_id) and not db.owes(id, tx.user_id) }
+
+  // What's saved is the version that was sent, and the time. A second press saves nothing.
+  claim if succeeds and (old db).owes(id, tx.user_id) {
+    db.last_acknowledgment(id, tx.user_id) == Acknowledgment { version, at: tx.now }
+  } else {
+    identical(db, old db)
+  }
+
+  // It settles no other announcement, and changes nothing else.
+  claim db.acknowledgments.differs_only_at(old db.acknowledgments, (id, tx.user_id))
+  claim identical(db, State { ..old db, acknowledgments: db.acknowledgments })
 
   // Someone who is asked is never refused if only minor revisions have followed their version.
   claim if user.id == tx.user_id

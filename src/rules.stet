@@ -65,6 +65,14 @@ pub State is saved_state.Stored {
     kept_acknowledgments = tx.keeps_rule("an acknowledgment never changes", only_added)
     proved require kept_acknowledgments
 
+    // One at a time, so that none slips in behind the last, which is what the rules above test.
+    are_dated = acknowledgments.all_changes(before.acknowledgments, (_, was, now) => {
+      now is some(given) and given.size == (was?.size else 0) + 1 and given.last()?.at == tx.now
+    })
+
+    kept_dates = tx.keeps_rule("acknowledgments are added one at a time, dated now", are_dated)
+    proved require kept_dates
+
     only_own_drafts = drafts.all_changes(before.drafts, (key, _, _) => key.0 == tx.user_id)
     kept_drafts = tx.keeps_rule("only its author changes a draft", only_own_drafts)
     proved require kept_drafts

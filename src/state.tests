@@ -110,6 +110,12 @@ test "an acknowledgment never changes" {
   expect not may_record("ann", "ann", [3])
 }
 
+test "acknowledgments are added one at a time, dated now" {
+  expect not may_record("bo", "bo", [1, 3])
+  misdated = [Acknowledgment { version: 3, at: Moment.epoch() + each(-1s, 1s) }]
+  expect not is_allowed("bo", :employee, db => db.acknowledgments.put(("parking", "bo"), misdated))
+}
+
 test "only its author changes a draft" {
   written = Content { title: "Lunch", body: "At noon." }
   draft = Private("pat", SavedDraft { content: written, at: Moment.epoch() })
