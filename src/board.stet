@@ -2,8 +2,10 @@
 import calls
 import time
 import server/backend { Tx, User }
+import server/private_rows { Private }
 import ./access
 import ./account
+import ./content { Wording }
 import ./groups { AudienceNames }
 import ./state { State }
 import ./versions { Acknowledgment, Kind, Standing }
@@ -49,8 +51,30 @@ const excerpt_bytes = 400
 
 // What's owed comes in the order that it's due, and everything else newest first.
 export query mine(user: User, db: State) -> Board {
+  // Each list has all the announcements that belong in it, and no others.
+  claim every id: Text {
+    if succeeds {
+      lists(result.owed, id) == db.owes(id, user.id)
+        and lists(result.acknowledged, id) == is_settled(db, id, user.id)
+        and lists(result.past, id) == is_past(db, id, user.id)
+    }
+  }
+
+  // Nothing is owed twice, and the count beside the board's link agrees.
+  claim if succeeds { result.owed.size == number_owed(db, user.id) }
+
   var board = Board {}
-  for id in db.announcements.all().reversed().keys() {
+  ids = db.announcements.all().keys().reversed()
+  prove every id: Text { ids.has(id) == db.announcements.has(id) }
+  for at, id in ids {
+    invariant board.owed.size == ids[..at].count(it => db.owes(it, user.id))
+    invariant every other: Text {
+      is_seen = ids[..at].has(other)
+      lists(board.owed, other) == (is_seen and db.owes(other, user.id))
+        and lists(board.acknowledged, other) == (is_seen and is_settled(db, other, user.id))
+        and lists(board.past, other) == (is_seen and is_past(db, other, user.id))
+    }
+
     notice = notice_of(db, user, id) else continue
     match notice.duty?.standing {
       none => board.past.push(notice)
@@ -59,8 +83,25 @@ export query mine(user: User, db: State) -> Board {
     }
   }
 
+  prove ids.count(it => db.owes(it, user.id)) == number_owed(db, user.id)
   board.owed.sort_with((a, b) => is_due_sooner(a.duty?.due, b.duty?.due))
   board
+}
+
+spec fn lists(notices: [Notice], id: Text) -> Bool { notices.any(notice => notice.id == id) }
+
+spec fn is_settled(db: State, id: Text, employee_id: Text) -> Bool {
+  db.is_asked(id, employee_id) and db.standing(id, employee_id) == :acknowledged
+}
+
+spec fn is_past(db: State, id: Text, employee_id: Text) -> Bool {
+  db.announcements.has(id)
+    and not db.is_asked(id, employee_id)
+    and db.last_acknowledgment(id, employee_id) is not none
+}
+
+spec fn number_owed(db: State, employee_id: Text) -> Int {
+  db.announcements.entries().count(entry => db.owes(entry.0, employee_id))
 }
 
 fn is_due_sooner(first: time.Date?, second: time.Date?) -> Bool {
@@ -70,10 +111,23 @@ fn is_due_sooner(first: time.Date?, second: time.Date?) -> Bool {
 }
 
 export query owed_count(user: User, db: State) -> Int {
+  claim succeeds and result == number_owed(db, user.id)
+
   db.announcements.all().keys().count(id => db.owes(id, user.id))
 }
 
 fn notice_of(db: State, user: User, id: Str) -> Notice? {
+  claim if succeeds and result is some(notice) { notice.id == id }
+  claim if succeeds {
+    (result is none)
+      == (not db.is_asked(id, user.id) and db.last_acknowledgment(id, user.id) is none)
+  }
+
+  claim if succeeds {
+    result?.duty?.standing
+      == if db.is_asked(id, user.id) { some(db.standing(id, user.id)) } else { none }
+  }
+
   duty = duty_of(db, user, id)
   acknowledged_at = access.own_acknowledgments(db, user, id).last()?.at
   if duty is none and acknowledged_at is none { return none }
@@ -93,6 +147,17 @@ fn duty_of(db: State, user: User, id: Str) -> Duty? {
 }
 
 export query reading(user: User, db: State, id: Text) -> Reading {
+  // The words are those of the version that it names, which is the newest for anyone who is asked.
+  claim if succeeds {
+    Revision { number, title, body, note, .. } = result.current
+    db.wordings.row((id, number)) == Private(id, Wording { title, body, note })
+      and if db.is_asked(id, user.id) { db.announcements.row(id)?.versions.size == number }
+  }
+
+  claim if succeeds {
+    (result.duty is some(duty) and duty.standing != :acknowledged) == db.owes(id, user.id)
+  }
+
   newest = access.readable_versions(db, user, id)
   var earlier = List<Revision>()
   for number in 1..newest { earlier.push(revision(db, user, id, number)) }

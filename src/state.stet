@@ -102,6 +102,22 @@ pub fn State.standing(self, id: Str, employee_id: Str) -> Standing {
 }
 
 pub fn State.owes(self, id: Str, employee_id: Str) -> Bool {
+  // Most other claims lean on this function, so here it's spelled out with none of our helpers.
+  claim result
+    == (@announcements.row(id) is some(saved)
+      and saved.archived_at is none
+      and @employees.row(employee_id)
+        is some(Employee { placement: some(placed), has_left: false, .. })
+      and (saved.audience.departments.size == 0
+        or saved.audience.departments.has(placed.department))
+      and (saved.audience.locations.size == 0 or saved.audience.locations.has(placed.location))
+      and if @acknowledgments.row((id, employee_id))?.last() is some(given)
+          and 1 <= given.version <= saved.versions.size {
+            any later in given.version..saved.versions.size {
+              saved.versions[later].kind == :substantial
+            }
+          })
+
   @is_asked(id, employee_id) and @standing(id, employee_id) != :acknowledged
 }
 
