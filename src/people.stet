@@ -99,6 +99,20 @@ export mutation transfer(
   id: Text,
   change: Edit<Placement?>,
 ) -> Placement? {
+  // It's accepted just when the form is up to date and names a department and a location that
+  // exist.
+  spec was = (old db).employees.row(id)
+  spec wanted = change.over(was?.placement) catch _ { none }
+  claim succeeds == (was is not none and wanted is some(placed) and (old db).has_placement(placed))
+
+  // The placement that's saved is the one that was asked for, and nobody else moves.
+  claim if succeeds and was is some(employee) {
+    result == wanted and db.employees.row(id) == Employee { ..employee, placement: wanted }
+  }
+
+  claim db.employees.differs_only_at(old db.employees, id)
+  claim identical(db, State { ..old db, employees: db.employees, transfers: db.transfers })
+
   // They then owe everything on the board that reaches their new placement, unless they had already
   // acknowledged it as it stands, and they owe nothing else.
   claim if succeeds and db.employees.row(id)?.has_left == false {
@@ -193,6 +207,14 @@ export mutation set_role(
 
 // Someone who has left is signed out, and is in no audience. Their acknowledgments stay.
 export mutation set_has_left(staff: Staff, edit db: State, edit tx: Tx, id: Text, has_left: Bool) {
+  claim if succeeds and (old db).employees.row(id) is some(was) {
+    db.employees.row(id) == Employee { ..was, has_left }
+  }
+
+  claim if succeeds and has_left {
+    every notice: Text { not db.owes(notice, id) }
+  }
+
   employee = db.employees.get(id) else fail nobody()
   db.employees.put(id, Employee { ..employee, has_left })
   if has_left {

@@ -124,6 +124,10 @@ pub fn State.owes(self, id: Str, employee_id: Str) -> Bool {
 fn State.has_group(self, kind: GroupKind, id: Str) -> Bool { @groups.get(id)?.kind == kind }
 
 pub fn State.has_placement(self, placement: Placement) -> Bool {
+  claim result
+    == (@groups.row(placement.department)?.kind == :department
+      and @groups.row(placement.location)?.kind == :location)
+
   @has_group(:department, placement.department) and @has_group(:location, placement.location)
 }
 
