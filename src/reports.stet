@@ -5,7 +5,7 @@ import server/backend { User }
 import ./access
 import ./audience { Audience }
 import ./groups { AudienceNames }
-import ./state { State }
+import ./state { Employee, State }
 import ./tally { Addressee, Tally }
 import ./versions { Standing }
 
@@ -62,6 +62,28 @@ export query report(user: User, db: State, id: Text) -> Report {
     total.acknowledged + total.outstanding == headcount and result.people.size == headcount
   }
 
+  // It names just the people who are in the audience, and tells the truth about each.
+  claim if succeeds and db.announcements.row(id) is some(saved) {
+    in_audience = db.employees.entries().filter(entry => entry.1.is_in(saved.audience))
+    result.people.map(it => it.id) == in_audience.map(entry => entry.0)
+  }
+
+  claim if succeeds {
+    every person in result.people { person.is_true(db, id) }
+  }
+
+  claim if succeeds { result.summary.id == id and result.summary.is_true(db) }
+
+  // The departments add up to the overall figures.
+  claim if succeeds {
+    result.departments.sum(it => it.total.acknowledged) == result.summary.total.acknowledged
+      and result.departments.sum(it => it.total.outstanding) == result.summary.total.outstanding
+  }
+
+  claim if succeeds and db.announcements.row(id) is some(saved) {
+    are_true_totals(result.departments, db, tally.in_audience(db, id, saved.audience))
+  }
+
   addressees = access.addressees(db, user, id)
   Report {
     summary: summarize(db, user, id, addressees),
@@ -113,12 +135,20 @@ fn summarize(db: State, user: User, id: Str, addressees: [Addressee]) -> Summary
 }
 
 fn department_totals(db: State, addressees: [Addressee]) -> List<DepartmentTotal> {
-  var totals = List<DepartmentTotal>()
-  for id, total in tally.by_department(addressees) {
-    totals.push(DepartmentTotal { name: groups.name_of(db, id), total })
-  }
+  claim result.sum(it => it.total.acknowledged)
+    == addressees.count(it => it.standing == :acknowledged)
+  claim result.sum(it => it.total.outstanding)
+    == addressees.count(it => it.standing != :acknowledged)
+  claim are_true_totals(result, db, addressees)
 
+  counted = tally.by_department(addressees)
+  var totals = counted.map((id, total) => DepartmentTotal { name: groups.name_of(db, id), total })
+  prove totals.sum(it => it.total.acknowledged) == counted.values().sum(it => it.acknowledged)
+  prove totals.sum(it => it.total.outstanding) == counted.values().sum(it => it.outstanding)
+  prove are_true_totals(totals, db, addressees)
+  spec unsorted = totals
   text_order.sort_by(edit totals, department => department.name)
+  prove is_permutation(totals, unsorted)
   totals
 }
 
@@ -134,4 +164,36 @@ fn recipient(db: State, id: Str, person: Addressee) -> Recipient {
     version: last?.version,
     acknowledged_at: last?.at,
   }
+}
+
+// ## What the claims above mean by true
+
+spec fn Summary.is_true(self, db: State) -> Bool {
+  db.announcements.row(@id) is some(saved)
+    and @total.counts(tally.in_audience(db, @id, saved.audience))
+}
+
+spec fn Recipient.is_true(self, db: State, id: Text) -> Bool {
+  last = db.last_acknowledgment(id, @id)
+  db.employees.row(@id) is some(Employee { name, placement: some(placed), .. })
+    and @name == name
+    and @department == groups.name_of(db, placed.department)
+    and @location == groups.name_of(db, placed.location)
+    and @standing == db.standing(id, @id)
+    and @version == last?.version
+    and @acknowledged_at == last?.at
+}
+
+// Each row counts the people in the department that it names, and everyone's department has a row.
+spec fn are_true_totals(rows: [DepartmentTotal], db: State, people: [Addressee]) -> Bool {
+  (every row in rows {
+    any department: Text { row.is_for(db, department, people) }
+  })
+    and every person in people {
+      any row in rows { row.is_for(db, person.department, people) }
+    }
+}
+
+spec fn DepartmentTotal.is_for(self, db: State, department: Text, people: [Addressee]) -> Bool {
+  @name == groups.name_of(db, department) and @total.counts_in(department, people)
 }

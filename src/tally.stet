@@ -1,6 +1,6 @@
 // Works out an announcement's current audience, and counts who has acknowledged it.
 import ./audience { Audience }
-import ./state { State }
+import ./state { Employee, State }
 import ./versions { Standing }
 
 // One person in an audience.
@@ -8,12 +8,41 @@ pub data Addressee { id: Text, department: Text, standing: Standing }
 
 pub data Tally { acknowledged: Int = 0, outstanding: Int = 0 }
 
+// Whether this is the true count of these people.
+pub spec fn Tally.counts(self, people: [Addressee]) -> Bool {
+  @acknowledged == people.count(it => it.standing == :acknowledged)
+    and @outstanding == people.count(it => it.standing != :acknowledged)
+}
+
+pub spec fn Tally.counts_in(self, department: Text, people: [Addressee]) -> Bool {
+  @acknowledged == people.count(it => it.department == department and it.standing == :acknowledged)
+    and @outstanding
+      == people.count(it => it.department == department and it.standing != :acknowledged)
+}
+
+// Everyone who is in this audience now, by the saved rows.
+pub spec fn in_audience(db: State, id: Text, addressed: Audience) -> [Addressee] {
+  db.employees.entries()
+    .filter(entry => entry.1.is_in(addressed))
+    .map(entry => as_addressee(db, id, entry.0, entry.1))
+}
+
+spec fn as_addressee(db: State, id: Text, employee_id: Text, employee: Employee) -> Addressee {
+  department = employee.placement?.department else ""
+  Addressee { id: employee_id, department, standing: db.standing(id, employee_id) }
+}
+
 pub fn addressees(db: State, id: Str, addressed: Audience) -> List<Addressee> {
   claim result.size == db.employees.entries().count(entry => entry.1.is_in(addressed))
   claim every person in result { person.standing == db.standing(id, person.id) }
+  claim result == in_audience(db, id, addressed)
 
   var found = List<Addressee>()
-  for (employee_id, employee) in db.employees.all().to_list() {
+  for at, (employee_id, employee) in db.employees.all().to_list() {
+    invariant found == db.employees.entries()[..at]
+      .filter(entry => entry.1.is_in(addressed))
+      .map(entry => as_addressee(db, id, entry.0, entry.1))
+
     if employee.is_in(addressed) and employee.placement is some(placement) {
       standing = db.standing(id, employee_id)
       found.push(Addressee { id: employee_id, department: placement.department, standing })
@@ -24,7 +53,7 @@ pub fn addressees(db: State, id: Str, addressed: Audience) -> List<Addressee> {
 }
 
 pub fn overall(people: [Addressee]) -> Tally {
-  claim result.acknowledged == people.count(person => person.standing == :acknowledged)
+  claim result.counts(people)
   claim result.acknowledged + result.outstanding == people.size
 
   var total = Tally {}
@@ -38,9 +67,17 @@ pub fn by_department(people: [Addressee]) -> Map<Text, Tally> {
     counted.acknowledged + counted.outstanding == people.count(it => it.department == department)
   }
 
+  claim every department: Text {
+    (result.get(department) else Tally {}).counts_in(department, people)
+  }
+
+  claim every person in people { result.has(person.department) }
+
   // The departments add up to the overall figures.
   claim result.values().sum(it => it.acknowledged)
     == people.count(it => it.standing == :acknowledged)
+  claim result.values().sum(it => it.outstanding)
+    == people.count(it => it.standing != :acknowledged)
   claim result.values().sum(it => it.acknowledged + it.outstanding) == people.size
 
   var totals = Map<Text, Tally>()
