@@ -62,6 +62,12 @@ pub fn own_acknowledgments(db: State, user: User, id: Str) -> List<Acknowledgmen
 
 // Only publishers see where other people stand.
 pub fn addressees(db: State, user: User, id: Str) -> List<Addressee> {
+  claim if succeeds {
+    user.role >= Role.publisher.rank()
+      and db.announcements.row(id) is some(saved)
+      and result == tally.in_audience(db, id, saved.audience)
+  }
+
   check_publisher(user.role)
   tally.addressees(db, id, announcement(db, user, id).audience)
 }

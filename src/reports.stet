@@ -5,6 +5,7 @@ import server/backend { User }
 import ./access
 import ./audience { Audience }
 import ./groups { AudienceNames }
+import ./roles { Role }
 import ./state { Employee, State }
 import ./tally { Addressee, Tally }
 import ./versions { Standing }
@@ -48,10 +49,30 @@ pub data RecordLine {
 
 // Returns what's on the board, newest first.
 export query overview(user: User, db: State) -> List<Summary> {
+  // It lists all that hasn't been archived, once each, and with its true totals.
+  claim if succeeds {
+    on_board = db.announcements.entries().filter(entry => entry.1.archived_at is none)
+    result.map(it => it.id) == on_board.map(entry => entry.0).reversed()
+  }
+
+  claim if succeeds {
+    every summary in result { summary.is_true(db) }
+  }
+
+  claim if succeeds { user.role >= Role.publisher.rank() }
+
   access.check_publisher(user.role)
-  var ids = db.announcements.all().reversed().keys()
-  ids.retain(id => db.announcements.get(id)?.archived_at is none)
-  ids.map(id => summarize(db, user, id, access.addressees(db, user, id)))
+  on_board = db.announcements.all().to_list().filter(entry => entry.1.archived_at is none)
+  ids = on_board.map(entry => entry.0).reversed()
+  var summaries = List<Summary>()
+  for at, id in ids {
+    invariant summaries.map(it => it.id) == ids[..at]
+    invariant every summary in summaries { summary.is_true(db) }
+
+    summaries.push(summarize(db, user, id, access.addressees(db, user, id)))
+  }
+
+  summaries
 }
 
 export query report(user: User, db: State, id: Text) -> Report {
@@ -84,6 +105,8 @@ export query report(user: User, db: State, id: Text) -> Report {
     are_true_totals(result.departments, db, tally.in_audience(db, id, saved.audience))
   }
 
+  claim if succeeds { user.role >= Role.publisher.rank() }
+
   addressees = access.addressees(db, user, id)
   Report {
     summary: summarize(db, user, id, addressees),
@@ -94,6 +117,14 @@ export query report(user: User, db: State, id: Text) -> Report {
 
 // Returns what this person owes, and then all that they've acknowledged, even if they've left.
 export query record_of(user: User, db: State, employee_id: Text) -> List<RecordLine> {
+  claim every id: Text {
+    if succeeds {
+      result.any(line => line.id == id and line.is_owed) == db.owes(id, employee_id)
+    }
+  }
+
+  claim if succeeds { user.role >= Role.publisher.rank() }
+
   access.check_publisher(user.role)
   var lines = List<RecordLine>()
   for (id, announcement) in db.announcements.all().reversed().to_list() {
@@ -119,6 +150,8 @@ export query reach(user: User, db: State, addressed: Audience) -> Int {
 }
 
 fn summarize(db: State, user: User, id: Str, addressees: [Addressee]) -> Summary {
+  claim if succeeds { result.id == id and result.total.counts(addressees) }
+
   announcement = access.announcement(db, user, id)
   version = announcement.versions.size
   Summary {
