@@ -51,6 +51,8 @@ const excerpt_bytes = 400
 
 // What's owed comes in the order that it's due, and everything else newest first.
 export query mine(user: User, db: State) -> Board {
+  claim if db.is_whole() { succeeds }
+
   // Each list has all the announcements that belong in it, and no others.
   claim every id: Text {
     if succeeds {
@@ -117,6 +119,7 @@ export query owed_count(user: User, db: State) -> Int {
 }
 
 fn notice_of(db: State, user: User, id: Str) -> Notice? {
+  claim if db.is_whole() { succeeds }
   claim if succeeds and result is some(notice) { notice.id == id }
   claim if succeeds {
     (result is none)
@@ -147,6 +150,8 @@ fn duty_of(db: State, user: User, id: Str) -> Duty? {
 }
 
 export query reading(user: User, db: State, id: Text) -> Reading {
+  claim if db.is_whole() and (db.is_asked(id, user.id) or is_past(db, id, user.id)) { succeeds }
+
   // The words are those of the version that it names, which is the newest for anyone who is asked.
   claim if succeeds {
     Revision { number, title, body, note, .. } = result.current

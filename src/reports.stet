@@ -60,6 +60,7 @@ export query overview(user: User, db: State) -> List<Summary> {
   }
 
   claim if succeeds { user.role >= Role.publisher.rank() }
+  claim if user.role >= Role.publisher.rank() and db.is_whole() { succeeds }
 
   access.check_publisher(user.role)
   on_board = db.announcements.all().to_list().filter(entry => entry.1.archived_at is none)
@@ -106,6 +107,9 @@ export query report(user: User, db: State, id: Text) -> Report {
   }
 
   claim if succeeds { user.role >= Role.publisher.rank() }
+  claim if user.role >= Role.publisher.rank() and db.is_whole() and db.announcements.has(id) {
+    succeeds
+  }
 
   addressees = access.addressees(db, user, id)
   Report {
@@ -150,6 +154,10 @@ export query reach(user: User, db: State, addressed: Audience) -> Int {
 }
 
 fn summarize(db: State, user: User, id: Str, addressees: [Addressee]) -> Summary {
+  claim if user.role >= Role.publisher.rank() and db.is_whole() and db.announcements.has(id) {
+    succeeds
+  }
+
   claim if succeeds { result.id == id and result.total.counts(addressees) }
 
   announcement = access.announcement(db, user, id)

@@ -101,7 +101,51 @@ pub State is saved_state.Stored {
 
     kept_used_groups = checks.keeps_rule("a group that's in use isn't removed", used_groups_stay)
     proved require kept_used_groups
+
+    // Every change is proved to keep this, so the slow test is for a start, where `before` is
+    // empty.
+    starts_whole = before.announcements.size() > 0 or after.has_no_row_missing()
+    checks.guard_rule("no wording or acknowledged version is missing", starts_whole)
+    proved require if before.is_whole() and checks.have_passed() { after.is_whole() }
   }
+}
+
+// No row that a query looks for is missing. The claims that a query isn't refused rest on this.
+pub spec fn State.is_whole(self) -> Bool {
+  are_worded = every id: Text {
+    if @announcements.row(id) is some(saved) {
+      every number in 1..=saved.versions.size { @wordings.row((id, number))?.owner == id }
+    }
+  }
+
+  are_worded and every key: (Text, Text) {
+    if @acknowledgments.row(key)?.last() is some(given) { @has_version(key.0, given.version) }
+  }
+}
+
+pub proof fn new_state_is_whole() { claim State {}.is_whole() }
+
+fn State.has_no_row_missing(self) -> Bool {
+  claim if result { @is_whole() }
+
+  @announcements.all().to_list().all(((id, saved)) => @has_wordings(id, saved.versions.size))
+    and @acknowledgments.all().to_list().all(((key, given)) => {
+      if given.last() is some(last) { @has_version(key.0, last.version) } else { true }
+    })
+}
+
+fn State.has_wordings(self, id: Str, count: Size) -> Bool {
+  claim result == every number in 1..=count { @wordings.row((id, number))?.owner == id }
+
+  for number in 1..=count {
+    if @wordings.get((id, number))?.owner != id { return false }
+  }
+
+  true
+}
+
+fn State.has_version(self, id: Str, number: Int) -> Bool {
+  @announcements.get(id) is some(saved) and 1 <= number <= saved.versions.size
 }
 
 fn only_grew<T: Equal>(earlier: [T], later: [T]) -> Bool {

@@ -122,3 +122,15 @@ test "only its author changes a draft" {
   expect is_allowed("pat", :publisher, db => db.drafts.put(("pat", "1"), draft))
   expect not is_allowed("ann", :admin, db => db.drafts.put(("pat", "1"), draft))
 }
+
+test "the check at a start notices a missing wording or acknowledged version" {
+  var rows = sample_state()
+  expect rows.has_no_row_missing()
+  match each(0..3) {
+    0 => { rows.wordings.remove(("parking", each(1, 3))) }
+    1 => rows.wordings.put(("parking", 2), Private("tea", Wording { title: "Tea", body: "At 4." }))
+    else => rows.acknowledgments.put(("parking", "bo"), of_versions([each(0, 4)]))
+  }
+
+  expect not rows.has_no_row_missing()
+}
