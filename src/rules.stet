@@ -28,6 +28,14 @@ pub State is saved_state.Stored {
     )
     proved require kept_groups
 
+    // Otherwise a department could stop being one without being removed.
+    kinds_are_fixed = groups.all_changes(before.groups, (_, was, now) => {
+      was is none or now is none or was?.kind == now?.kind
+    })
+
+    kept_kinds = tx.keeps_rule("a group keeps its kind", kinds_are_fixed)
+    proved require kept_kinds
+
     is_publisher = tx.role >= Role.publisher.rank()
     publishers_write = announcements.all_changes(before.announcements, (_, _, _) => is_publisher)
       and wordings.all_changes(before.wordings, (_, _, _) => is_publisher)
@@ -42,6 +50,23 @@ pub State is saved_state.Stored {
 
     kept_history = tx.keeps_rule("a published version never changes", history_is_fixed)
     proved require kept_history
+
+    archived_is_fixed = announcements.all_changes(before.announcements, (_, was, now) => {
+      (some(earlier), some(later)) = (was, now) else return true
+      earlier.archived_at is none
+        or later == Announcement { ..earlier, archived_at: later.archived_at }
+    })
+
+    kept_archived = tx.keeps_rule("an archived announcement is only restored", archived_is_fixed)
+    proved require kept_archived
+
+    are_spaced = announcements.all_changes(before.announcements, (_, was, now) => {
+      last = was?.reminded_at else return true
+      now?.reminded_at is some(next) and (next == last or next >= last + 24h)
+    })
+
+    kept_spacing = tx.keeps_rule("rounds of reminders are 24 hours apart", are_spaced)
+    proved require kept_spacing
 
     only_own = acknowledgments.all_changes(before.acknowledgments, (key, _, _) => {
       key.1 == tx.user_id and after.is_asked(key.0, key.1)

@@ -39,7 +39,10 @@ fn in_sales_at(location: Str) -> Employee {
 
 // Returns whether the rules let this user make this edit to the sample.
 fn is_allowed(user_id: Str, role: Role, make_edit: fn(edit State)) -> Bool {
-  before = sample_state()
+  is_allowed_on(sample_state(), user_id, role, make_edit)
+}
+
+fn is_allowed_on(before: State, user_id: Str, role: Role, make_edit: fn(edit State)) -> Bool {
   var after = copy before, tx = saved_state.fake_tx(user_id, Moment.epoch(), role.rank())
   make_edit(edit after)
   saved_state.run_rules(before, after, edit tx)
@@ -62,6 +65,12 @@ test "people are placed in groups that exist, and those aren't removed" {
   misplaced = in_sales_at(each("mars", "sales"))
   expect not is_allowed("ann", :admin, db => db.employees.put("ann", misplaced))
   expect not is_allowed("ann", :admin, db => db.groups.remove(each("sales", "leeds")))
+}
+
+test "a group keeps its kind" {
+  kind = each(GroupKind.department, GroupKind.location)
+  renamed = Group { kind, name: "Retail" }
+  expect is_allowed("ann", :admin, db => db.groups.put("sales", renamed)) == (kind == :department)
 }
 
 test "audiences name groups that exist, and those aren't removed" {
@@ -87,6 +96,28 @@ test "a published version never changes" {
   ])))
   expect not is_allowed("pat", :admin, db => db.announcements.remove("parking"))
   expect not is_allowed("pat", :admin, db => db.wordings.put(("parking", 3), worded("Anywhere")))
+}
+
+fn may_become(was: Announcement, now: Announcement) -> Bool {
+  var before = sample_state()
+  before.announcements.put("parking", was)
+  is_allowed_on(before, "pat", :publisher, db => db.announcements.put("parking", now))
+}
+
+test "an archived announcement is only restored" {
+  archived = Announcement { ..parking([:substantial]), archived_at: Moment.epoch() }
+  revised = parking([:substantial, :minor])
+  expect may_become(archived, parking([:substantial]))
+  expect not may_become(archived, Announcement { ..archived, versions: revised.versions })
+  expect not may_become(archived, Announcement { ..archived, audience: Audience {} })
+}
+
+test "rounds of reminders are 24 hours apart" {
+  first = Moment.epoch()
+  reminded = Announcement { ..parking([:substantial]), reminded_at: first }
+  expect may_become(reminded, Announcement { ..reminded, reminded_at: first + 24h })
+  expect not may_become(reminded, Announcement { ..reminded, reminded_at: first + 24h - 1ms })
+  expect not may_become(reminded, Announcement { ..reminded, reminded_at: none })
 }
 
 fn may_record(user_id: Str, employee_id: Str, numbers: [Int]) -> Bool {
