@@ -33,6 +33,18 @@ export mutation set_archived(
   seen: Seen<Filing>,
   is_archived: Bool,
 ) {
+  // Nobody owes what's archived, and it comes back with everyone standing as they did.
+  claim every employee_id: Text {
+    filed = seen.value.id
+    db.standing(filed, employee_id) == (old db).standing(filed, employee_id)
+      and if succeeds and is_archived { not db.owes(filed, employee_id) }
+  }
+
+  claim if succeeds and (old db).announcements.row(seen.value.id) is some(was) {
+    archived_at = if is_archived { some(tx.now) } else { none }
+    db.announcements.row(seen.value.id) == Announcement { ..was, archived_at }
+  }
+
   access.check_publisher(tx.role)
   id = seen.value.id
   var announcement = access.announcement(db, user, id)

@@ -61,6 +61,14 @@ export mutation delete(user: User, edit db: State, edit tx: Tx, seen: Seen<Unpub
 
 // Returns the new announcement's id.
 export mutation publish(user: User, edit db: State, edit tx: Tx, seen: Seen<Unpublished>) -> Text {
+  // What goes on the board is what was previewed, and everyone whom it reaches owes it.
+  claim if succeeds { publishing.is_on_board(db, result, seen.value.content) }
+  claim if succeeds and (old db).is_whole() {
+    every employee_id: Text {
+      db.owes(result, employee_id) == db.is_asked(result, employee_id)
+    }
+  }
+
   written = take_out(edit db, tx, user, seen)
   publishing.put_on_board(edit db, edit tx, written)
 }

@@ -11,6 +11,8 @@ import ./versions { Kind, Version }
 
 // Returns the new announcement's id.
 pub fn put_on_board(edit db: State, edit tx: Tx, written: Content) -> Text {
+  claim if succeeds { is_on_board(db, result, written) }
+
   access.check_publisher(tx.role)
   Content { title, body, audience, due } = written
   if not db.has_groups_of(audience) { fail groups.missing() }
@@ -21,6 +23,19 @@ pub fn put_on_board(edit db: State, edit tx: Tx, written: Content) -> Text {
   db.announcements.insert(id, Announcement { audience, due, versions: [first] })
   db.wordings.insert((id, 1), Private(id, Wording { title, body }))
   id
+}
+
+// Whether this announcement's newest wording, its audience and its due date are these.
+pub spec fn is_on_board(db: State, id: Text, written: Content) -> Bool {
+  Content { title, body, audience, due } = written
+  db.announcements.row(id) is some(saved)
+    and saved.archived_at is none
+    and saved.audience == audience
+    and saved.due == due
+    and db.wordings.row((id, saved.versions.size)) is some(stored)
+    and stored.read(private_rows.read_as(id)) is some(wording)
+    and wording.title == title
+    and wording.body == body
 }
 
 export query current(user: User, db: State, id: Text) -> Content {
@@ -47,6 +62,26 @@ export mutation revise(
       (db.standing(id, employee_id) == :acknowledged) == (kind != :substantial)
     }
   }
+
+  // A substantial revision is owed by everyone who is asked, and no other changes anyone's
+  // standing.
+  claim every employee_id: Text {
+    if succeeds and (old db).is_whole() {
+      if kind == :substantial {
+        db.owes(id, employee_id) == db.is_asked(id, employee_id)
+      } else {
+        db.standing(id, employee_id) == (old db).standing(id, employee_id)
+      }
+    }
+  }
+
+  // What's saved is what was sent, and no other announcement changes.
+  claim if succeeds { is_on_board(db, id, result) }
+  claim if succeeds {
+    (change.over(current(user, old db, id)) catch _ { none }) == some(result)
+  }
+
+  claim db.announcements.differs_only_at(old db.announcements, id)
 
   access.check_publisher(tx.role)
   var announcement = access.announcement(db, user, id)

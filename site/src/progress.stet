@@ -5,6 +5,10 @@ pub fn headcount(total: Tally) -> Int { total.acknowledged + total.outstanding }
 
 // This rounds down, so that 100% means everyone. It's none if there's nobody to count.
 pub fn percent(total: Tally) -> Int? {
+  claim if total.acknowledged >= 0 and total.outstanding >= 0 {
+    (result == 100) == (total.acknowledged > 0 and total.outstanding == 0)
+  }
+
   if headcount(total) == 0 { none } else { total.acknowledged * 100 / headcount(total) }
 }
 
