@@ -1,110 +1,375 @@
-// Compares the server's reports with a plain model, through any mix of events. The model keeps a
-// flag for each person, and knows nothing of version histories.
-import server/scenarios
-import ./company { Colleague, Company, hired, policy }
+// Compares the server's reports and boards with a plain model, through any mix of events. The model
+// keeps a flag for each person and announcement, and knows nothing of version histories.
+import calls { Edit, Seen }
+import server/scenarios { TestClient, anonymous, checkpoint, kill, start, wait }
+import ./account
+import ./archive { Filing }
+import ./board { Receipt }
+import ./company { Colleague, Company, hired, invitation, policy }
+import ./content { Content }
 import ./main { play }
 import ./people
-import ./account
+import ./publishing
+import ./reminders
+import ./reset
 
 with scenarios
 
-type Who = Int where 0 <= it < 3
+const headcount = 4
+
+type Who = Int where 0 <= it < headcount
+type Which = Int where 0 <= it < 2
 type Lag = Int where 0 <= it < 3
 
+data Desk { is_in_sales: Bool, is_in_leeds: Bool }
+
+// The boxes that a publisher ticks.
+data Aim { sales: Bool = false, warehouse: Bool = false, leeds: Bool = false, york: Bool = false }
+
 type Event =
-  | acknowledge(who: Who, versions_behind: Lag)
-  | transfer(who: Who, to_sales: Bool, to_leeds: Bool)
+  | acknowledge(who: Who, which: Which, versions_behind: Lag)
+  | acknowledge_both(who: Who)
+  | transfer(who: Who, to: Desk)
   | set_has_left(who: Who, has_left: Bool)
-  | revise(is_substantial: Bool)
+  | accept_invitation(who: Who)
+  | replace_invitation(who: Who, at: Desk)
+  | revise(which: Which, is_substantial: Bool)
+  | readdress(which: Which, aim: Aim)
+  | set_archived(which: Which, is_archived: Bool)
+  | remind(which: Which)
+  | restart
 
-data Modeled {
-  is_in_sales: Bool = true,
-  is_in_leeds: Bool = true,
-  has_left: Bool = false,
-  is_done: Bool = false,
-}
+// ## The model
 
-fn Modeled.is_asked(self) -> Bool { @is_in_leeds and not @has_left }
+// `code` is in the mail to someone who is only invited.
+data Person { colleague: Colleague, desk: Desk, code: Text?, has_left: Bool = false }
 
-// Three people, and one announcement to Leeds.
-type World {
-  firm: Company,
-  staff: List<Colleague>,
+data Notice {
   id: Text,
-  model: List<Modeled> = List.filled(3, Modeled {}),
+  aim: Aim,
   version: Int = 1,
   minor_streak: Int = 0,
+  is_archived: Bool = false,
+  is_reminded: Bool = false,
+  is_done: List<Bool> = List.filled(headcount, false),
+  receipts: List<List<Receipt>> = List.filled(headcount, List<Receipt>()),
+}
+
+// The newest notice comes first.
+type World { firm: Company, staff: List<Person> = [], notices: List<Notice> = [] }
+
+fn World.is_reached(self, notice: Notice, who: Int) -> Bool {
+  Aim { sales, warehouse, leeds, york } = notice.aim
+  Person { desk, has_left, .. } = @staff[who]
+  not has_left
+    and (sales == warehouse or sales == desk.is_in_sales)
+    and (leeds == york or leeds == desk.is_in_leeds)
+}
+
+fn World.is_asked(self, notice: Notice, who: Int) -> Bool {
+  @is_reached(notice, who) and not notice.is_archived
+}
+
+fn World.owes(self, notice: Notice, who: Int) -> Bool {
+  @is_asked(notice, who) and not notice.is_done[who]
+}
+
+fn World.ids_where(self, is_wanted: fn(Notice) -> Bool) -> List<Text> {
+  @notices.filter(is_wanted).map(it => it.id)
+}
+
+fn Person.can_sign_in(self) -> Bool { @code is none and not @has_left }
+
+fn Desk.department(self) -> Text {
+  if @is_in_sales { "Sales" } else { "Warehouse" }
+}
+
+fn everyone() -> List<Int> { List.filled_by(headcount, who => who) }
+
+fn Notice.count(self, counted: [Int]) -> Tally {
+  Tally {
+    acknowledged: counted.count(who => @is_done[who]),
+    outstanding: counted.count(who => not @is_done[who]),
+  }
+}
+
+// ## Events, which happen on the server and in the model
+
+fn World.new(desks: [Desk], aims: [Aim]) -> World {
+  var world = World { firm: Company() }
+  for who, desk in desks { world.staff.push(world.invite(who, desk)) }
+  for who in 0..headcount - 1 { world.accept_invitation(who) }  // The last is only invited.
+  for aim in aims {
+    written = Content { ..policy("Parking"), body: "Take 1", audience: world.audience(aim) }
+    world.notices.insert(0, Notice { id: world.firm.publish(written), aim })
+  }
+
+  world
+}
+
+fn World.group_ids(self, desk: Desk) -> (Text, Text) {
+  department = if desk.is_in_sales { @firm.sales } else { @firm.warehouse }
+  (department, if desk.is_in_leeds { @firm.leeds } else { @firm.york })
+}
+
+fn World.audience(self, aim: Aim) -> Audience {
+  var ticked = Audience {}
+  if aim.sales { ticked.departments.push(@firm.sales) }
+  if aim.warehouse { ticked.departments.push(@firm.warehouse) }
+  if aim.leeds { ticked.locations.push(@firm.leeds) }
+  if aim.york { ticked.locations.push(@firm.york) }
+  ticked
 }
 
 fn World.apply(edit self, event: Event) {
   match event {
-    :acknowledge(who, lag) => {
-      is_accepted = @model[who].is_asked() and lag <= @minor_streak
-      expect (@staff[who].acknowledge(@id, @version - lag) fails _) != is_accepted
-      if is_accepted { @model[who].is_done = true }
-    }
-    :transfer(who, to_sales, to_leeds) => {
-      department = if to_sales { @firm.sales } else { @firm.warehouse }
-      @firm.transfer(@staff[who], department, if to_leeds { @firm.leeds } else { @firm.york })
-      @model[who].is_in_sales = to_sales
-      @model[who].is_in_leeds = to_leeds
+    :acknowledge(who, which, lag) => @acknowledge(who, which, lag)
+    :acknowledge_both(who) => for which in 0..2 { @acknowledge(who, which, 0) }
+    :transfer(who, desk) => {
+      (department, location) = @group_ids(desk)
+      @firm.transfer(@staff[who].colleague, department, location)
+      @staff[who].desk = desk
     }
     :set_has_left(who, has_left) => {
-      @firm.admin.send(Server.people.set_has_left(@staff[who].id, has_left))
-      @model[who].has_left = has_left
-      if not has_left { @staff[who].client = account.signed_in("person{who}") }
+      @firm.admin.send(Server.people.set_has_left(@staff[who].colleague.id, has_left))
+      @staff[who].has_left = has_left
+      if @staff[who].can_sign_in() { @sign_in(who) }
     }
-    :revise(is_substantial) => {
-      @version += 1
-      @firm.revise(@id, if is_substantial { :substantial } else { :minor }, "Take {@version}")
-      @minor_streak = if is_substantial { 0 } else { @minor_streak + 1 }
-      for edit person in @model { person.is_done = person.is_done and not is_substantial }
+    :accept_invitation(who) => @accept_invitation(who)
+    :replace_invitation(who, desk) => {
+      withdrawal = Server.people.withdraw(@staff[who].colleague.id)
+      expect (@firm.admin.send(withdrawal) fails _) == (@staff[who].code is none)
+      if @staff[who].code is not none { @staff[who] = @invite(who, desk) }
+    }
+    :revise(which, is_substantial) => {
+      edit notice = @notices[which]
+      body = "Take {notice.version + 1}"
+      @firm.revise(notice.id, if is_substantial { :substantial } else { :minor }, body)
+      notice.version += 1
+      notice.minor_streak = if is_substantial { 0 } else { notice.minor_streak + 1 }
+      if is_substantial { notice.is_done.fill(false) }
+    }
+    :readdress(which, aim) => {
+      was = @firm.admin.send(Server.publishing.current(@notices[which].id))
+      change = Edit.of(was, Content { ..was, audience: @audience(aim) })
+      _ = @firm.admin.send(Server.publishing.revise(@notices[which].id, change, none, ""))
+      @notices[which].aim = aim
+    }
+    :set_archived(which, is_archived) => {
+      Summary { id, version, archived_at, .. } = @report_on(@notices[which]).summary
+      seen = Seen.of(Filing { id, version, archived_at })
+      @firm.admin.send(Server.archive.set_archived(seen, is_archived))
+      @notices[which].is_archived = is_archived
+    }
+    :remind(which) => @remind(which)
+    :restart => {
+      kill()
+      start([])
     }
   }
 }
 
-fn count_of(modeled: [Modeled]) -> Tally {
-  Tally {
-    acknowledged: modeled.count(it => it.is_done),
-    outstanding: modeled.count(it => not it.is_done),
+fn World.invite(self, who: Int, desk: Desk) -> Person {
+  wait(11m)  // An address is sent at most one link every ten minutes.
+  ((department, location), since) = (@group_ids(desk), checkpoint())
+  @firm.admin.send(Server.people.invite(invitation("person{who}", department, location)))
+  colleague = Colleague { id: @firm.id_of("person{who}"), client: anonymous() }
+  Person { colleague, desk, code: account.mailed_code("person{who}", since) }
+}
+
+fn World.accept_invitation(edit self, who: Int) {
+  code = @staff[who].code else return
+  accepting = Server.reset.set_password(code, "a-password")
+  expect (anonymous().send(accepting) fails _) == @staff[who].has_left
+  if @staff[who].has_left { return }
+  @staff[who].code = none
+  @sign_in(who)
+}
+
+fn World.sign_in(edit self, who: Int) {
+  @staff[who].colleague.client = account.signed_in("person{who}")
+}
+
+fn World.acknowledge(edit self, who: Int, which: Int, lag: Int) {
+  is_asked = @staff[who].can_sign_in() and @is_asked(@notices[which], who)
+  edit notice = @notices[which]
+  (colleague, version) = (@staff[who].colleague, notice.version - lag)
+  is_accepted = is_asked and lag <= notice.minor_streak
+  sent_at = Clock.now()
+  expect (colleague.acknowledge(notice.id, version) fails _) != is_accepted
+  if not is_accepted or notice.is_done[who] { return }
+
+  answered_at = Clock.now()
+  shown = colleague.client.send(Server.board.reading(notice.id))
+  at = shown.receipts.last()?.at else panic("no receipt")
+  expect sent_at.ms() <= at.ms() <= answered_at.ms()
+  notice.is_done[who] = true
+  notice.receipts[who].push(Receipt { version, at })
+}
+
+// No run lasts a day, so there's at most one round.
+fn World.remind(edit self, which: Int) {
+  (notice, since) = (copy @notices[which], checkpoint())
+  owing = everyone().filter(who => @owes(notice, who) and @staff[who].code is none)
+  reminded: List<Int> = if notice.is_reminded { [] } else { owing }
+  if reminded.is_empty() {
+    expect @firm.admin.send(Server.reminders.send(notice.id)) fails e and e.kind is :invalid
+  } else {
+    expect @firm.admin.send(Server.reminders.send(notice.id)) == reminded.size
+    @notices[which].is_reminded = true
+  }
+
+  wait(1m)
+  for who in everyone() {
+    expect since.outgoing_calls("MAIL person{who}@example.com").size == Int(reminded.has(who))
+  }
+}
+
+// ## Comparing the two
+
+fn World.report_on(self, notice: Notice) -> Report {
+  @firm.admin.send(Server.reports.report(notice.id))
+}
+
+fn World.recipient(self, notice: Notice, who: Int) -> Recipient {
+  (person, last) = (@staff[who], notice.receipts[who].last())
+  unfinished: Standing = if last is none { :unacknowledged } else { :outdated }
+  Recipient {
+    id: person.colleague.id,
+    name: "person{who}",
+    department: person.desk.department(),
+    location: if person.desk.is_in_leeds { "Leeds" } else { "York" },
+    standing: if notice.is_done[who] { :acknowledged } else { unfinished },
+    version: last?.version,
+    acknowledged_at: last?.at,
+  }
+}
+
+fn World.compare_report(self, notice: Notice) -> Summary {
+  (shown, reached) = (@report_on(notice), everyone().filter(who => @is_reached(notice, who)))
+  expect shown.summary.total == notice.count(reached) and shown.summary.version == notice.version
+  expect shown.people.sorted_by(it => it.name) == reached.map(who => @recipient(notice, who))
+  expect @firm.admin.send(Server.reports.reach(@audience(notice.aim))) == reached.size
+
+  departments = ["Sales", "Warehouse"].map(name => DepartmentTotal {
+    name,
+    total: notice.count(reached.filter(who => @staff[who].desk.department() == name)),
+  })
+
+  expect shown.departments == departments.filter(it => it.total != Tally {})
+  shown.summary
+}
+
+fn World.compare_record(self, who: Int) {
+  lines = @firm.admin.send(Server.reports.record_of(@staff[who].colleague.id))
+  listed = @notices.filter(it => @is_asked(it, who) or not it.receipts[who].is_empty())
+  expected = listed.map(notice => RecordLine {
+    id: notice.id,
+    title: "Parking",
+    is_asked: @is_asked(notice, who),
+    is_owed: @owes(notice, who),
+    version: notice.receipts[who].last()?.version,
+    acknowledged_at: notice.receipts[who].last()?.at,
+  })
+
+  expect lines == expected.filter(it => it.is_owed) + expected.filter(it => not it.is_owed)
+}
+
+fn World.compare_board(self, client: TestClient, who: Int) {
+  shown = client.send(Server.board.mine())
+  expect shown.owed.map(it => it.id) == @ids_where(it => @owes(it, who))
+  expect shown.acknowledged.map(it => it.id)
+    == @ids_where(it => @is_asked(it, who) and it.is_done[who])
+  expect shown.past.map(it => it.id)
+    == @ids_where(it => not @is_asked(it, who) and not it.receipts[who].is_empty())
+  expect client.send(Server.board.owed_count()) == shown.owed.size
+
+  cards = shown.owed + shown.acknowledged + shown.past
+  for notice in @notices {
+    (call, last) = (Server.board.reading(notice.id), notice.receipts[who].last())
+    newest = if @is_asked(notice, who) { notice.version } else { last?.version else 0 }
+    if newest == 0 {
+      expect client.send(call) fails e and e.kind is :not_found
+      continue
+    }
+
+    reading = client.send(call)
+    expect (reading.earlier + [reading.current]).map(it => it.body)
+      == List.filled_by(newest, i => "Take {i + 1}")
+    expect reading.receipts == notice.receipts[who]
+    card = cards.first_where(it => it.id == notice.id)
+    expect card?.excerpt == "Take {newest}" and card?.acknowledged_at == last?.at
   }
 }
 
 fn World.compare(self) {
-  shown = @firm.admin.send(Server.reports.report(@id))
-  asked = @model.filter(it => it.is_asked())
-  expect shown.summary.total == count_of(asked)
-  expect @firm.admin.send(Server.reports.overview()) == [shown.summary]
+  var on_board = List<Summary>()
+  for notice in @notices {
+    summary = @compare_report(notice)
+    if not notice.is_archived { on_board.push(summary) }
+  }
 
-  departments = [
-    DepartmentTotal { name: "Sales", total: count_of(asked.filter(it => it.is_in_sales)) },
-    DepartmentTotal { name: "Warehouse", total: count_of(asked.filter(it => not it.is_in_sales)) },
-  ]
-  expect shown.departments == departments.filter(it => it.total != Tally {})
+  expect @firm.admin.send(Server.reports.overview()) == on_board
+  expect @firm.admin.send(Server.archive.list()).map(it => it.id).sorted()
+    == @ids_where(it => it.is_archived).sorted()
 
-  for who, person in @model {
-    row = shown.people.first_where(it => it.id == @staff[who].id)
-    expect (row is not none) == person.is_asked()
-    expect (row?.standing == :acknowledged) == (person.is_asked() and person.is_done)
-    if person.has_left {
-      expect @staff[who].owed() fails e and e.kind is :signed_out
+  for who, person in @staff {
+    @compare_record(who)
+    if person.can_sign_in() {
+      @compare_board(person.colleague.client, who)
     } else {
-      expect @staff[who].owed().is_empty() == (person.is_done or not person.is_asked())
+      expect person.colleague.owed() fails e and e.kind is :signed_out
     }
   }
 }
 
-test "reports and boards match the model after every event" (events: [Event; 16]) {
-  set_time_limit(5m)
+fn follow(desks: [Desk], aims: [Aim], events: [Event]) {
   play(() => {
-    firm = Company()
-    id = firm.publish(policy("Parking", locations: [firm.leeds]))
-    var world = World { firm, id, staff: List.filled_by(3, who => hired("person{who}")) }
+    var world = World(desks, aims)
+    world.compare()
     for event in events {
-      world.apply(event)
+      wait(1s)
+      match event {
+        :revise(which, _) | :readdress(which, _) if world.notices[which].is_archived => {
+          expect world.apply(event) fails e and e.message.contains("archived")
+        }
+        else => world.apply(event)
+      }
+
       world.compare()
     }
   })
+}
+
+test "reports and boards match the model after every event" (
+  desks: [Desk; 4],
+  aims: [Aim; 2],
+  events: [Event; 32],
+) {
+  set_time_limit(5m)
+  follow(desks, aims, events)
+}
+
+type CoreEvent =
+  | acknowledge(who: Who, versions_behind: Lag)
+  | transfer(who: Who, to: Desk)
+  | set_has_left(who: Who, has_left: Bool)
+  | revise(is_substantial: Bool)
+
+fn CoreEvent.event(self) -> Event {
+  match self {
+    :acknowledge(who, lag) => :acknowledge(who, 0, lag)
+    :transfer(who, desk) => :transfer(who, desk)
+    :set_has_left(who, has_left) => :set_has_left(who, has_left)
+    :revise(is_substantial) => :revise(0, is_substantial)
+  }
+}
+
+// With fewer kinds of event, far more acknowledgments arrive after a run of revisions.
+test "they also match when all the events are about one announcement" (events: [CoreEvent; 20]) {
+  set_time_limit(5m)
+  in_leeds = Desk { is_in_sales: true, is_in_leeds: true }
+  follow(List.filled(headcount, in_leeds), [Aim { leeds: true }], events.map(it => it.event()))
 }
 
 test "an employee can't see a report, even on their own announcement" {
