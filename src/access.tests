@@ -1,15 +1,18 @@
+import calls { Edit, Seen }
 import server/access_test { Customer }
 import server/request_search
 import server/scenarios { anonymous }
 import server/two_worlds
 import ./main { play }
-import ./company { Company, hired, invitation, policy }
+import ./content { Content }
+import ./company { Colleague, Company, day, hired, invitation, policy }
 import ./groups
 import ./people
 import ./publishing
 import ./board
 import ./drafts
 import ./reminders
+import ./roles { Role }
 
 // This fails if an employee can see or change what's another's, or use what's only for publishers
 // or administrators. It finds each export by itself.
@@ -48,7 +51,7 @@ test "nobody outside an audience can tell what it was sent, even if they were on
     ann.acknowledge(id, 1)
     firm.transfer(ann, firm.sales, firm.york)
     outsiders = [copy ann.client, copy bo.client, anonymous()]
-    change = calls.Edit.of(was, policy("Closure", locations: [firm.leeds]))
+    change = Edit.of(was, policy("Closure", locations: [firm.leeds]))
     _ = worlds.secretly(
       owner: firm.admin,
       outsiders: outsiders,
@@ -74,13 +77,16 @@ test "an employee can't tell whether a colleague has acknowledged" with scenario
 test "nobody else can tell what a draft says, not even an administrator" with scenarios {
   set_time_limit(5m)
   two_worlds.run(play, worlds => {
-    pat = hired("pat", :publisher).client
+    (firm, pat) = (Company(), hired("pat", :publisher).client)
+    invitee = firm.admin.send(Server.people.invite(invitation("bo", firm.sales, firm.leeds)))
     _ = worlds.secretly_either(
       owner: pat,
-      outsiders: [Company().admin, hired("ann").client],
+      outsiders: [copy firm.admin, hired("ann").client],
       () => pat.post_call(Server.drafts.add(policy("Bonuses"))),
       () => pat.post_call(Server.drafts.add(policy("Layoffs"))),
     )
+
+    firm.admin.send(Server.people.withdraw(invitee))
   })
 }
 
@@ -102,7 +108,8 @@ fn set_up_users(name: Str) -> Customer {
     (firm.hire(name, team, firm.leeds), firm.hire("left-{name}", team, firm.leeds, :publisher))
   (signed_out, publisher) = (hired("old-{name}").client, hired("pub-{name}", :publisher).client)
   expect signed_out.post("/_calls/sign_out", "").status() == 204
-  _ = firm.publish(policy("For {name}", departments: [team]))
+  keep_records(firm, name, team)
+  keep_board(firm, user, policy("For {name}", departments: [team]))
   Customer {
     people: [user.client],
     staff: [copy firm.admin, copy publisher],
@@ -113,6 +120,46 @@ fn set_up_users(name: Str) -> Customer {
     refused: [(signed_out, "/_calls/account/me"), (publisher, only_for_admins)],
     leavers: [(leaver.client, firm.admin.new_call(Server.people.set_has_left(leaver.id, true)))],
   }
+}
+
+// The two functions below send each of the staff's mutations a request that works, for the access
+// test and the search to copy. They leave an invitee, a spare group and a draft to use those on.
+fn keep_records(firm: Company, name: Str, team: Str) {
+  admin = firm.admin
+  (office, annex) = (add_location(firm, "{name}'s office"), add_location(firm, "{name}'s annex"))
+  admin.send(Server.groups.remove(Seen.of(add_location(firm, "{name}'s shed"))))
+
+  mistaken = admin.send(Server.people.invite(invitation("mistaken-{name}", team, office.id)))
+  admin.send(Server.people.withdraw(mistaken))
+  id = admin.send(Server.people.invite(invitation("new-{name}", team, annex.id)))
+  admin.send(Server.people.invite_again(id))
+  firm.transfer(Colleague { id, client: anonymous() }, team, office.id)
+  _ = admin.send(Server.people.rename(id, Edit.of("new-{name}", "newer-{name}")))
+  _ = admin.send(Server.people.set_role(id, Edit.of(Role.employee, Role.publisher)))
+  for has_left in [true, false] { admin.send(Server.people.set_has_left(id, has_left)) }
+}
+
+fn add_location(firm: Company, name: Str) -> groups.Group {
+  groups.Group { id: firm.admin.send(Server.groups.add(:location, name)), kind: :location, name }
+}
+
+fn keep_board(firm: Company, reader: Colleague, written: Content) {
+  admin = firm.admin
+
+  // The access test copies the first draft, and can't if that names a group.
+  _ = admin.send(Server.drafts.add(policy(written.title)))
+  change = Edit.of(written, Content { ..written, body: "Walk.", due: day("2028-03-01") })
+  _ = admin.send(Server.drafts.update(admin.send(Server.drafts.add(written)), change))
+  unwanted = drafts.Unpublished { id: admin.send(Server.drafts.add(written)), content: written }
+  admin.send(Server.drafts.delete(Seen.of(unwanted)))
+
+  id = firm.publish(written)
+  reader.acknowledge(id, 1)
+  _ = admin.send(Server.publishing.revise(id, change, :substantial, "The lot has closed."))
+  _ = admin.send(Server.reminders.send(id))
+
+  restored = firm.publish(written)
+  for is_archived in [true, false] { firm.set_archived(restored, is_archived) }
 }
 
 test "no request breaks a rule or panics" (seed: request_search.Seed) with scenarios {

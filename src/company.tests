@@ -4,6 +4,7 @@ import test_tabs { BrowserTab }
 import time
 import server/scenarios { TestClient, anonymous, checkpoint }
 import ./account { mailed_code, signed_in }
+import ./archive { Filing }
 import ./audience { Audience, Placement }
 import ./board
 import ./content { Content }
@@ -11,6 +12,7 @@ import ./drafts { Unpublished }
 import ./groups
 import ./people { Invitation }
 import ./publishing
+import ./reports
 import ./reset
 import ./roles { Role }
 import ./versions { Kind }
@@ -49,9 +51,9 @@ pub fn Company.hire(
   role: Role = :employee,
 ) -> Colleague {
   since = checkpoint()
-  @admin.send(Server.people.invite(invitation(name, department, location, role)))
+  id = @admin.send(Server.people.invite(invitation(name, department, location, role)))
   anonymous().send(Server.reset.set_password(mailed_code(name, since), "a-password"))
-  Colleague { id: @id_of(name), client: signed_in(name) }
+  Colleague { id, client: signed_in(name) }
 }
 
 // For a scene in which it doesn't matter where they work.
@@ -88,6 +90,12 @@ pub fn Company.revise(self, id: Str, kind: Kind, body: Str) {
   was = @admin.send(Server.publishing.current(id))
   change = Edit.of(was, Content { ..was, body })
   _ = @admin.send(Server.publishing.revise(id, change, kind, "The lot has moved."))
+}
+
+pub fn Company.set_archived(self, id: Str, is_archived: Bool) {
+  summary = @admin.send(Server.reports.report(id)).summary
+  filing = Filing { id, version: summary.version, archived_at: summary.archived_at }
+  @admin.send(Server.archive.set_archived(Seen.of(filing), is_archived))
 }
 
 pub fn Colleague.acknowledge(self, id: Str, version: Int) {

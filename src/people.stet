@@ -152,15 +152,16 @@ fn place(edit db: State, edit tx: Tx, id: Str, employee: Employee, placement: Pl
 
 pub data Invitation { name: UserName, email: Text, role: Role, department: Text, location: Text }
 
-// Adds a person, and mails them a link. Checking the mail settings needs a port, which a
-// transaction can't use. So this returns `After`, and Invitation's `save` is the transaction.
-export mutation invite(_: Staff, invitation: Invitation) -> After<Invitation, ()> {
+// Adds a person, mails them a link, and gives their id. Checking the mail settings needs a port,
+// which a transaction can't use. So this returns `After`, and Invitation's `save` is the
+// transaction.
+export mutation invite(_: Staff, invitation: Invitation) -> After<Invitation, Text> {
   account_mail.check_can_send()
   After(invitation)
 }
 
 Invitation is backend.Change {
-  fn save(self, staff: Staff, edit db: State, edit tx: Tx) {
+  fn save(self, staff: Staff, edit db: State, edit tx: Tx) -> Text {
     member = password_reset.invite(edit tx, @email, members.as_staff(staff), database)
     if db.employees.has(member.id) {
       fail calls.invalid(
@@ -172,6 +173,7 @@ Invitation is backend.Change {
     members.set_role(edit tx, member.id, @role.rank(), members.as_staff(staff), database)
     placement = Placement { department: @department, location: @location }
     place(edit db, edit tx, member.id, Employee { name: @name }, placement)
+    member.id
   }
 }
 

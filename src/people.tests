@@ -56,7 +56,7 @@ test "the first administrator names and places themselves, and each move is list
 test "an invitation can be sent again, or withdrawn" with test_tabs {
   play(() => {
     firm = Company()
-    firm.admin.send(Server.people.invite(invitation("ann", firm.sales, firm.york)))
+    _ = firm.admin.send(Server.people.invite(invitation("ann", firm.sales, firm.york)))
     wait(1h)
     (office, since) = (firm.admin.open_tab("/people/{firm.id_of("ann")}"), checkpoint())
     office.click("Invite again")
@@ -69,7 +69,7 @@ test "an invitation can be sent again, or withdrawn" with test_tabs {
 test "inviting someone again doesn't change their placement or their role" {
   play(() => {
     firm = Company()
-    firm.admin.send(Server.people.invite(invitation("ann", firm.sales, firm.york, :publisher)))
+    _ = firm.admin.send(Server.people.invite(invitation("ann", firm.sales, firm.york, :publisher)))
     second = Server.people.invite(invitation("ann", firm.sales, firm.leeds))
     expect firm.admin.send(second) fails e and e.message.contains("already been invited")
     firm.admin.send(Server.people.invite_again(firm.id_of("ann")))

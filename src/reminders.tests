@@ -15,7 +15,7 @@ test "a reminder goes only to those who owe it, and at most once a day" with tes
   play(() => {
     (firm, ann, _) = (Company(), hired("ann"), hired("bo"))
     _ = firm.hire("outsider", firm.sales, firm.york)
-    firm.admin.send(Server.people.invite(invitation("invitee", firm.sales, firm.leeds)))
+    _ = firm.admin.send(Server.people.invite(invitation("invitee", firm.sales, firm.leeds)))
     id = firm.publish(policy("Parking", locations: [firm.leeds]))
     ann.acknowledge(id, 1)
     wait(1m)

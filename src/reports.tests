@@ -1,9 +1,9 @@
 // Compares the server's reports and boards with a plain model, through any mix of events. The model
 // keeps a flag for each person and announcement, and knows nothing of version histories.
-import calls { Edit, Seen }
+import calls { Edit }
 import server/scenarios { TestClient, anonymous, checkpoint, kill, start, wait }
 import ./account
-import ./archive { Filing }
+import ./archive
 import ./board { Receipt }
 import ./company { Colleague, Company, hired, invitation, policy }
 import ./content { Content }
@@ -156,9 +156,7 @@ fn World.apply(edit self, event: Event) {
       @notices[which].aim = aim
     }
     :set_archived(which, is_archived) => {
-      Summary { id, version, archived_at, .. } = @report_on(@notices[which]).summary
-      seen = Seen.of(Filing { id, version, archived_at })
-      @firm.admin.send(Server.archive.set_archived(seen, is_archived))
+      @firm.set_archived(@notices[which].id, is_archived)
       @notices[which].is_archived = is_archived
     }
     :remind(which) => @remind(which)
@@ -172,8 +170,8 @@ fn World.apply(edit self, event: Event) {
 fn World.invite(self, who: Int, desk: Desk) -> Person {
   wait(11m)  // An address is sent at most one link every ten minutes.
   ((department, location), since) = (@group_ids(desk), checkpoint())
-  @firm.admin.send(Server.people.invite(invitation("person{who}", department, location)))
-  colleague = Colleague { id: @firm.id_of("person{who}"), client: anonymous() }
+  id = @firm.admin.send(Server.people.invite(invitation("person{who}", department, location)))
+  colleague = Colleague { id, client: anonymous() }
   Person { colleague, desk, code: account.mailed_code("person{who}", since) }
 }
 

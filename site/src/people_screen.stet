@@ -94,7 +94,7 @@ view InviteDialog(all_groups: [Group], on.close) {
   <dialog.Dialog aria-label="Invitation" on.close={on.close()}>
     <form
       on.submit={
-        await Server.people.invite(form)
+        _ = await Server.people.invite(form)
         toasts.show("The invitation is on its way.", kind: :success)
         on.close()
       }
