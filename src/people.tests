@@ -33,6 +33,16 @@ test "an administrator invites a publisher, demotes them, and records their depa
     office.click("Yes, they've left")
     expect office.is_visible("ann@example.com · Employee · Left")
     expect ann.send(Server.account.me()) fails e and e.kind is :signed_out
+    office.click("Record their return")
+    expect office.is_visible("ann@example.com · Employee · Active")
+  })
+}
+
+test "each role is offered just its own screens" with test_tabs {
+  play(() => {
+    (role, count) = each((Role.employee, 1), (Role.publisher, 2), (Role.admin, 4))
+    screens: List<Text> = ["Notice board", "Publishing", "People", "Organization"]
+    expect hired("ann", role).open_tab("/").texts(css("nav a")) == screens[..count]
   })
 }
 

@@ -66,6 +66,18 @@ test "a substantial revision takes the button from an open screen, until it has 
   })
 }
 
+test "a minor revision doesn't give back the button that a substantial one took" with test_tabs {
+  play(() => {
+    firm = Company()
+    id = firm.publish(policy("Parking"))
+    tab = hired("ann").open_tab("/announcements/{id}")
+    firm.revise(id, :substantial, "Wlak.")
+    firm.revise(id, :minor, "Walk.")
+    expect becomes_true(15s, () => tab.texts(css(".wording")) == ["Walk."])
+    expect tab.texts(css(".sign-off button")) == ["Show me what changed"]
+  })
+}
+
 test "a minor revision leaves the button, which acknowledges the version that's shown"
     with test_tabs {
   play(() => {
@@ -74,6 +86,8 @@ test "a minor revision leaves the button, which acknowledges the version that's 
     tab = hired("ann").open_tab("/announcements/{id}")
     firm.revise(id, :minor, "Park in the North Lot.")
     expect becomes_true(15s, () => tab.is_visible("Version 2 · Admin · Mar 1, 2027"))
+    expect tab.texts(css(".wording")) == ["Park in the North Lot."]
+    expect tab.is_visible("By acknowledging, you confirm that you've read version 2.")
     tab.click("Acknowledge")
     expect tab.is_visible("You acknowledged version 2 on Mar 1, 2027.")
   })
@@ -116,6 +130,57 @@ test "someone who is asked again sees what has changed since they acknowledged" 
     firm.transfer(ann, firm.sales, firm.york)
     tab.visit("/")
     expect tab.is_visible("You're up to date") and tab.texts(css(".past a")) == ["Parking"]
+  })
+}
+
+test "someone who has acknowledged twice is told about the second time" with test_tabs {
+  play(() => {
+    (firm, ann) = (Company(), hired("ann"))
+    id = firm.publish(Content { ..policy("Parking"), due: day("2027-04-01") })
+    ann.acknowledge(id, 1)
+    firm.revise(id, :substantial, "Park in the suoth lot.")
+    firm.revise(id, :minor, "Park in the south lot.")
+    wait(24h)
+    ann.acknowledge(id, 3)
+    wait(24h)
+    tab = ann.open_tab("/")
+    expect tab.texts(css(".acknowledged small")) == ["You acknowledged it on Mar 2, 2027"]
+
+    firm.revise(id, :minor, "Park in the South lot.")
+    tab.click("Parking")
+    expect tab.texts(css(".sign-off strong, .sign-off small")) == [
+      "You acknowledged version 3 on Mar 2, 2027.",
+      "The revisions since then are minor, so that still counts.",
+    ]
+    expect not tab.is_visible("Due Apr 1, 2027")
+    expect tab.texts(css(".history .badge")).join(", ")
+      == "Minor, Minor, You acknowledged this, Substantial, Published, You acknowledged this"
+
+    firm.revise(id, :substantial, "Park in the east lot.")
+    tab.reload()
+    expect tab.texts(css(".changes h2")) == ["What has changed since version 3, which you read"]
+    expect tab.texts(css(".changes del")) == ["south"] and tab.count(css(".changes > ul > li")) == 2
+    expect tab.texts(css(".wording")) == ["Park in the east lot."]
+    expect tab.is_visible("Due Apr 1, 2027")
+
+    firm.set_archived(id, true)
+    tab.reload()
+    expect tab.texts(css(".wording")) == ["Park in the south lot."]
+    expect tab.texts(css(".sign-off small")) == ["It's no longer asked of you."]
+  })
+}
+
+test "an announcement is overdue by the reader's own calendar" with test_tabs {
+  play(() => {
+    _ = Company().publish(Content { ..policy("Parking"), due: day("2027-02-28") })
+    tab = hired("ann").open_tab("/")
+    expect tab.texts(css(".notice .badge")) == ["Overdue, was due Feb 28, 2027"]
+
+    abroad = test_tabs.open_blank_tab()
+    abroad.set_time_zone("Pacific/Honolulu")  // It's 23:00 on February 28 there.
+    abroad.visit("/")
+    sign_in_by_form(abroad, "ann", "a-password")
+    expect abroad.texts(css(".notice .badge")) == ["Due today"]
   })
 }
 

@@ -73,6 +73,22 @@ test "the overview counts what's owed, and is only overdue where someone is" wit
   })
 }
 
+test "a report is only overdue, and only offers a reminder, while someone owes it" with test_tabs {
+  play(() => {
+    firm = Company()
+    ann = firm.hire("ann", firm.sales, firm.leeds)
+    written = policy("Parking", departments: [firm.sales, firm.warehouse])
+    id = firm.publish(Content { ..written, due: day("2027-02-28") })
+    tab = firm.admin.open_tab("/publishing/{id}/report")
+    expect tab.has_text(css("hgroup"), "Sales and Warehouse · Version 1, Mar 1, 2027")
+    expect tab.is_visible("Overdue, was due Feb 28, 2027") and tab.is_visible("Remind")
+
+    if each(true, false) { firm.set_archived(id, true) } else { ann.acknowledge(id, 1) }
+    wait(15s)
+    expect tab.count(css("hgroup .badge")) == 0 and not tab.is_visible("Remind")
+  })
+}
+
 test "a person's record shows what a transfer does to what they owe" with test_tabs {
   play(() => {
     firm = Company()
