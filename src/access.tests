@@ -27,6 +27,7 @@ test "only an administrator can tell what someone's email address is" with scena
   set_time_limit(5m)
   two_worlds.run(play, worlds => {
     (firm, pat) = (Company(), hired("pat", :publisher))
+    _ = firm.publish(policy("Parking"))  // so that there's a report, which lists her
     ann = invitation("ann", firm.sales, firm.leeds)
     _ = worlds.secretly_either(
       owner: firm.admin,
@@ -65,12 +66,19 @@ test "nobody outside an audience can tell what it was sent, even if they were on
 test "an employee can't tell whether a colleague has acknowledged" with scenarios {
   set_time_limit(5m)
   two_worlds.run(play, worlds => {
-    (ann, bo, id) = (hired("ann"), hired("bo"), Company().publish(policy("Parking")))
+    (firm, ann, bo) = (Company(), hired("ann"), hired("bo"))
+    id = firm.publish(policy("Parking"))
+    firm.revise(id, :substantial, "Walk.")
     _ = worlds.secretly(
       owner: ann.client,
       outsiders: [bo.client],
-      () => ann.client.post_call(Server.board.acknowledge(id, 1)),
+      () => ann.client.post_call(Server.board.acknowledge(id, 2)),
     )
+
+    // These are refused, as superseded and as unknown.
+    for version in [1, 3] {
+      _ = bo.client.post_call(Server.board.acknowledge(id, version))
+    }
   })
 }
 
