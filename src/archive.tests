@@ -36,3 +36,12 @@ test "only a publisher archives, and not from a screen that has missed a revisio
     expect firm.admin.send(call) fails e and e.code == "changed_elsewhere"
   })
 }
+
+test "the last to be archived is listed first" {
+  play(() => {
+    firm = Company()
+    ids = ["Tea", "Coffee", "Milk"].map(title => firm.publish(policy(title)))
+    for which in [1, 2, 0] { firm.set_archived(ids[which], true) }
+    expect firm.admin.send(Server.archive.list()).map(it => it.title) == ["Tea", "Milk", "Coffee"]
+  })
+}

@@ -2,7 +2,8 @@ import test_tabs { css }
 import server/scenarios
 import ./account { signed_in }
 import ./main { play }
-import ./company { hired }
+import ./company { Company, hired }
+import ./people
 
 with scenarios
 
@@ -34,5 +35,23 @@ test "a publisher can list the departments but not change them, and an employee 
     _ = pat.send(Server.groups.list())
     expect pat.send(Server.groups.add(:department, "Legal")) fails e and e.kind is :forbidden
     expect ann.send(Server.groups.list()) fails e and e.kind is :forbidden
+  })
+}
+
+test "a department can't be renamed to another's name, but may share one with a location" {
+  play(() => {
+    firm = Company()
+    clash = Server.groups.rename(firm.sales, Edit.of("Sales", "WAREHOUSE"))
+    expect firm.admin.send(clash) fails e and e.field == "name"
+    expect firm.admin.send(Server.groups.rename(firm.sales, Edit.of("Sales", "York"))) == "York"
+  })
+}
+
+test "a location isn't removed while the record of someone who has left names it" {
+  play(() => {
+    firm = Company()
+    firm.admin.send(Server.people.set_has_left(firm.hire("ann", firm.sales, firm.york).id, true))
+    york = Seen.of(Group { id: firm.york, kind: :location, name: "York" })
+    expect firm.admin.send(Server.groups.remove(york)) fails e and e.message.contains("have left")
   })
 }

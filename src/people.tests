@@ -1,9 +1,11 @@
 import calls { Seen }
+import tasks
 import test_tabs { css }
 import server/scenarios { anonymous, checkpoint, wait }
 import ./account { mailed_code, signed_in }
 import ./company { Company, hired, invitation }
 import ./main { play }
+import ./reports
 import ./reset
 
 with scenarios
@@ -73,6 +75,7 @@ test "an invitation can be sent again, or withdrawn" with test_tabs {
     _ = mailed_code("ann", since)
     office.click("Withdraw invitation")
     expect office.texts(css("a.row-link")) == ["Admin"]
+    expect firm.admin.send(Server.reports.reach(audience.Audience {})) == 0
   })
 }
 
@@ -111,6 +114,25 @@ test "people work in departments and at locations that exist" {
     firm.admin.send(Server.groups.remove(york))
     expect firm.transfer(ann, firm.sales, firm.york) fails e and e.kind is :invalid
     expect firm.transfer(ann, firm.leeds, firm.sales) fails e and e.kind is :invalid
+  })
+}
+
+test "of a transfer and the removal of its location at the same time, just one is saved" {
+  play(() => {
+    firm = Company()
+    id = firm.admin.send(Server.people.invite(invitation("ann", firm.sales, firm.leeds)))
+    was = Placement { department: firm.sales, location: firm.leeds }
+    move = Edit.of(some(was), some(Placement { ..was, location: firm.york }))
+    york = Seen.of(groups.Group { id: firm.york, kind: :location, name: "York" })
+    racing = [
+      firm.admin.new_call(Server.people.transfer(id, move)),
+      firm.admin.new_call(Server.groups.remove(york)),
+    ]
+
+    statuses = simulate(only: [], () => tasks.map_index(2, i => racing[i].send().status()))
+    location = firm.admin.send(Server.people.profile(id)).person.location
+    expect statuses.sorted() == [200, 400]
+    expect location == if statuses[0] == 200 { "York" } else { "Leeds" }
   })
 }
 

@@ -35,6 +35,22 @@ test "a reminder goes only to those who owe it, and at most once a day" with tes
   })
 }
 
+test "a reminder that's held up doesn't go to someone who has stopped owing it since" {
+  play(() => {
+    (firm, ann, bo, _) = (Company(), hired("ann"), hired("bo"), hired("cy"))
+    id = firm.publish(policy("Parking", locations: [firm.leeds]))
+    scenarios.set_peer("smtp", :down)
+    expect firm.admin.send(Server.reminders.send(id)) == 3
+    ann.acknowledge(id, 1)
+    firm.transfer(bo, firm.sales, firm.york)
+
+    since = checkpoint()
+    scenarios.set_peer("smtp", :ok)
+    wait(1h)
+    expect ["ann", "bo", "cy"].map(name => mails_to(name, since)) == [0, 0, 1]
+  })
+}
+
 test "two publishers who remind at once send one mail, and an employee can't send any" {
   play(() => {
     (firm, ann) = (Company(), hired("ann"))

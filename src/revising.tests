@@ -1,12 +1,15 @@
 import calls { Edit }
 import tasks
 import server/scenarios { kill, start, wait }
+import ./archive
 import ./audience { Audience }
 import ./board
 import ./company { Company, day, hired, policy }
 import ./content { Content }
 import ./main { play }
 import ./publishing
+import ./reports
+import ./versions { Kind }
 
 with scenarios
 
@@ -85,6 +88,32 @@ test "a due date that has passed can stay through a minor revision, but not a su
     wait(48h)
     firm.revise(id, :minor, "Park in the North Lot.")
     expect firm.revise(id, :substantial, "Walk.") fails e and e.field == "due"
+  })
+}
+
+test "no revision moves a due date to a day that has passed" {
+  play(() => {
+    firm = Company()
+    change = Edit.of(policy("Parking"), Content { ..policy("Parking"), due: day("2027-02-27") })
+    call = Server.publishing.revise(
+      firm.publish(policy("Parking")),
+      change,
+      each(none, some(Kind.minor)),
+      "",
+    )
+    expect firm.admin.send(call) fails e and e.field == "due"
+  })
+}
+
+test "every list has a revision's new title" {
+  play(() => {
+    (firm, ann) = (Company(), hired("ann"))
+    (id, change) = (firm.publish(policy("Parking")), Edit.of(policy("Parking"), policy("Cycling")))
+    _ = firm.admin.send(Server.publishing.revise(id, change, :minor, ""))
+    expect firm.admin.send(Server.reports.overview())[0].title == "Cycling"
+    expect firm.admin.send(Server.reports.record_of(ann.id))[0].title == "Cycling"
+    firm.set_archived(id, true)
+    expect firm.admin.send(Server.archive.list())[0].title == "Cycling"
   })
 }
 

@@ -61,6 +61,12 @@ test "only an administrator changes people's records, even their own" {
     == (role == :admin)
 }
 
+test "only an administrator logs a transfer" {
+  role = each(Role.employee, Role.publisher, Role.admin)
+  move = Transfer { department: "Sales", location: "York", at: Moment.epoch(), admin_id: "ann" }
+  expect is_allowed("ann", role, db => db.transfers.put(("ann", "1"), move)) == (role == :admin)
+}
+
 test "people are placed in groups that exist, and those aren't removed" {
   misplaced = in_sales_at(each("mars", "sales"))
   expect not is_allowed("ann", :admin, db => db.employees.put("ann", misplaced))
