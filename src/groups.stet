@@ -13,7 +13,11 @@ pub data AudienceNames { departments: List<Text>, locations: List<Text> }
 
 fn shown(id: Str, saved: state.Group) -> Group { Group { id, kind: saved.kind, name: saved.name } }
 
-pub fn name_of(db: State, id: Str) -> Text { db.groups.get(id)?.name else "(removed)" }
+pub fn name_of(db: State, id: Str) -> Text {
+  claim if db.groups.row(id) is some(saved) { result == saved.name }
+
+  db.groups.get(id)?.name else "(removed)"
+}
 
 pub fn names_in(db: State, addressed: Audience) -> AudienceNames {
   AudienceNames {

@@ -132,15 +132,33 @@ pub fn State.has_placement(self, placement: Placement) -> Bool {
 }
 
 pub fn State.has_groups_of(self, addressed: Audience) -> Bool {
+  claim result
+    == ((every id in addressed.departments { @groups.row(id)?.kind == :department })
+      and every id in addressed.locations { @groups.row(id)?.kind == :location })
+
   addressed.departments.all(id => @has_group(:department, id))
     and addressed.locations.all(id => @has_group(:location, id))
 }
 
 pub fn State.has_announcements_to(self, group_id: Text) -> Bool {
+  claim every id: Text {
+    if @announcements.row(id)?.audience is some(addressed)
+        and (addressed.departments.has(group_id) or addressed.locations.has(group_id)) {
+      result
+    }
+  }
+
   @announcements.all().values().any(announcement => announcement.audience.names(group_id))
 }
 
 pub fn State.has_people_in(self, group_id: Str) -> Bool {
+  claim every id: Text {
+    if @employees.row(id)?.placement is some(placed)
+        and (placed.department == group_id or placed.location == group_id) {
+      result
+    }
+  }
+
   @employees.count_by(it => it.group, group_id) > 0
 }
 
