@@ -15,21 +15,43 @@ Sign in at http://127.0.0.1:8081, where the first screen lists what to set up. E
 To check a change, run `stet prove --thorough` and `stet test --thorough --scripts`. The page tests need Chromium.
 
 ## What's proved
-These rest on Stet's store and sign-in working as documented.
+These rest on Stet's store and sign-in working as documented. They stop at what the server saves and replies, and say nothing of a call that panics.
 
+**Acknowledgments**
 - An acknowledgment survives a minor revision, and never satisfies a later substantial one.
 - The server refuses an acknowledgment of a version that a substantial revision has followed. If only minor ones have, it accepts it from anyone who is asked.
-- After a transfer, a current employee owes just the announcements on the board that reach their new placement, apart from those that they've acknowledged as they stand.
-- A report's acknowledged and outstanding people add up to the current audience. The counts by department add up to the same figures, though putting them under the right names is only tested.
-- No change to the saved data can record an acknowledgment for someone else or for someone who isn't asked, or alter or remove an acknowledgment or a published version.
+- What's saved is the version that was sent and the time that it was accepted. A refusal or a second press saves nothing.
+- The wording sent to a reader is that of the version that it's labeled with, which is the newest for anyone who is asked.
+
+**Who owes what**
+- Someone owes an announcement just when it's on the board, they're a current employee in its departments and locations, and they haven't acknowledged it as it stands.
+- A board lists just what its employee owes, has acknowledged and is no longer asked for. The count beside it and their record agree on what they owe. The order, and what each card says, are only tested.
+- An administrator's transfer is accepted just when its form is up to date and names a person, a department and a location that exist. It saves that placement, moves nobody else, and leaves them owing by the rule above. Someone who has left owes nothing.
+- Publishing and revising save the title, text, audience and due date that were sent. Everyone who is asked then owes a new announcement or a substantial revision. Archiving and restoring change nobody's standing. That these are accepted when they should be is only tested.
+
+**Reports**
+- A report names just the current audience, with each person's true department, location, standing and last acknowledgment.
+- Its acknowledged and outstanding figures are the true counts of those people, so they add up to the audience. So are each department's, under that department's name, and the departments add up to the whole.
+- The overview has every announcement that isn't archived, with the same true figures.
+- Reports, the overview and records only go to publishers and administrators. Those are never refused the overview or a report, and nobody is refused their own board.
+- The page works out 100% just when there's an audience and nobody is outstanding.
+
+**Every change, including any that's added later**
+- None records an acknowledgment for someone else, for someone who isn't asked or with another time, or alters or removes an acknowledgment or a published version.
 - Only publishers and administrators change announcements, only administrators change placements, departments and locations, and only its author changes a draft.
+- None places someone in, or addresses something to, a department or a location that doesn't exist, or removes one that's in use.
+- None revises an archived announcement, or records a round of reminders within 24 hours of its last. That mail only goes with a recorded round is only tested.
 - Saved wording is only opened for a publisher or an administrator, someone who is asked to acknowledge it, or someone who acknowledged that version or a later one. A saved draft is only opened for its author. Where the text goes from there is only tested.
 
+## What's checked at run time
+The rules in src/rules.stet are also checked on every change. No proof covers rows that another build saved, so the server checks those as it starts. It won't start if they name a department, a location or a version that doesn't exist, or lack a version's wording.
+
 ## What's only tested
-- Everything on the page, including that it sends the number of the version that it shows.
-- What each board lists and whom each report names. Both are compared with a plain model through random transfers, departures, revisions and late acknowledgments.
+- The rest of the page, including that it shows the wording that it's sent, and sends the number of the version that it shows.
+- Who is reminded, the editor's count of an audience, and earlier versions' wording. These, the boards and the reports are compared with a plain model, through random audiences, invitations, transfers, departures, revisions, archiving, restarts and late acknowledgments.
 - That no route gives away an email address, a draft, another audience's wording or a colleague's acknowledgment.
-- Accounts and roles, due dates, archiving, reminders and the CSV.
+- Accounts and roles, due dates, marking a revision, unique names and the CSV.
+- That no request panics. The search for one can't follow a mailed link, so only scenes test choosing a password.
 - Races, lost replies, crashes and restarts, and the built server with 2,000 people and 100 announcements.
 
 ## Reading the code
