@@ -187,9 +187,7 @@ fn department_totals(db: State, addressees: [Addressee]) -> List<DepartmentTotal
   prove totals.sum(it => it.total.acknowledged) == counted.values().sum(it => it.acknowledged)
   prove totals.sum(it => it.total.outstanding) == counted.values().sum(it => it.outstanding)
   prove are_true_totals(totals, db, addressees)
-  spec unsorted = totals
-  text_order.sort_by(edit totals, department => department.name)
-  prove is_permutation(totals, unsorted)
+  totals.sort_by(department => text_order.sort_key(department.name))
   totals
 }
 

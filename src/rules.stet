@@ -131,7 +131,9 @@ pub State is saved_state.Stored {
     // empty.
     starts_whole = before.announcements.size() > 0 or after.has_no_row_missing()
     checks.guard_rule("no wording or acknowledged version is missing", starts_whole)
-    proved require if before.is_whole() and checks.have_passed() { after.is_whole() }
+    proved require if before.is_whole() and starts_whole and checks.have_passed() {
+      after.is_whole()
+    }
   }
 }
 

@@ -171,3 +171,17 @@ test "the check at a start notices a missing wording or acknowledged version" {
 
   expect not rows.has_no_row_missing()
 }
+
+test "that check runs when there were no rows before, as at a start" {
+  has_wording = each(true, false)
+  is_accepted = is_allowed_on(State {}, "pat", :publisher, db => {
+    db.announcements.put("parking", Announcement {
+      ..parking([:substantial]),
+      audience: Audience {},
+    })
+
+    if has_wording { db.wordings.put(("parking", 1), worded("North lot")) }
+  })
+
+  expect is_accepted == has_wording
+}
