@@ -111,3 +111,16 @@ test "a publisher finds their drafts, and deletes one" with test_tabs {
     expect tab.texts(css(".list a")) == ["Coffee"]
   })
 }
+
+test "a revision doesn't go to everyone because a location was mistyped" with test_tabs {
+  play(() => {
+    (firm, ann) = (Company(), hired("ann"))
+    id = firm.publish(policy("Parking"))
+    tab = firm.admin.open_tab("/publishing/{id}/revise")
+    tab.type("Text", "The gate's code is 4711.")
+    tab.click(css("input[value=minor]"))
+    tab.type("Locations", "Yrok")
+    if each(true, false) { tab.press("enter") } else { tab.click("Publish revision") }
+    expect ann.client.send(Server.board.reading(id)).current.body == "Park in the north lot."
+  })
+}
