@@ -35,6 +35,7 @@
 - Publishers owe the announcements that are addressed to them, including their own.
 - Two departments can't share a name, whatever its capitals, and nor can two locations. Renaming one changes no audience.
 - A department or a location can't be removed while anyone's record or any published announcement names it.
+- The editor doesn't save while a department or a location is typed but not picked, and Enter in those fields only picks.
 - A revision has to be marked minor or substantial, and neither is the default. A substantial one needs a note that says why, and asks everyone again even if the wording is the same.
 - Changing only the audience or the due date makes no new version, and leaves acknowledgments as they are.
 - A due date is optional. It can't be set to a day that has ended everywhere, and a substantial revision can't keep such a day.

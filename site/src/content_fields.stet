@@ -29,15 +29,13 @@ pub view AudienceFields(edit draft: Draft<Content>, all_groups: [Group]) {
       label="Departments"
       kind={:department}
       all_groups={all_groups}
-      ids={@addressed.departments}
-      on.change={@draft.audience.departments.set(value)}
+      picked={edit @draft.audience.departments}
     />
     <GroupPicker
       label="Locations"
       kind={:location}
       all_groups={all_groups}
-      ids={@addressed.locations}
-      on.change={@draft.audience.locations.set(value)}
+      picked={edit @draft.audience.locations}
     />
     <p class="audience reach" role="status" class.warning={@reach == 0}>
       <Icon name={icons.users}/>
@@ -50,26 +48,25 @@ pub view AudienceFields(edit draft: Draft<Content>, all_groups: [Group]) {
   </div>
 }
 
-view GroupPicker(
-  label: Str,
-  kind: GroupKind,
-  all_groups: [Group],
-  ids: [Text],
-  on.change: List<Text>,
-) {
+// An empty picker means everyone, so a name that's typed but not picked stops the form. Enter only
+// picks here, and never publishes.
+view GroupPicker(label: Str, kind: GroupKind, all_groups: [Group], edit picked: Draft<List<Text>>) {
   var search = ""
+  live ids = @picked.value() else []
   live matching =
     all_groups.filter(group => group.kind == kind and text_search.contains(group.name, @search))
 
-  <div class="picker">
+  <div class="picker" on.keydown={if event.key == "Enter" and event.in_text_field { event.prevent_default() }}>
     <label for="pick-{kind.name}">{label}</label>
     <MultiSelect
       id="pick-{kind.name}"
-      placeholder={if ids.is_empty() { "Every {kind.name}" }}
-      chosen={ids.map(id => Option { value: id, label: name_of(all_groups, id) })}
+      placeholder={if @ids.is_empty() { "Every {kind.name}" }}
+      chosen={@ids.map(id => Option { value: id, label: name_of(all_groups, id) })}
       options={@matching.map(group => Option { value: group.id, label: group.name })}
+      form-part={edit @picked}
+      form-problem={if not @search.is_blank() { "Pick a {kind.name} from the list, or clear this." }}
       on.search={@search = value}
-      on.change={on.change(value.map(option => option.value))}
+      on.change={@picked.set(value.map(option => option.value))}
     />
   </div>
 }
