@@ -194,3 +194,18 @@ test "signing out clears every tab" with test_tabs {
     expect tab.is_visible("Sign in") and not tab.is_visible("Parking")
   })
 }
+
+test "an open screen shows a revision that undoes the one that was being read" with test_tabs {
+  play(() => {
+    (firm, ann) = (Company(), hired("ann"))
+    id = firm.publish(policy("Parking"))
+    ann.acknowledge(id, 1)
+    firm.revise(id, :substantial, "Park in the south lot.")
+    tab = ann.open_tab("/announcements/{id}")
+    firm.revise(id, :substantial, "Park in the north lot.")
+    wait(15s)
+    tab.click("Show me what changed")
+    expect tab.texts(css(".changes del")) == ["south"]
+      and tab.texts(css(".changes ins")) == ["north"]
+  })
+}
