@@ -209,3 +209,48 @@ test "an open screen shows a revision that undoes the one that was being read" w
       and tab.texts(css(".changes ins")) == ["north"]
   })
 }
+
+type Step = minor | substantial | press | reload
+
+// Each version's text is one word, such as "take3", so what's struck out names a version.
+test "an open screen compares the text with the last that was read, and the last acknowledged" (
+  steps: [Step; 64],
+) with test_tabs {
+  set_time_limit(5m)
+  play(() => {
+    (firm, ann) = (Company(), hired("ann"))
+    id = firm.publish(Content { ..policy("Parking"), body: "take1" })
+    tab = ann.open_tab("/announcements/{id}")
+    var newest = 1, last_substantial = 1, opened = 1, acknowledged = 0
+    for step in steps {
+      match step {
+        :minor | :substantial => {
+          newest += 1
+          if step == :substantial { last_substantial = newest }
+          firm.revise(id, if step == :minor { :minor } else { :substantial }, "take{newest}")
+          expect becomes_true(15s, () => tab.texts(css(".wording")) == ["take{newest}"])
+        }
+        :reload => {
+          tab.reload()
+          opened = newest
+        }
+        :press if acknowledged >= last_substantial =>
+          expect tab.count(css(".sign-off button, .changes")) == 0
+        :press if opened >= last_substantial => {
+          tab.click("Acknowledge")
+          acknowledged = newest
+        }
+        :press => {
+          expect not tab.is_visible("Acknowledge")
+          tab.click("Show me what changed")
+          var struck = List<Text>()
+          if opened > acknowledged { struck.push("take{opened}") }
+          if acknowledged > 0 { struck.push("take{acknowledged}") }
+          expect tab.texts(css(".changes del")) == struck
+          expect tab.texts(css(".changes ins")) == struck.map(_ => "take{newest}")
+          opened = newest
+        }
+      }
+    }
+  })
+}
