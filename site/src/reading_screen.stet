@@ -15,12 +15,12 @@ view ReadingScreen(id: Text) at "/announcements/{id}" in Shell {
   // The text follows the server, so it can change under someone who has just finished reading it.
   // Their button is then taken away until they've been shown the change.
   var opened = @current.number
-  var compared_with: Int? = none
+  var was_reading = 0
   live is_interrupted = @revisions.any(it => it.number > @opened and it.kind == :substantial)
-  live last_read = @reading.receipts.last()?.version else (@compared_with else 0)
+  live last_acknowledged = @reading.receipts.last()?.version else 0
 
   fn show_changes() {
-    @compared_with = @opened
+    @was_reading = @opened
     @opened = @current.number
     Window.focus("announcement")
     Window.scroll_to("announcement")
@@ -30,7 +30,11 @@ view ReadingScreen(id: Text) at "/announcements/{id}" in Shell {
   <article id="announcement" class="stack reading" tabindex="-1">
     <Heading reading={@reading} is_owed={@is_owed}/>
     if @is_owed {
-      <ChangesSince number={@last_read} revisions={@revisions}/>
+      // They need both, since a revision can undo the one that they were reading.
+      if @was_reading > @last_acknowledged {
+        <ChangesSince number={@was_reading} revisions={@revisions}/>
+      }
+      <ChangesSince number={@last_acknowledged} revisions={@revisions}/>
     }
     <div class="wording">{@current.body}</div>
     <div class="card sign-off" class.is-owed={@is_owed} aria-live="polite">
