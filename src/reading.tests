@@ -211,10 +211,20 @@ test "an open screen shows a revision that undoes the one that was being read" w
 }
 
 type Step = minor | substantial | press | reload
+type Presses = Int where 0 <= it <= 2
+
+// A revision, and what the reader does after it.
+data Round { is_minor: Bool, reloads: Bool, presses: Presses }
+
+fn Round.steps(self) -> List<Step> {
+  var steps: List<Step> = [if @is_minor { :minor } else { :substantial }]
+  if @reloads { steps.push(:reload) }
+  steps + List.filled(@presses, Step.press)
+}
 
 // Each version's text is one word, such as "take3", so what's struck out names a version.
 test "an open screen compares the text with the last that was read, and the last acknowledged" (
-  steps: [Step; 64],
+  rounds: [Round; 8],
 ) with test_tabs {
   set_time_limit(5m)
   play(() => {
@@ -222,7 +232,7 @@ test "an open screen compares the text with the last that was read, and the last
     id = firm.publish(Content { ..policy("Parking"), body: "take1" })
     tab = ann.open_tab("/announcements/{id}")
     var newest = 1, last_substantial = 1, opened = 1, acknowledged = 0
-    for step in steps {
+    for step in rounds.flat_map(round => round.steps()) {
       match step {
         :minor | :substantial => {
           newest += 1
