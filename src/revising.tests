@@ -128,3 +128,24 @@ test "someone who has transferred out can read what they acknowledged, and nothi
     expect ann.acknowledge(id, 2) fails e and e.kind is :forbidden
   })
 }
+
+test "readers get the note that explains a new due date" {
+  play(() => {
+    (firm, ann) = (Company(), hired("ann"))
+    id = firm.publish(policy("Parking"))
+    ann.acknowledge(id, 1)
+    change = Edit.of(policy("Parking"), Content { ..policy("Parking"), due: day("2027-04-01") })
+    _ = firm.admin.send(Server.publishing.revise(id, change, :minor, "The audit is in April."))
+    expect ann.client.send(Server.board.reading(id)).current.note == "The audit is in April."
+    expect ann.owed().is_empty()
+  })
+}
+
+test "a revision that has a note has to be marked" {
+  play(() => {
+    firm = Company()
+    (id, change) = (firm.publish(policy("Parking")), Edit.of(policy("Parking"), policy("Parking")))
+    expect firm.admin.send(Server.publishing.revise(id, change, none, "See Pat.")) fails e
+      and e.field == "kind"
+  })
+}
