@@ -56,7 +56,10 @@ view GroupPicker(label: Str, kind: GroupKind, all_groups: [Group], edit picked: 
   live matching =
     all_groups.filter(group => group.kind == kind and text_search.contains(group.name, @search))
 
-  <div class="picker" on.keydown={if event.key == "Enter" and event.in_text_field { event.prevent_default() }}>
+  <div
+    class="picker"
+    on.keydown={if event.key == "Enter" and event.in_text_field { event.prevent_default() }}
+  >
     <label for="pick-{kind.name}">{label}</label>
     <MultiSelect
       id="pick-{kind.name}"
@@ -64,7 +67,9 @@ view GroupPicker(label: Str, kind: GroupKind, all_groups: [Group], edit picked: 
       chosen={@ids.map(id => Option { value: id, label: name_of(all_groups, id) })}
       options={@matching.map(group => Option { value: group.id, label: group.name })}
       form-part={edit @picked}
-      form-problem={if not @search.is_blank() { "Pick a {kind.name} from the list, or clear this." }}
+      form-problem={
+        if not @search.is_blank() { "Pick a {kind.name} from the list, or clear this." }
+      }
       on.search={@search = value}
       on.change={@picked.set(value.map(option => option.value))}
     />
