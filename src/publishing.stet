@@ -81,6 +81,12 @@ export mutation revise(
     (change.over(current(user, old db, id)) catch _ { none }) == some(result)
   }
 
+  claim if succeeds and not note.is_blank() {
+    db.announcements.row(id) is some(saved)
+      and db.wordings.row((id, saved.versions.size))
+        == Private(id, Wording { title: result.title, body: result.body, note })
+  }
+
   claim db.announcements.differs_only_at(old db.announcements, id)
 
   access.check_publisher(tx.role)
