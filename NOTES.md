@@ -37,7 +37,7 @@
 - A department or a location can't be removed while anyone's record or any published announcement names it.
 - The editor doesn't save while a department or a location is typed but not picked, and Enter in those fields only picks.
 - A revision has to be marked minor or substantial, and neither is the default. A substantial one needs a note that says why, and asks everyone again even if the wording is the same.
-- Changing only the audience or the due date makes no new version, and leaves acknowledgments as they are.
+- Changing only the audience or the due date needs no marking, makes no new version, and leaves acknowledgments as they are. With a note it's a revision like any other, so readers find the note in the history.
 - If a substantial revision arrives while someone is reading, they're shown what has changed since the version that they opened, and since the last that they acknowledged, before they can acknowledge it.
 - A due date is optional. It can't be set to a day that has ended everywhere, and a substantial revision can't keep such a day.
 - An announcement is overdue from the day after its due date, by the reader's own calendar. It can still be acknowledged.

@@ -27,7 +27,7 @@ These rest on Stet's store and sign-in working as documented. They stop at what 
 - Someone owes an announcement just when it's on the board, they're a current employee in its departments and locations, and they haven't acknowledged it as it stands.
 - A board lists just what its employee owes, has acknowledged and is no longer asked for. The count beside it and their record agree on what they owe. The order, and what each card says, are only tested.
 - An administrator's transfer is accepted just when its form is up to date and names a person, a department and a location that exist. It saves that placement, moves nobody else, and leaves them owing by the rule above. Someone who has left owes nothing.
-- Publishing and revising save the title, text, audience and due date that were sent. Everyone who is asked then owes a new announcement or a substantial revision. Archiving and restoring change nobody's standing. That these are accepted when they should be is only tested.
+- Publishing and revising save the title, text, audience and due date that were sent, and a revision's note unless it's blank. Everyone who is asked then owes a new announcement or a substantial revision. Archiving and restoring change nobody's standing. That these are accepted when they should be is only tested.
 
 **Reports**
 - A report names just the current audience, with each person's true department, location, standing and last acknowledgment.

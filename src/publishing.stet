@@ -45,8 +45,8 @@ export query current(user: User, db: State, id: Text) -> Content {
   Content { title, body, audience: announcement.audience, due: announcement.due }
 }
 
-// A change to the wording makes a new version. So does a substantial revision with no change, which
-// is how to ask again after a revision that was wrongly marked minor.
+// New wording or a note makes a new version. A substantial revision always has a note, so one with
+// no other change is how to ask again after a revision that was wrongly marked minor.
 export mutation revise(
   user: User,
   edit db: State,
@@ -97,14 +97,14 @@ export mutation revise(
 
   was = current(user, db, id)
   now = change.over(was)
-  is_reworded = now.title != was.title or now.body != was.body
-  check_marking(kind, note, is_reworded)
+  is_new_version = now.title != was.title or now.body != was.body or not note.is_blank()
+  check_marking(kind, note, is_new_version)
   if not db.has_groups_of(now.audience) { fail groups.missing() }
   if now.due != was.due or kind == :substantial { check_not_past(now.due, tx.now) }
 
   announcement.audience = now.audience
   announcement.due = now.due
-  if kind is some(marked) and (is_reworded or marked == :substantial) {
+  if is_new_version and kind is some(marked) {
     announcement.versions.push(Version { kind: marked, author_id: tx.user_id, at: tx.now })
     wording = Wording { title: now.title, body: now.body, note }
     db.wordings.insert((id, announcement.versions.size), Private(id, wording))
@@ -114,8 +114,8 @@ export mutation revise(
   now
 }
 
-fn check_marking(kind: Kind?, note: Str, is_reworded: Bool) {
-  if is_reworded and kind is none {
+fn check_marking(kind: Kind?, note: Str, is_new_version: Bool) {
+  if is_new_version and kind is none {
     fail calls.invalid("Mark this revision as minor or substantial.", field: "kind")
   }
 
