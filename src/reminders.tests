@@ -62,3 +62,19 @@ test "two publishers who remind at once send one mail, and an employee can't sen
     expect mails_to("ann", since) == 1
   })
 }
+
+test "two rounds that were held up don't arrive together" {
+  play(() => {
+    (firm, _) = (Company(), hired("ann"))
+    call = Server.reminders.send(firm.publish(policy("Parking")))
+    scenarios.set_peer("smtp", :down)
+    _ = firm.admin.send(call)
+    wait(24h)
+    _ = firm.admin.send(call)
+
+    since = checkpoint()
+    scenarios.set_peer("smtp", :ok)
+    wait(1h)
+    expect mails_to("ann", since) == 1
+  })
+}
