@@ -78,3 +78,32 @@ test "two rounds that were held up don't arrive together" {
     expect mails_to("ann", since) == 1
   })
 }
+
+test "however an outage's rounds fall, each announcement's reminder then arrives once" {
+  set_time_limit(5m)
+  play(() => {
+    (firm, _) = (Company(), hired("ann"))
+    ids = ["Parking", "Cycling"].map(title => firm.publish(policy(title)))
+    var reminded = Set<Text>()
+    scenarios.set_peer("smtp", :down)
+    for day in 0..3 {
+      if day > 0 { wait(24h) }
+      id = ids.get(each(0..3)) else continue
+      expect firm.admin.send(Server.reminders.send(id)) == 1
+      reminded.add(id)
+    }
+
+    if each(false, true) {
+      scenarios.kill()
+      scenarios.start([])
+    }
+
+    since = checkpoint()
+    scenarios.set_peer("smtp", :ok)
+    wait(1h)
+    mails = since.outgoing_calls("MAIL ann@example.com")
+    for id in ids {
+      expect mails.count(it => last_as_reply([it]).contains(id)) == Int(reminded.has(id))
+    }
+  })
+}
