@@ -43,4 +43,4 @@
 - An announcement is overdue from the day after its due date, by the reader's own calendar. It can still be acknowledged.
 - Nobody owes an archived announcement, and it can't be acknowledged or revised until it's restored. Its report shows how it would stand if it were.
 - A percentage is rounded down, so 100% means everyone.
-- A reminder goes by email to those who have accepted their invitation and still owe the announcement when it's sent. Each announcement gets at most one round of reminders in 24 hours.
+- A reminder goes by email to those who have accepted their invitation and still owe the announcement when it's sent. Each announcement gets at most one round of reminders in 24 hours. Mail that can't be sent is tried for three days, or until that announcement's next round replaces it.

@@ -47,6 +47,8 @@ Round is backend.Change {
       fail calls.invalid("Nobody who has accepted their invitation still owes this.")
     }
 
+    // What's left of the last round would otherwise arrive along with this one.
+    Reminders {}.remove_for(edit tx, @id)
     for employee_id in owing {
       Reminders {}.add(edit tx, @id, Reminder { announcement_id: @id, employee_id })
     }

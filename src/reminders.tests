@@ -85,7 +85,7 @@ test "however an outage's rounds fall, each announcement's reminder then arrives
     (firm, _) = (Company(), hired("ann"))
     ids = ["Parking", "Cycling"].map(title => firm.publish(policy(title)))
     var reminded = Set<Text>()
-    scenarios.set_peer("smtp", :down)
+    scenarios.set_peer("smtp", :down, optional: true)  // With no rounds, nothing calls it.
     for day in 0..3 {
       if day > 0 { wait(24h) }
       id = ids.get(each(0..3)) else continue
