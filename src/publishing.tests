@@ -94,3 +94,15 @@ test "a draft isn't published from a preview that's out of date" {
     expect admin.send(Server.drafts.publish(seen)) fails e and e.code == "changed_elsewhere"
   })
 }
+
+test "an audience can't name the same location over and over" {
+  play(() => {
+    firm = Company()
+    padded = policy("Parking", locations: List.filled(1000, firm.york))
+    expect firm.admin.send(Server.drafts.add(padded)) fails e and e.message.contains("only once")
+
+    (id, change) = (firm.publish(policy("Parking")), Edit.of(policy("Parking"), padded))
+    expect firm.admin.send(Server.publishing.revise(id, change, none, "")) fails e
+      and e.message.contains("only once")
+  })
+}
