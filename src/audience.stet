@@ -25,3 +25,7 @@ fn matches(chosen: [Text], id: Text) -> Bool { chosen.is_empty() or chosen.has(i
 pub fn Audience.names(self, group_id: Text) -> Bool {
   @departments.has(group_id) or @locations.has(group_id)
 }
+
+pub fn Audience.has_repeats(self) -> Bool {
+  Set.of(@departments).size < @departments.size or Set.of(@locations).size < @locations.size
+}

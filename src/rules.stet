@@ -42,6 +42,15 @@ pub State is saved_state.Stored {
     kept_publishers = tx.keeps_rule("only a publisher changes announcements", publishers_write)
     proved require kept_publishers
 
+    // Its groups have to exist too, so this keeps an audience no longer than the company's lists.
+    are_concise = announcements.all_new_values(
+      before.announcements,
+      announcement => announcement.audience,
+      addressed => not addressed.has_repeats(),
+    )
+    kept_concise = tx.keeps_rule("an audience names each group once", are_concise)
+    proved require kept_concise
+
     history_is_fixed = wordings.all_old_rows(before.wordings, _ => false)
       and announcements.all_changes(before.announcements, (_, was, now) => {
         earlier = was else return true

@@ -110,6 +110,21 @@ fn may_become(was: Announcement, now: Announcement) -> Bool {
   is_allowed_on(before, "pat", :publisher, db => db.announcements.put("parking", now))
 }
 
+test "an audience names each group once" {
+  was = parking([:substantial])
+  once = Audience { departments: ["sales"], locations: ["york", "leeds"] }
+  repeated = each(
+    Audience { ..once, departments: ["sales", "sales"] },
+    Audience { ..once, locations: ["york", "leeds", "york"] },
+  )
+  padded = Announcement { ..was, audience: repeated }
+  expect may_become(was, Announcement { ..was, audience: once })
+  expect not may_become(was, padded)
+
+  // One that another build saved can still be taken off the board.
+  expect may_become(padded, Announcement { ..padded, archived_at: Moment.epoch() })
+}
+
 test "an archived announcement is only restored" {
   archived = Announcement { ..parking([:substantial]), archived_at: Moment.epoch() }
   revised = parking([:substantial, :minor])
