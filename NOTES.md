@@ -26,6 +26,7 @@
 - Someone who transfers into an audience owes its announcements, and someone who transfers out stops owing them.
 - The people who have acknowledged and the people who are outstanding add up to the current audience, overall and in each department.
 - Nobody is placed in, and nothing is addressed to, a department or a location that doesn't exist.
+- An audience names each department and location at most once.
 
 ## Other rules
 - People join only by invitation. Inviting someone again sends a new link, and leaves their record as it is.

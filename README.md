@@ -40,6 +40,7 @@ These rest on Stet's store and sign-in working as documented. They stop at what 
 - None records an acknowledgment for someone else, for someone who isn't asked or with another time, or alters or removes an acknowledgment or a published version.
 - Only publishers and administrators change announcements, only administrators change placements, departments and locations, and only its author changes a draft.
 - None places someone in, or addresses something to, a department or a location that doesn't exist, or removes one that's in use.
+- None gives an announcement an audience that names a department or a location twice.
 - None revises an archived announcement, or records a round of reminders within 24 hours of its last. That mail only goes with a recorded round is only tested.
 - Saved wording is only opened for a publisher or an administrator, someone who is asked to acknowledge it, or someone who acknowledged that version or a later one. A saved draft is only opened for its author. Where the text goes from there is only tested.
 

@@ -50,7 +50,7 @@ export mutation update(
 }
 
 fn keep(edit db: State, tx: Tx, id: Str, written: Content) {
-  if not db.has_groups_of(written.audience) { fail groups.missing() }
+  groups.check_audience(db, written.audience)
   saved = SavedDraft { content: written, at: tx.now }
   db.drafts.put((tx.user_id, id), Private(tx.user_id, saved))
 }

@@ -30,6 +30,14 @@ pub fn missing() -> calls.CallError {
   calls.invalid("A department or a location that you chose no longer exists. Choose again.")
 }
 
+pub fn check_audience(db: State, addressed: Audience) {
+  if addressed.has_repeats() {
+    fail calls.invalid("Choose each department and location only once.")
+  }
+
+  if not db.has_groups_of(addressed) { fail missing() }
+}
+
 export query list(user: User, db: State) -> List<Group> {
   access.check_publisher(user.role)
   var groups = db.groups.all().map(row => shown(row.key(), row.value()))

@@ -15,7 +15,7 @@ pub fn put_on_board(edit db: State, edit tx: Tx, written: Content) -> Text {
 
   access.check_publisher(tx.role)
   Content { title, body, audience, due } = written
-  if not db.has_groups_of(audience) { fail groups.missing() }
+  groups.check_audience(db, audience)
   check_not_past(due, tx.now)
 
   id = tx.new_id()
@@ -99,7 +99,7 @@ export mutation revise(
   now = change.over(was)
   is_new_version = now.title != was.title or now.body != was.body or not note.is_blank()
   check_marking(kind, note, is_new_version)
-  if not db.has_groups_of(now.audience) { fail groups.missing() }
+  groups.check_audience(db, now.audience)
   if now.due != was.due or kind == :substantial { check_not_past(now.due, tx.now) }
 
   announcement.audience = now.audience
