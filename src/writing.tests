@@ -124,3 +124,14 @@ test "a revision doesn't go to everyone because a location was mistyped" with te
     expect ann.client.send(Server.board.reading(id)).current.body == "Park in the north lot."
   })
 }
+
+test "a half-written announcement is still there after a reload" with test_tabs {
+  play(() => {
+    tab = Company().admin.open_tab("/publishing/new")
+    tab.type("Text", "The warehouse is closing.")
+    pick(tab, "Departments", "Warehouse")
+    tab.reload()
+    expect tab.value("Text") == "The warehouse is closing."
+    expect tab.texts(css(".reach")) == ["Warehouse: 0 people today"]
+  })
+}
