@@ -1,8 +1,10 @@
 // What has to hold in each of the three forms that write an announcement.
+import calls { Seen }
 import test_tabs { BrowserTab, css }
 import server/scenarios
+import ./account { sign_in_by_form }
 import ./audience { Audience }
-import ./company { Company, policy }
+import ./company { Company, day, policy }
 import ./content { Content }
 import ./drafts
 import ./main { play }
@@ -86,5 +88,81 @@ test "only the button saves, and only once every name in a picker has been picke
         expect form.saved(firm, title)?.audience == Audience {}
       }
     }
+  })
+}
+
+type Interruption = reload | go_back | come_back | close_tab
+
+test "an editor saves all that was entered before an interruption" with test_tabs {
+  set_time_limit(5m)
+  play(() => {
+    firm = Company()
+    form = Form(firm, each(Editor.all))
+    var tab = firm.admin.open_tab(form.address)
+    form.write(tab, "Cycling")
+    for (picker, name) in [("Departments", "Sales"), ("Locations", "York")] {
+      tab.type(picker, name)
+      tab.press("enter")
+    }
+
+    tab.type("Due date (optional)", "2027-04-01")
+    match each(Interruption.all) {
+      :reload => tab.reload()
+      :go_back => {
+        tab.click("Organization")
+        tab.back()
+      }
+      :come_back => {
+        tab.click("Organization")
+        tab.visit(form.address)
+      }
+      :close_tab => {
+        tab.close()
+        tab = firm.admin.open_tab(form.address)
+      }
+    }
+
+    if form.editor == :revision { tab.click(css("input[value=minor]")) }
+    tab.click(form.editor.button)
+    audience = Audience { departments: [firm.sales], locations: [firm.york] }
+    expect form.saved(firm, "Cycling")
+      == Content { title: "Cycling", body: "Walk.", audience, due: day("2027-04-01") }
+
+    tab.visit(form.address)
+    expect tab.value("Title") == if form.editor == :new_draft { "" } else { "Cycling" }
+    expect not tab.is_visible("Discard")
+  })
+}
+
+test "what's unsaved doesn't outlast Cancel or signing out" with test_tabs {
+  set_time_limit(5m)
+  play(() => {
+    firm = Company()
+    form = Form(firm, each(Editor.all))
+    tab = firm.admin.open_tab(form.address)
+    form.write(tab, "Layoffs")
+    if each(true, false) {
+      tab.click("Cancel")
+    } else {
+      tab.click("Sign out")
+      sign_in_by_form(tab, "admin", "a-password")
+    }
+
+    tab.visit(form.address)
+    expect tab.is_visible(form.editor.button) and not tab.screen().contains("Layoffs")
+  })
+}
+
+test "what's unsaved can still be read if its draft is deleted in another tab" with test_tabs {
+  play(() => {
+    firm = Company()
+    form = Form(firm, :saved_draft)
+    tab = firm.admin.open_tab(form.address)
+    form.write(tab, "Cycling")
+    preview = firm.admin.send(Server.drafts.preview(form.id))
+    firm.admin.send(Server.drafts.delete(Seen.of(preview.draft)))
+    scenarios.wait(15s)
+    expect tab.is_visible("That draft has been published or deleted.")
+    expect tab.screen().contains("Cycling") and tab.screen().contains("Walk.")
   })
 }
