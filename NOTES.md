@@ -36,6 +36,7 @@
 - Publishers owe the announcements that are addressed to them, including their own.
 - Two departments can't share a name, whatever its capitals, and nor can two locations. Renaming one changes no audience.
 - A department or a location can't be removed while anyone's record or any published announcement names it.
+- What's in an editor stays on the device until it's saved or canceled, or its author signs out. A revision's marking and note may have to be entered again.
 - The editor doesn't save while a department or a location is typed but not picked, and Enter in those fields only picks.
 - A revision has to be marked minor or substantial, and neither is the default. A substantial one needs a note that says why, and asks everyone again even if the wording is the same.
 - Changing only the audience or the due date needs no marking, makes no new version, and leaves acknowledgments as they are. With a note it's a revision like any other, so readers find the note in the history.

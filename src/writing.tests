@@ -68,6 +68,11 @@ test "a minor revision doesn't quietly undo a colleague's substantial one" with 
     tab.type("Text", "Park in the North Lot.")
     tab.click(css("input[value=minor]"))
     firm.revise(id, :substantial, "Walk.")
+    if each(false, true) {
+      tab.reload()
+      tab.click(css("input[value=minor]"))
+    }
+
     tab.click("Publish revision")
     expect tab.has_text(css("form"), "while you were editing")
     expect firm.admin.send(Server.board.reading(id)).current.body == "Walk."

@@ -16,8 +16,8 @@ import ./reset_screens
 import ./revise_screen
 import ./sign_in { SignInForm }
 
-// The page's settings, which an ordinary app leaves as they are.
-const config = site.Config {}
+// Colleagues may share a device, and what a publisher hasn't saved is private.
+const config = site.Config { erase_unsent_at_sign_out: true }
 
 // This takes a screen's place if there's no such address, or if a query that the screen awaits is
 // refused.

@@ -1,5 +1,6 @@
 // Writing a draft, previewing it and publishing it.
 import calls
+import drafts as unsaved { Autosave }
 import editing { Draft }
 import icons { Icon }
 import router
@@ -27,7 +28,20 @@ view NewDraftScreen() at "/publishing/new" in Shell {
       router.replace("/publishing/{id}/preview")
     }
   >
-    <DraftFields draft={edit @draft} all_groups={@all_groups}/>
+    <div class="stack"><Autosave name="draft"/><WordingFields draft={edit @draft}/></div>
+    <AudienceFields draft={edit @draft} all_groups={@all_groups}/>
+    <div class="row">
+      <button class="primary">"Save and preview"</button>
+      <button
+        type="button"
+        on.click={
+          form.reset()
+          router.push("/publishing")
+        }
+      >
+        "Cancel"
+      </button>
+    </div>
   </form>
 }
 
@@ -47,17 +61,21 @@ view EditDraftScreen(id: Text) at "/publishing/{id}/edit" in Shell {
       router.push("/publishing/{id}/preview")
     }
   >
-    <DraftFields draft={edit @draft} all_groups={@all_groups}/>
+    <div class="stack"><Autosave name="draft"/><WordingFields draft={edit @draft}/></div>
+    <AudienceFields draft={edit @draft} all_groups={@all_groups}/>
+    <div class="row">
+      <button class="primary">"Save and preview"</button>
+      <button
+        type="button"
+        on.click={
+          form.reset()
+          router.push("/publishing")
+        }
+      >
+        "Cancel"
+      </button>
+    </div>
   </form>
-}
-
-view DraftFields(edit draft: Draft<Content>, all_groups: [Group]) {
-  <div class="stack"><WordingFields draft={edit @draft}/></div>
-  <AudienceFields draft={edit @draft} all_groups={all_groups}/>
-  <div class="row">
-    <button class="primary">"Save and preview"</button>
-    <button type="button" on.click={router.push("/publishing")}>"Cancel"</button>
-  </div>
 }
 
 view PreviewScreen(id: Text) at "/publishing/{id}/preview" in Shell {

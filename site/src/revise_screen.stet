@@ -1,4 +1,5 @@
 // Where a publisher changes an announcement that's on the board.
+import drafts { Autosave }
 import editing { Draft }
 import router
 import widgets/toasts
@@ -25,6 +26,7 @@ view ReviseScreen(id: Text) at "/publishing/{id}/revise" in Shell {
     }
   >
     <div class="stack">
+      <Autosave name="revision"/>
       <WordingFields draft={edit @draft}/>
       <fieldset name="kind">
         <legend>"What kind of revision is this?"</legend>
@@ -51,7 +53,15 @@ view ReviseScreen(id: Text) at "/publishing/{id}/revise" in Shell {
     <AudienceFields draft={edit @draft} all_groups={@all_groups}/>
     <div class="row">
       <button class="primary">"Publish revision"</button>
-      <button type="button" on.click={router.push("/publishing/{id}/report")}>"Cancel"</button>
+      <button
+        type="button"
+        on.click={
+          form.reset()
+          router.push("/publishing/{id}/report")
+        }
+      >
+        "Cancel"
+      </button>
     </div>
   </form>
 }
