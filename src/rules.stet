@@ -70,8 +70,10 @@ pub State is saved_state.Stored {
     proved require kept_archived
 
     are_spaced = announcements.all_changes(before.announcements, (_, was, now) => {
+      if now?.reminded_at == was?.reminded_at { return true }
+      if now?.reminded_at != tx.now { return false }
       last = was?.reminded_at else return true
-      now?.reminded_at is some(next) and (next == last or next >= last + 24h)
+      tx.now >= last + 24h
     })
 
     kept_spacing = tx.keeps_rule("rounds of reminders are 24 hours apart", are_spaced)

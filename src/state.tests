@@ -133,12 +133,18 @@ test "an archived announcement is only restored" {
   expect not may_become(archived, Announcement { ..archived, audience: Audience {} })
 }
 
-test "rounds of reminders are 24 hours apart" {
-  first = Moment.epoch()
-  reminded = Announcement { ..parking([:substantial]), reminded_at: first }
-  expect may_become(reminded, Announcement { ..reminded, reminded_at: first + 24h })
-  expect not may_become(reminded, Announcement { ..reminded, reminded_at: first + 24h - 1ms })
-  expect not may_become(reminded, Announcement { ..reminded, reminded_at: none })
+fn reminded(at: Moment?) -> Announcement {
+  Announcement { ..parking([:substantial]), reminded_at: at }
+}
+
+test "rounds of reminders are 24 hours apart, and each is dated now" {
+  now = Moment.epoch()
+  expect may_become(reminded(now - 24h), reminded(now))
+  expect may_become(reminded(none), reminded(now))
+  expect not may_become(reminded(now - 24h + 1ms), reminded(now))
+  expect not may_become(reminded(now - 24h), reminded(none))
+  expect not may_become(reminded(now), reminded(now + 24h))
+  expect not may_become(reminded(none), reminded(now - 24h))
 }
 
 fn may_record(user_id: Str, employee_id: Str, numbers: [Int]) -> Bool {
