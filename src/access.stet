@@ -2,7 +2,7 @@
 // themselves. An export that takes `Staff` is only for administrators.
 import calls
 import server/backend { User }
-import server/private_rows
+import server/private_rows { Private }
 import ./content { Wording }
 import ./roles { Role }
 import ./state { Announcement, SavedDraft, State }
@@ -41,6 +41,9 @@ pub fn wording(db: State, user: User, id: Str, number: Int) -> Wording {
       or (db.last_acknowledgment(id, user.id) is some(given) and number <= given.version)
   }
 
+  // What's opened is the version that was checked.
+  claim if succeeds { db.wordings.row((id, number)) == Private(id, result) }
+
   if not (1 <= number <= readable_versions(db, user, id)) { fail not_addressed() }
   stored = db.wordings.get((id, number)) else fail not_addressed()
   stored.read(private_rows.read_as(id)) else fail not_addressed()
@@ -73,7 +76,7 @@ pub fn addressees(db: State, user: User, id: Str) -> List<Addressee> {
 }
 
 pub fn own_draft(db: State, user: User, id: Str) -> SavedDraft {
-  claim if succeeds { db.drafts.row((user.id, id))?.owner == user.id }
+  claim if succeeds { db.drafts.row((user.id, id)) == Private(user.id, result) }
 
   check_publisher(user.role)
   gone = calls.not_found("That draft has been published or deleted.")

@@ -45,6 +45,9 @@ export mutation set_archived(
     db.announcements.row(seen.value.id) == Announcement { ..was, archived_at }
   }
 
+  claim db.announcements.differs_only_at(old db.announcements, seen.value.id)
+  claim identical(db, State { ..old db, announcements: db.announcements })
+
   access.check_publisher(tx.role)
   id = seen.value.id
   var announcement = access.announcement(db, user, id)

@@ -86,6 +86,13 @@ fn shown(db: State, staff: Staff, member: Member) -> Person? {
 fn nobody() -> calls.CallError { calls.not_found("That person isn't on the list.") }
 
 export mutation rename(_: Staff, edit db: State, id: Text, name: Edit<UserName>) -> UserName {
+  // A new name takes nobody into or out of an audience.
+  claim if succeeds and (old db).employees.row(id) is some(was) {
+    db.employees.row(id) == Employee { ..was, name: result }
+  }
+
+  claim db.employees.differs_only_at(old db.employees, id)
+
   var employee = db.employees.get(id) else fail nobody()
   employee.name = name.over(employee.name)
   db.employees.put(id, employee)
@@ -213,6 +220,7 @@ export mutation set_has_left(staff: Staff, edit db: State, edit tx: Tx, id: Text
     db.employees.row(id) == Employee { ..was, has_left }
   }
 
+  claim db.employees.differs_only_at(old db.employees, id)
   claim if succeeds and has_left {
     every notice: Text { not db.owes(notice, id) }
   }
