@@ -23,6 +23,7 @@ pub fn add_first_admin() {
     database,
     Role.admin.rank(),
     (draft, admin) => {
+      if draft.tx.role < Role.admin.rank() { panic("adding an admin counts as their own change") }
       draft.state.employees.insert(admin.id, Employee { name: "Admin" })
     },
   )

@@ -163,3 +163,12 @@ test "an administrator can disable another, even the first, but not themselves" 
       and e.kind is :forbidden
   })
 }
+
+test "a new ADMIN_EMAIL adds another administrator" {
+  play(() => {
+    _ = signed_in("admin")
+    scenarios.kill()
+    scenarios.start(["ADMIN_EMAIL=second@example.com"])
+    expect signed_in("second").send(Server.people.list()).count(it => it.role == :admin) == 2
+  })
+}

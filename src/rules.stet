@@ -11,11 +11,8 @@ pub State is saved_state.Stored {
     State { employees, transfers, groups, announcements, wordings, acknowledgments, drafts } = after
     is_admin = tx.role >= Role.admin.rank()
 
-    // The server adds the first administrator by itself, with no placement.
     admin_keeps_records = transfers.all_changes(before.transfers, (_, _, _) => is_admin)
-      and employees.all_changes(before.employees, (_, was, now) => {
-        is_admin or (was is none and now is some(added) and added.placement is none)
-      })
+      and employees.all_changes(before.employees, (_, _, _) => is_admin)
 
     kept_records =
       tx.keeps_rule("only an administrator changes people's records", admin_keeps_records)

@@ -57,8 +57,8 @@ test "only an administrator changes the departments and locations" {
 test "only an administrator changes people's records, even their own" {
   role = each(Role.employee, Role.publisher, Role.admin)
   id = each("ann", "newcomer")
-  expect is_allowed("ann", role, db => db.employees.put(id, in_sales_at("york")))
-    == (role == :admin)
+  record = each(in_sales_at("york"), Employee { name: "Unplaced" })
+  expect is_allowed("ann", role, db => db.employees.put(id, record)) == (role == :admin)
 }
 
 test "only an administrator logs a transfer" {
