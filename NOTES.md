@@ -5,6 +5,12 @@
 - **Does someone who transfers out and back owe an announcement again?** Here they don't, unless it was substantially revised after they acknowledged it.
 - **Should someone who transfers in after the due date get extra time?** Here they don't. An announcement has one due date, so they're overdue at once.
 - **May a publisher revise another's announcement?** Here they may, since a policy outlasts its author. Each version records who wrote it.
+- **Should newcomers to an audience see its earlier versions?** Here they do. So if a publisher takes something confidential out and then widens the audience, the new readers find it in the history, and nobody can erase it. They could instead see only the versions since the audience last changed.
+- **Should "Everyone" include an administrator who has no placement?** Here it doesn't, so a report can say 100% though the first administrator was never asked. Setting up could instead make them place themselves.
+- **Should a minor revision be limited?** Here the publisher's word is final, so a rewrite that's marked minor keeps every acknowledgment. The editor could warn about a large one.
+- **Should an archived announcement keep its departments and locations from being removed?** Here it does. Removing a closed site means restoring each one and addressing it to other people, who owe it meanwhile. Sites could be retired instead.
+- **Is the CSV meant as audit evidence?** Here it has only the table of people. It doesn't name the announcement, say that it's archived, or tell apart two people with the same name and placement.
+- **Should a publisher have limits?** Here drafts and versions have none, and a reader is sent every version. An announcement of the greatest length opens with 1,000 versions, and is refused with 2,000.
 
 ## Rules that must always hold
 
@@ -25,7 +31,7 @@
 ### Audiences
 - Someone who transfers into an audience owes its announcements, and someone who transfers out stops owing them.
 - The people who have acknowledged and the people who are outstanding add up to the current audience, overall and in each department.
-- Nobody is placed in, and nothing is addressed to, a department or a location that doesn't exist.
+- Nobody is placed in, and no announcement is addressed to, a department or a location that doesn't exist.
 - An audience names each department and location at most once.
 
 ## Other rules
@@ -35,7 +41,7 @@
 - Someone in an audience can read all of the announcement's versions, including those from before they were in it.
 - Publishers owe the announcements that are addressed to them, including their own.
 - Two departments can't share a name, whatever its capitals, and nor can two locations. Renaming one changes no audience.
-- A department or a location can't be removed while anyone's record or any published announcement names it.
+- A department or a location can't be removed while anyone's record or any published announcement names it. A draft doesn't stop that, and then can't be published until its audience is changed.
 - What's in an editor stays on the device until it's saved or canceled, or its author signs out. A revision's marking and note may have to be entered again.
 - The editor doesn't save while a department or a location is typed but not picked, and Enter in those fields only picks.
 - A revision has to be marked minor or substantial, and neither is the default. A substantial one needs a note that says why, and asks everyone again even if the wording is the same.

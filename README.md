@@ -26,29 +26,29 @@ These rest on Stet's store and sign-in working as documented. They stop at what 
 **Who owes what**
 - Someone owes an announcement just when it's on the board, they're a current employee in its departments and locations, and they haven't acknowledged it as it stands.
 - A board lists just what its employee owes, has acknowledged and is no longer asked for. The count beside it and their record agree on what they owe. The order, and what each card says, are only tested.
-- An administrator's transfer is accepted just when its form is up to date and names a person, a department and a location that exist. It saves that placement, moves nobody else, and leaves them owing by the rule above. Someone who has left owes nothing.
+- An administrator's transfer is accepted just when its form is up to date and names a person, a department and a location that exist. It saves that placement, moves nobody else, and leaves them owing by the rule above. Someone who has left owes nothing, and renaming someone moves nobody. Inviting, and that only an unused invitation can be withdrawn, are only tested.
 - Publishing and revising save the title, text, audience and due date that were sent, and a revision's note unless it's blank. Everyone who is asked then owes a new announcement or a substantial revision. Archiving and restoring change nobody's standing. That these are accepted when they should be is only tested.
 
 **Reports**
 - A report names just the current audience, with each person's true department, location, standing and last acknowledgment.
 - Its acknowledged and outstanding figures are the true counts of those people, so they add up to the audience. So are each department's, under that department's name, and the departments add up to the whole.
-- The overview has every announcement that isn't archived, with the same true figures.
+- The overview has every announcement that isn't archived, with the same true figures. The titles, dates and audiences' names beside the figures are only tested.
 - Reports, the overview and records only go to publishers and administrators. Those are never refused the overview or a report, and nobody is refused their own board.
 - The page works out 100% just when there's an audience and nobody is outstanding.
 
 **Every change, including any that's added later**
 - None records an acknowledgment for someone else, for someone who isn't asked or with another time, or alters or removes an acknowledgment or a published version.
-- Only publishers and administrators change announcements, only administrators change placements, departments and locations, and only its author changes a draft.
-- None places someone in, or addresses something to, a department or a location that doesn't exist, or removes one that's in use.
+- Only publishers and administrators change announcements, only administrators change people's records, departments and locations, and only its author changes a draft.
+- None places someone in, or addresses an announcement to, a department or a location that doesn't exist, or removes one that either names. Drafts aren't covered.
 - None gives an announcement an audience that names a department or a location twice.
-- None revises an archived announcement, or records a round of reminders within 24 hours of its last. That mail only goes with a recorded round is only tested.
+- None revises an archived announcement, or records a round of reminders within 24 hours of its last. That mail only goes with a recorded round, and doesn't pile up in an outage, is only tested.
 - Saved wording is only opened for a publisher or an administrator, someone who is asked to acknowledge it, or someone who acknowledged that version or a later one. A saved draft is only opened for its author. Where the text goes from there is only tested.
 
 ## What's checked at run time
-The rules in src/rules.stet are also checked on every change. No proof covers rows that another build saved, so the server checks those as it starts. It won't start if they name a department, a location or a version that doesn't exist, or lack a version's wording.
+The rules in src/rules.stet are also checked on every change. No proof covers rows that another build saved, so the server checks those as it starts. It won't start if a person or an announcement names a department or a location that doesn't exist, if someone's last acknowledgment names a version that doesn't, or if a version has no wording.
 
 ## What's only tested
-- The rest of the page, including that it shows the wording that it's sent, and sends the number of the version that it shows.
+- The rest of the page, including that it shows the wording that it's sent, sends the number of the version that it shows, marks what has changed, and sends the audience that was picked.
 - Who is reminded, the editor's count of an audience, and earlier versions' wording. These, the boards and the reports are compared with a plain model, through random audiences, invitations, transfers, departures, revisions, archiving, restarts and late acknowledgments.
 - That no route gives away an email address, a draft, another audience's wording or a colleague's acknowledgment.
 - Accounts and roles, due dates, marking a revision, unique names and the CSV.
@@ -58,7 +58,7 @@ The rules in src/rules.stet are also checked on every change. No proof covers ro
 ## Reading the code
 NOTES.md has the rules and the open questions. Start with src/versions.stet and src/audience.stet, which hold the two main ideas. src/state.stet is what's saved, src/rules.stet is how that may change, and src/access.stet is who may see it. The screens are in site/src/.
 
-The page uses Stet's look, data_table, diff_view, icons and avatar, and its dialog, toasts, tabs, menus, tooltips and combobox widgets. It leaves out panes, since no screen has two areas worth resizing, and shortcuts, since acknowledging should take a deliberate press.
+The page uses Stet's look, drafts, data_table, diff_view, icons and avatar, and its dialog, toasts, tabs, menus, tooltips and combobox widgets. It leaves out panes, since no screen has two areas worth resizing, and shortcuts, since acknowledging should take a deliberate press.
 
 ## Putting it online
 For a hosting service, run `stet release --verify --target x86_64-linux-gnu` and then `stet deploy docker`, which adds a Dockerfile and out/backup. Ship everything in out/, and give it these settings. `stet doc DEPLOY BACKUPS` has the rest.
