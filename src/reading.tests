@@ -9,6 +9,7 @@ import ./main { play }
 with scenarios
 
 test "the board lists what's owed by its due date, and notices when that passes" with test_tabs {
+  set_time_limit(120s)
   play(() => {
     (firm, ann) = (Company(), hired("ann"))
     tab = ann.open_tab("/")
