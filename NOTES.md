@@ -1,16 +1,9 @@
 # Notes
 
 ## Open questions
-- **What does "departments, locations or both" mean when both are chosen?** Here a person has to match both: Warehouse and Leeds reaches the warehouse staff in Leeds. Choosing neither reaches everyone. The editor spells the audience out and counts it before anything is published.
-- **Does someone who transfers out and back owe an announcement again?** Here they don't, unless it was substantially revised after they acknowledged it.
-- **Should someone who transfers in after the due date get extra time?** Here they don't. An announcement has one due date, so they're overdue at once.
-- **May a publisher revise another's announcement?** Here they may, since a policy outlasts its author. Each version records who wrote it.
 - **Should newcomers to an audience see its earlier versions?** Here they do. So if a publisher takes something confidential out and then widens the audience, the new readers find it in the history, and nobody can erase it. They could instead see only the versions since the audience last changed.
 - **Should "Everyone" include an administrator who has no placement?** Here it doesn't, so a report can say 100% though the first administrator was never asked. Setting up could instead make them place themselves.
-- **Should a minor revision be limited?** Here the publisher's word is final, so a rewrite that's marked minor keeps every acknowledgment. The editor could warn about a large one.
-- **Should an archived announcement keep its departments and locations from being removed?** Here it does. Removing a closed site means restoring each one and addressing it to other people, who owe it meanwhile. Sites could be retired instead.
-- **Is the CSV meant as audit evidence?** Here it has only the table of people. It doesn't name the announcement, say that it's archived, or tell apart two people with the same name and placement.
-- **Should a publisher have limits?** Here drafts and versions have none, and a reader is sent every version. An announcement of the greatest length opens with 1,000 versions, and is refused with 2,000.
+- **Is the CSV meant as audit evidence?** Here it has only the table of people. It doesn't name the announcement, or say that it's archived.
 
 ## Rules that must always hold
 
@@ -36,12 +29,17 @@
 
 ## Other rules
 - People join only by invitation. Inviting someone again sends a new link, and leaves their record as it is.
+- With departments and locations both chosen, a person has to match both. Choosing neither reaches everyone.
+- An acknowledgment survives a transfer out of the audience and back.
+- Someone who transfers in gets the announcement's one due date, even if that has passed.
 - Someone who has been invited is in their audiences at once, even before they've signed in.
 - Someone who has left the company is in no audience. Nor is the first administrator, until they give themselves a department and a location.
 - Someone in an audience can read all of the announcement's versions, including those from before they were in it.
 - Publishers owe the announcements that are addressed to them, including their own.
+- Any publisher may revise any announcement, and their marking of minor is final.
+- Drafts and versions have no limit.
 - Two departments can't share a name, whatever its capitals, and nor can two locations. Renaming one changes no audience.
-- A department or a location can't be removed while anyone's record or any published announcement names it. A draft doesn't stop that, and then can't be published until its audience is changed.
+- A department or a location can't be removed while anyone's record or any published announcement names it, even an archived one. A draft doesn't stop that, and then can't be published until its audience is changed.
 - What's in an editor stays on the device until it's saved or canceled, or its author signs out. A revision's marking and note may have to be entered again.
 - The editor doesn't save while a department or a location is typed but not picked, and Enter in those fields only picks.
 - A revision has to be marked minor or substantial, and neither is the default. A substantial one needs a note that says why, and asks everyone again even if the wording is the same.
@@ -50,5 +48,6 @@
 - A due date is optional. It can't be set to a day that has ended everywhere, and a substantial revision can't keep such a day.
 - An announcement is overdue from the day after its due date, by the reader's own calendar. It can still be acknowledged.
 - Nobody owes an archived announcement, and it can't be acknowledged or revised until it's restored. Its report shows how it would stand if it were.
+- The CSV adds nothing to tell namesakes apart.
 - A percentage is rounded down, so 100% means everyone.
 - A reminder goes by email to those who have accepted their invitation and still owe the announcement when it's sent. Each announcement gets at most one round of reminders in 24 hours. Mail that can't be sent is tried for three days, or until that announcement's next round replaces it.
