@@ -92,6 +92,12 @@ pub fn Company.revise(self, id: Str, kind: Kind, body: Str) {
   _ = @admin.send(Server.publishing.revise(id, change, kind, "The lot has moved."))
 }
 
+// Sends the revision form with all of its fields.
+pub fn Company.rewrite(self, id: Str, written: Content, kind: Kind? = none, note: Str = "") {
+  change = Edit.of(@admin.send(Server.publishing.current(id)), written)
+  _ = @admin.send(Server.publishing.revise(id, change, kind, note))
+}
+
 pub fn Company.set_archived(self, id: Str, is_archived: Bool) {
   summary = @admin.send(Server.reports.report(id)).summary
   filing = Filing { id, version: summary.version, archived_at: summary.archived_at }
@@ -105,4 +111,10 @@ pub fn Colleague.acknowledge(self, id: Str, version: Int) {
 // Returns the titles of what they owe.
 pub fn Colleague.owed(self) -> List<Text> {
   @client.send(Server.board.mine()).owed.map(notice => notice.title)
+}
+
+// Returns the numbers of the versions that they're sent.
+pub fn Colleague.versions_of(self, id: Str) -> List<Int> {
+  reading = @client.send(Server.board.reading(id))
+  reading.earlier.map(it => it.number) + [reading.current.number]
 }
