@@ -1,7 +1,7 @@
 import calls { Edit, Seen }
 import server/access_test { Customer }
 import server/request_search
-import server/scenarios { anonymous }
+import server/scenarios { Reply, anonymous }
 import server/two_worlds
 import ./main { play }
 import ./content { Content }
@@ -61,6 +61,32 @@ test "nobody outside an audience can tell what it was sent, even if they were on
 
     for outsider in outsiders { _ = outsider.post_call(Server.reminders.send(id)) }
   })
+}
+
+test "nobody who joins an audience can tell what a version that missed them said" with scenarios {
+  set_time_limit(5m)
+  two_worlds.run(play, worlds => {
+    (firm, ann) = (Company(), hired("ann"))
+    was = policy("Gate", departments: [firm.warehouse])
+    id = firm.publish(was)
+    _ = worlds.secretly_either(
+      owner: firm.admin,
+      outsiders: [copy ann.client],
+      () => give_code(firm, id, was, "Use 4417."),
+      () => give_code(firm, id, was, "Use 9902."),
+    )
+
+    firm.rewrite(id, policy("Gate"), kind: :minor)
+    for version in [2, 3] {
+      _ = ann.client.post_call(Server.board.acknowledge(id, version))
+    }
+  })
+}
+
+// Puts the code in a new version's title, text and note.
+fn give_code(firm: Company, id: Str, was: Content, code: Str) -> Reply {
+  change = Edit.of(was, Content { ..was, title: code, body: code })
+  firm.admin.post_call(Server.publishing.revise(id, change, :minor, code))
 }
 
 test "an employee can't tell whether a colleague has acknowledged" with scenarios {

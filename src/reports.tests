@@ -1,5 +1,5 @@
 // Compares the server's reports and boards with a plain model, through any mix of events. The model
-// keeps a flag for each person and announcement, and knows nothing of version histories.
+// keeps a flag for each person and announcement, and notes which desks each version has reached.
 import calls { Edit }
 import server/scenarios { TestClient, anonymous, checkpoint, kill, start, wait }
 import ./account
@@ -12,6 +12,7 @@ import ./people
 import ./publishing
 import ./reminders
 import ./reset
+import ./versions { Kind }
 
 with scenarios
 
@@ -35,6 +36,7 @@ type Event =
   | replace_invitation(who: Who, at: Desk)
   | revise(which: Which, is_substantial: Bool)
   | readdress(which: Which, aim: Aim)
+  | revise_and_readdress(which: Which, is_substantial: Bool, aim: Aim)
   | set_archived(which: Which, is_archived: Bool)
   | remind(which: Which)
   | restart
@@ -53,17 +55,29 @@ data Notice {
   is_reminded: Bool = false,
   is_done: List<Bool> = List.filled(headcount, false),
   receipts: List<List<Receipt>> = List.filled(headcount, List<Receipt>()),
+  ever_reached: Set<(Int, Desk)> = Set(),  // by version
 }
 
 // The newest notice comes first.
 type World { firm: Company, staff: List<Person> = [], notices: List<Notice> = [] }
 
+fn Aim.takes_in(self, desk: Desk) -> Bool {
+  (@sales == @warehouse or @sales == desk.is_in_sales)
+    and (@leeds == @york or @leeds == desk.is_in_leeds)
+}
+
+fn Notice.aim_at(edit self, aim: Aim) {
+  @aim = aim
+  for is_in_sales in [true, false] {
+    for is_in_leeds in [true, false] {
+      desk = Desk { is_in_sales, is_in_leeds }
+      if aim.takes_in(desk) { @ever_reached.add((@version, desk)) }
+    }
+  }
+}
+
 fn World.is_reached(self, notice: Notice, who: Int) -> Bool {
-  Aim { sales, warehouse, leeds, york } = notice.aim
-  Person { desk, has_left, .. } = @staff[who]
-  not has_left
-    and (sales == warehouse or sales == desk.is_in_sales)
-    and (leeds == york or leeds == desk.is_in_leeds)
+  not @staff[who].has_left and notice.aim.takes_in(@staff[who].desk)
 }
 
 fn World.is_asked(self, notice: Notice, who: Int) -> Bool {
@@ -72,6 +86,14 @@ fn World.is_asked(self, notice: Notice, who: Int) -> Bool {
 
 fn World.owes(self, notice: Notice, who: Int) -> Bool {
   @is_asked(notice, who) and not notice.is_done[who]
+}
+
+fn World.readable(self, notice: Notice, who: Int) -> List<Int> {
+  acknowledged = notice.receipts[who].map(it => it.version)
+  newest = if @is_asked(notice, who) { notice.version } else { acknowledged.last() else 0 }
+  List.filled_by(newest, i => i + 1).filter(version => {
+    acknowledged.has(version) or notice.ever_reached.has((version, @staff[who].desk))
+  })
 }
 
 fn World.ids_where(self, is_wanted: fn(Notice) -> Bool) -> List<Text> {
@@ -102,6 +124,7 @@ fn World.new(desks: [Desk], aims: [Aim]) -> World {
   for aim in aims {
     written = Content { ..policy("Parking"), body: "Take 1", audience: world.audience(aim) }
     world.notices.insert(0, Notice { id: world.firm.publish(written), aim })
+    world.notices[0].aim_at(aim)
   }
 
   world
@@ -141,19 +164,12 @@ fn World.apply(edit self, event: Event) {
       expect (@firm.admin.send(withdrawal) fails _) == (@staff[who].code is none)
       if @staff[who].code is not none { @staff[who] = @invite(who, desk) }
     }
-    :revise(which, is_substantial) => {
-      edit notice = @notices[which]
-      body = "Take {notice.version + 1}"
-      @firm.revise(notice.id, if is_substantial { :substantial } else { :minor }, body)
-      notice.version += 1
-      notice.minor_streak = if is_substantial { 0 } else { notice.minor_streak + 1 }
-      if is_substantial { notice.is_done.fill(false) }
-    }
+    :revise(which, is_substantial) => @revise(which, is_substantial, @notices[which].aim)
+    :revise_and_readdress(which, is_substantial, aim) => @revise(which, is_substantial, aim)
     :readdress(which, aim) => {
       was = @firm.admin.send(Server.publishing.current(@notices[which].id))
-      change = Edit.of(was, Content { ..was, audience: @audience(aim) })
-      _ = @firm.admin.send(Server.publishing.revise(@notices[which].id, change, none, ""))
-      @notices[which].aim = aim
+      @firm.rewrite(@notices[which].id, Content { ..was, audience: @audience(aim) })
+      @notices[which].aim_at(aim)
     }
     :set_archived(which, is_archived) => {
       @firm.set_archived(@notices[which].id, is_archived)
@@ -165,6 +181,18 @@ fn World.apply(edit self, event: Event) {
       start([])
     }
   }
+}
+
+fn World.revise(edit self, which: Int, is_substantial: Bool, aim: Aim) {
+  body = "Take {@notices[which].version + 1}"
+  written = Content { ..policy("Parking"), body, audience: @audience(aim) }
+  kind: Kind = if is_substantial { :substantial } else { :minor }
+  edit notice = @notices[which]
+  @firm.rewrite(notice.id, written, kind: kind, note: "The lot has moved.")
+  notice.version += 1
+  notice.aim_at(aim)
+  notice.minor_streak = if is_substantial { 0 } else { notice.minor_streak + 1 }
+  if is_substantial { notice.is_done.fill(false) }
 }
 
 fn World.invite(self, who: Int, desk: Desk) -> Person {
@@ -190,9 +218,11 @@ fn World.sign_in(edit self, who: Int) {
 
 fn World.acknowledge(edit self, who: Int, which: Int, lag: Int) {
   is_asked = @staff[who].can_sign_in() and @is_asked(@notices[which], who)
+  readable = @readable(@notices[which], who)
   edit notice = @notices[which]
   (colleague, version) = (@staff[who].colleague, notice.version - lag)
-  is_accepted = is_asked and lag <= notice.minor_streak
+  is_accepted =
+    is_asked and lag <= notice.minor_streak and (readable.has(version) or notice.is_done[who])
   sent_at = Clock.now()
   expect (colleague.acknowledge(notice.id, version) fails _) != is_accepted
   if not is_accepted or notice.is_done[who] { return }
@@ -285,15 +315,15 @@ fn World.compare_board(self, client: TestClient, who: Int) {
   cards = shown.owed + shown.acknowledged + shown.past
   for notice in @notices {
     (call, last) = (Server.board.reading(notice.id), notice.receipts[who].last())
-    newest = if @is_asked(notice, who) { notice.version } else { last?.version else 0 }
-    if newest == 0 {
+    readable = @readable(notice, who)
+    newest = readable.last() else {
       expect client.send(call) fails e and e.kind is :not_found
       continue
     }
 
     reading = client.send(call)
-    expect (reading.earlier + [reading.current]).map(it => it.body)
-      == List.filled_by(newest, i => "Take {i + 1}")
+    expect (reading.earlier + [reading.current]).map(it => (it.number, it.body))
+      == readable.map(version => (version, "Take {version}"))
     expect reading.receipts == notice.receipts[who]
     card = cards.first_where(it => it.id == notice.id)
     expect card?.excerpt == "Take {newest}" and card?.acknowledged_at == last?.at
@@ -328,7 +358,8 @@ fn follow(desks: [Desk], aims: [Aim], events: [Event]) {
     for event in events {
       wait(1s)
       match event {
-        :revise(which, _) | :readdress(which, _) if world.notices[which].is_archived => {
+        :revise(which, _) | :readdress(which, _) | :revise_and_readdress(which, _, _)
+            if world.notices[which].is_archived => {
           expect world.apply(event) fails e and e.message.contains("archived")
         }
         else => world.apply(event)
@@ -368,6 +399,27 @@ test "they also match when all the events are about one announcement" (events: [
   set_time_limit(5m)
   in_leeds = Desk { is_in_sales: true, is_in_leeds: true }
   follow(List.filled(headcount, in_leeds), [Aim { leeds: true }], events.map(it => it.event()))
+}
+
+// A change to an announcement, and then a transfer and an acknowledgment.
+data Turn { aim: Aim, is_substantial: Bool?, who: Who, to: Desk, versions_behind: Lag }
+
+fn Turn.events(self) -> List<Event> {
+  change: Event = match @is_substantial {
+    some(is_substantial) => :revise_and_readdress(0, is_substantial, @aim)
+    none => :readdress(0, @aim)
+  }
+
+  [change, :transfer(@who, @to), :acknowledge(@who, 0, @versions_behind)]
+}
+
+test "they also match when an audience keeps changing" (
+  desks: [Desk; 4],
+  aim: Aim,
+  turns: [Turn; 6],
+) {
+  set_time_limit(5m)
+  follow(desks, [aim], turns.flat_map(it => it.events()) + [Event.set_archived(0, true)])
 }
 
 test "an employee can't see a report, even on their own announcement" {
