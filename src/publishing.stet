@@ -6,7 +6,7 @@ import server/private_rows { Private }
 import ./access
 import ./content { ChangeNote, Content, Wording }
 import ./groups
-import ./state { Announcement, State }
+import ./state { Announcement, FormerAudiences, State }
 import ./versions { Kind, Version }
 
 // Returns the new announcement's id.
@@ -101,6 +101,12 @@ export mutation revise(
   check_marking(kind, note, is_new_version)
   groups.check_audience(db, now.audience)
   if now.due != was.due or kind == :substantial { check_not_past(now.due, tx.now) }
+
+  if is_new_version or now.audience != was.audience {
+    newest = (id, announcement.versions.size)
+    former = db.former_audiences.get(newest)?.audiences else []
+    db.former_audiences.put(newest, FormerAudiences { audiences: former + [was.audience] })
+  }
 
   announcement.audience = now.audience
   announcement.due = now.due

@@ -8,7 +8,17 @@ pub State is saved_state.Stored {
   staff_role = Role.admin.rank()  // The lowest rank for an export that takes `Staff`.
 
   fn rules(before: State, after: State, edit tx: saved_state.Tx) {
-    State { employees, transfers, groups, announcements, wordings, acknowledgments, drafts } = after
+    State {
+      employees,
+      transfers,
+      groups,
+      announcements,
+      wordings,
+      former_audiences,
+      acknowledgments,
+      drafts,
+    } = after
+
     is_admin = tx.role >= Role.admin.rank()
 
     admin_keeps_records = transfers.all_changes(before.transfers, (_, _, _) => is_admin)
@@ -36,6 +46,7 @@ pub State is saved_state.Stored {
     is_publisher = tx.role >= Role.publisher.rank()
     publishers_write = announcements.all_changes(before.announcements, (_, _, _) => is_publisher)
       and wordings.all_changes(before.wordings, (_, _, _) => is_publisher)
+      and former_audiences.all_changes(before.former_audiences, (_, _, _) => is_publisher)
     kept_publishers = tx.keeps_rule("only a publisher changes announcements", publishers_write)
     proved require kept_publishers
 
@@ -56,6 +67,26 @@ pub State is saved_state.Stored {
 
     kept_history = tx.keeps_rule("a published version never changes", history_is_fixed)
     proved require kept_history
+
+    // These two make `was_addressed` true to what happened: nothing is made up, and nothing missed.
+    were_real = former_audiences.all_changes(before.former_audiences, (key, was, now) => {
+      before.announcements.get(key.0) is some(earlier)
+        and key.1 == earlier.versions.size
+        and now?.audiences == (was?.audiences else []) + [earlier.audience]
+    })
+
+    kept_real = tx.keeps_rule("a version only gains an audience that it had", were_real)
+    proved require kept_real
+
+    are_remembered = announcements.all_changes(before.announcements, (id, was, now) => {
+      (some(earlier), some(later)) = (was, now) else return true
+      number = earlier.versions.size
+      (later.versions.size == number and later.audience == earlier.audience)
+        or former_audiences.get((id, number))?.audiences.last() == earlier.audience
+    })
+
+    kept_former = tx.keeps_rule("a version's audience is remembered", are_remembered)
+    proved require kept_former
 
     archived_is_fixed = announcements.all_changes(before.announcements, (_, was, now) => {
       (some(earlier), some(later)) = (was, now) else return true

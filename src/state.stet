@@ -63,6 +63,10 @@ pub data Announcement {
   reminded_at: Moment? = none,
 } where versions.size > 0
 
+// Whom a version was addressed to while it was the newest, apart from the announcement's present
+// audience. These may name groups that have since been removed.
+pub data FormerAudiences { audiences: List<Audience> }
+
 pub data SavedDraft { content: Content, at: Moment }
 
 pub type State {
@@ -73,6 +77,9 @@ pub type State {
 
   // By announcement and version. Each row's owner is its announcement.
   pub wordings: store.Table<(Text, Int), Private<Wording>> = store.Table(),
+
+  // By announcement and version.
+  pub former_audiences: store.Table<(Text, Int), FormerAudiences> = store.Table(),
 
   // By announcement and employee, oldest first.
   pub acknowledgments: store.Table<(Text, Text), List<Acknowledgment>> = store.Table(),
@@ -89,6 +96,25 @@ pub fn State.is_asked(self, id: Str, employee_id: Str) -> Bool {
     and announcement.archived_at is none
     and @employees.get(employee_id) is some(employee)
     and employee.is_in(announcement.audience)
+}
+
+// Returns whether, at some time while this version was the newest, the audience took in the place
+// where this person works now.
+pub fn State.was_addressed(self, id: Str, number: Int, employee_id: Str) -> Bool {
+  claim result
+    == (@employees.row(employee_id)
+        is some(Employee { placement: some(placed), has_left: false, .. })
+      and ((@former_audiences.row((id, number)) is some(former)
+          and any addressed in former.audiences { addressed.reaches(placed) })
+        or (@announcements.row(id) is some(saved)
+          and number == saved.versions.size
+          and saved.audience.reaches(placed))))
+
+  employee = @employees.get(employee_id) else return false
+  former = @former_audiences.get((id, number))?.audiences else []
+  if former.any(addressed => employee.is_in(addressed)) { return true }
+  saved = @announcements.get(id) else return false
+  number == saved.versions.size and employee.is_in(saved.audience)
 }
 
 pub fn State.last_acknowledgment(self, id: Str, employee_id: Str) -> Acknowledgment? {

@@ -92,14 +92,15 @@ test "only a publisher changes announcements" {
     == may_publish
   expect is_allowed("ann", role, db => db.wordings.put(("parking", 4), worded("Anywhere")))
     == may_publish
+  former = FormerAudiences { audiences: [parking([:substantial]).audience] }
+  expect is_allowed("ann", role, db => db.former_audiences.put(("parking", 3), former))
+    == may_publish
 }
 
 test "a published version never changes" {
   relabeled = parking([:substantial, :minor, :minor])
   expect not is_allowed("pat", :admin, db => db.announcements.put("parking", relabeled))
-  expect not is_allowed("pat", :admin, db => db.announcements.put("parking", parking([
-    :substantial,
-  ])))
+  expect not may_become(parking([:substantial, :minor]), parking([:substantial]))
   expect not is_allowed("pat", :admin, db => db.announcements.remove("parking"))
   expect not is_allowed("pat", :admin, db => db.wordings.put(("parking", 3), worded("Anywhere")))
 }
@@ -107,7 +108,41 @@ test "a published version never changes" {
 fn may_become(was: Announcement, now: Announcement) -> Bool {
   var before = sample_state()
   before.announcements.put("parking", was)
-  is_allowed_on(before, "pat", :publisher, db => db.announcements.put("parking", now))
+  is_allowed_on(before, "pat", :publisher, db => {
+    db.announcements.put("parking", now)
+    db.former_audiences.put(("parking", was.versions.size), FormerAudiences {
+      audiences: [was.audience],
+    })
+  })
+}
+
+test "a version only gains an audience that it had, and never loses one" {
+  var before = sample_state()
+  (had, in_york) = (parking([:substantial]).audience, Audience { locations: ["york"] })
+  before.former_audiences.put(("parking", 3), FormerAudiences { audiences: [in_york] })
+  (number, audiences, is_true) = each<(Int, List<Audience>, Bool)>(
+    (3, [in_york, had], true),
+    (3, [in_york, Audience {}], false),
+    (3, [had], false),
+    (2, [had], false),
+    (4, [had], false),
+  )
+
+  expect is_allowed_on(before, "pat", :publisher, db => {
+    db.former_audiences.put(("parking", number), FormerAudiences { audiences })
+  }) == is_true
+
+  expect not is_allowed_on(before, "pat", :admin, db => db.former_audiences.remove(("parking", 3)))
+}
+
+test "a version's audience is remembered when it's changed, or a new version follows" {
+  was = parking([:substantial, :substantial, :minor])
+  now = each(Announcement { ..was, audience: Audience {} }, parking([
+    :substantial, :substantial, :minor, :minor,
+  ]))
+
+  expect may_become(was, now)
+  expect not is_allowed("pat", :publisher, db => db.announcements.put("parking", now))
 }
 
 test "an audience names each group once" {
