@@ -41,6 +41,12 @@ pub fn wording(db: State, user: User, id: Str, number: Int) -> Wording {
       or (db.last_acknowledgment(id, user.id) is some(given) and number <= given.version)
   }
 
+  // An employee never gets a version that wasn't addressed to where they work, unless they
+  // acknowledged it themselves.
+  claim if succeeds and user.role < Role.publisher.rank() {
+    db.was_addressed(id, number, user.id) or db.has_acknowledged(id, number, user.id)
+  }
+
   // What's opened is the version that was checked.
   claim if succeeds { db.wordings.row((id, number)) == Private(id, result) }
 

@@ -121,6 +121,15 @@ pub State is saved_state.Stored {
     kept_current = tx.keeps_rule("nobody acknowledges superseded wording", only_current)
     proved require kept_current
 
+    // Otherwise an employee could open a hidden version by acknowledging it.
+    only_addressed = acknowledgments.all_changes(before.acknowledgments, (key, _, now) => {
+      given = now?.last() else return true
+      is_publisher or after.was_addressed(key.0, given.version, key.1)
+    })
+
+    kept_addressed = tx.keeps_rule("nobody acknowledges a hidden version", only_addressed)
+    proved require kept_addressed
+
     only_added = acknowledgments.all_changes(before.acknowledgments, (_, was, now) => {
       earlier = was else return true
       now is some(later) and only_grew(earlier, later)

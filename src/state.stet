@@ -122,6 +122,15 @@ pub fn State.last_acknowledgment(self, id: Str, employee_id: Str) -> Acknowledgm
   given.last()
 }
 
+pub fn State.has_acknowledged(self, id: Str, number: Int, employee_id: Str) -> Bool {
+  claim result
+    == (@acknowledgments.row((id, employee_id)) is some(given)
+      and any one in given { one.version == number })
+
+  given = @acknowledgments.get((id, employee_id)) else []
+  given.any(one => one.version == number)
+}
+
 pub fn State.standing(self, id: Str, employee_id: Str) -> Standing {
   announcement = @announcements.get(id) else return :unacknowledged
   versions.standing(announcement.versions, @last_acknowledgment(id, employee_id))

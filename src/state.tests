@@ -198,6 +198,18 @@ test "nobody acknowledges superseded wording, or a version that's still to come"
   expect not may_record("bo", "bo", [each(1, 4)])
 }
 
+test "an employee only acknowledges a version that was addressed to where they work" {
+  var before = sample_state()
+  (role, location) = (each(Role.employee, Role.publisher), each("leeds", "york"))
+  audiences = [Audience { locations: [location] }]
+  before.former_audiences.put(("parking", 2), FormerAudiences { audiences })
+  is_accepted = is_allowed_on(before, "bo", role, db => {
+    db.acknowledgments.put(("parking", "bo"), of_versions([2]))
+  })
+
+  expect is_accepted == (location == "leeds" or role == :publisher)
+}
+
 test "an acknowledgment never changes" {
   expect may_record("ann", "ann", [1, 3])
   expect not may_record("ann", "ann", [3])
