@@ -1,7 +1,7 @@
 // Who may see and do what. Queries and mutations ask these functions, and don't test the user
 // themselves. An export that takes `Staff` is only for administrators.
 import calls
-import server/backend { User }
+import server/backend { Tx, User }
 import server/private_rows { Private }
 import ./content { Wording }
 import ./roles { Role }
@@ -21,16 +21,28 @@ fn not_addressed() -> calls.CallError {
   calls.not_found("That announcement is no longer on the board, or isn't addressed to you.")
 }
 
-// Returns how many of the announcement's versions the user may read, counting from the first.
-// Someone who is no longer asked keeps what they acknowledged.
-pub fn readable_versions(db: State, user: User, id: Str) -> Int {
+// Returns the number of the newest version that the user may read, or 0 if there's none. Someone
+// who is no longer asked keeps what they acknowledged.
+pub fn newest_readable(db: State, user: User, id: Str) -> Int {
   saved = db.announcements.get(id) else return 0
   if is_publisher(user.role) or db.is_asked(id, user.id) { return saved.versions.size }
   db.last_acknowledgment(id, user.id)?.version else 0
 }
 
+pub fn may_read(db: State, user: User, id: Str, number: Int) -> Bool {
+  1 <= number <= newest_readable(db, user, id)
+    and (is_publisher(user.role)
+      or db.was_addressed(id, number, user.id)
+      or db.has_acknowledged(id, number, user.id))
+}
+
+// Acknowledging a version opens it for good, so nobody may name one that's hidden from them.
+pub fn may_acknowledge(db: State, tx: Tx, id: Str, number: Int) -> Bool {
+  is_publisher(tx.role) or db.was_addressed(id, number, tx.user_id)
+}
+
 pub fn announcement(db: State, user: User, id: Str) -> Announcement {
-  if readable_versions(db, user, id) < 1 { fail not_addressed() }
+  if newest_readable(db, user, id) < 1 { fail not_addressed() }
   db.announcements.get(id) else fail not_addressed()
 }
 
@@ -50,7 +62,7 @@ pub fn wording(db: State, user: User, id: Str, number: Int) -> Wording {
   // What's opened is the version that was checked.
   claim if succeeds { db.wordings.row((id, number)) == Private(id, result) }
 
-  if not (1 <= number <= readable_versions(db, user, id)) { fail not_addressed() }
+  if not may_read(db, user, id, number) { fail not_addressed() }
   stored = db.wordings.get((id, number)) else fail not_addressed()
   stored.read(private_rows.read_as(id)) else fail not_addressed()
 }

@@ -7,6 +7,7 @@ import ./access
 import ./account
 import ./content { Wording }
 import ./groups { AudienceNames }
+import ./roles { Role }
 import ./state { State }
 import ./versions { Acknowledgment, Kind, Standing }
 
@@ -39,10 +40,13 @@ pub data Board { owed: List<Notice> = [], acknowledged: List<Notice> = [], past:
 pub data Receipt { version: Int, at: Moment }
 
 // `current` is the newest version that the user may read, and `earlier` has the rest, oldest first.
+// Their numbers skip any that are hidden from the user, and `last_substantial` may name one of
+// those.
 pub data Reading {
   id: Text,
   current: Revision,
   earlier: List<Revision>,
+  last_substantial: Int,
   duty: Duty?,
   receipts: List<Receipt>,
 }
@@ -134,7 +138,7 @@ fn notice_of(db: State, user: User, id: Str) -> Notice? {
   duty = duty_of(db, user, id)
   acknowledged_at = access.own_acknowledgments(db, user, id).last()?.at
   if duty is none and acknowledged_at is none { return none }
-  current = revision(db, user, id, access.readable_versions(db, user, id))
+  current = revision(db, user, id, access.newest_readable(db, user, id))
   excerpt = current.body.first_bytes(excerpt_bytes)
   Notice { id, title: current.title, excerpt, updated_at: current.at, duty, acknowledged_at }
 }
@@ -163,14 +167,18 @@ export query reading(user: User, db: State, id: Text) -> Reading {
     (result.duty is some(duty) and duty.standing != :acknowledged) == db.owes(id, user.id)
   }
 
-  newest = access.readable_versions(db, user, id)
+  newest = access.newest_readable(db, user, id)
   var earlier = List<Revision>()
-  for number in 1..newest { earlier.push(revision(db, user, id, number)) }
+  for number in 1..newest {
+    if access.may_read(db, user, id, number) { earlier.push(revision(db, user, id, number)) }
+  }
+
   given = access.own_acknowledgments(db, user, id)
   Reading {
     id,
     current: revision(db, user, id, newest),
     earlier,
+    last_substantial: versions.last_substantial(access.announcement(db, user, id).versions[..newest]),
     duty: duty_of(db, user, id),
     receipts: given.map(it => Receipt { version: it.version, at: it.at }),
   }
@@ -207,9 +215,11 @@ export mutation acknowledge(user: User, edit db: State, edit tx: Tx, id: Text, v
   claim db.acknowledgments.differs_only_at(old db.acknowledgments, (id, tx.user_id))
   claim identical(db, State { ..old db, acknowledgments: db.acknowledgments })
 
-  // Someone who is asked is never refused if only minor revisions have followed their version.
+  // Someone who is asked is never refused a version that they may read, if only minor revisions
+  // have followed it.
   claim if user.id == tx.user_id
       and (old db).is_asked(id, user.id)
+      and (tx.role >= Role.publisher.rank() or (old db).was_addressed(id, version, user.id))
       and (old db).announcements.row(id) is some(saved)
       and versions.satisfies(saved.versions, version) {
     succeeds
@@ -236,6 +246,10 @@ export mutation acknowledge(user: User, edit db: State, edit tx: Tx, id: Text, v
   }
 
   if not db.owes(id, tx.user_id) { return }
+  if not access.may_acknowledge(db, tx, id, version) {
+    fail calls.invalid("That version isn't addressed to you. Read the newest one first.")
+  }
+
   var given = db.acknowledgments.get((id, tx.user_id)) else []
   given.push(Acknowledgment { version, at: tx.now })
   db.acknowledgments.put((id, tx.user_id), given)

@@ -15,6 +15,14 @@ pub fn satisfies(versions: [Version], number: Int) -> Bool {
   1 <= number <= versions.size and versions[number..].all(later => later.kind == :minor)
 }
 
+// Returns the number of the newest substantial version, or 0 if there's none.
+pub fn last_substantial(versions: [Version]) -> Int {
+  claim every number in 1..=versions.size { satisfies(versions, number) == (number >= result) }
+
+  at = versions.find_last_where(version => version.kind == :substantial) else return 0
+  at + 1
+}
+
 pub fn standing(versions: [Version], latest: Acknowledgment?) -> Standing {
   acknowledgment = latest else return :unacknowledged
   if satisfies(versions, acknowledgment.version) { :acknowledged } else { :outdated }

@@ -4,9 +4,9 @@ import extra/diff_view
 import extra/prose_diff
 import ../../src/board { Receipt, Revision }
 
-// Draws nothing if no version has that number, as for someone who hasn't read one.
+// Draws nothing if none of these versions has that number, as for someone who hasn't read one.
 pub view ChangesSince(number: Int, revisions: [Revision]) {
-  was = revisions.get(number - 1) else return
+  was = revisions.first_where(it => it.number == number) else return
   now = revisions.last() else return
 
   <aside class="card stack changes">
@@ -23,10 +23,10 @@ pub view ChangesSince(number: Int, revisions: [Revision]) {
 pub view History(revisions: [Revision], receipts: [Receipt]) {
   <section class="history">
     <h2>"History"</h2>
-    for revision in revisions.reversed() {
+    for at, revision in reverse revisions {
       <Entry
         revision={revision}
-        previous={revisions.get(revision.number - 2)}
+        previous={revisions.get(at - 1)}
         is_acknowledged={receipts.any(receipt => receipt.version == revision.number)}
       />
     }
@@ -38,7 +38,7 @@ view Entry(revision: Revision, previous: Revision?, is_acknowledged: Bool) {
     <summary>
       <span class="row">
         <strong>"Version {revision.number}"</strong>
-        if previous is none {
+        if revision.number == 1 {
           <span class="badge">"Published"</span>
         } else if revision.kind == :minor {
           <span class="badge">"Minor"</span>

@@ -16,7 +16,7 @@ view ReadingScreen(id: Text) at "/announcements/{id}" in Shell {
   // Their button is then taken away until they've been shown the change.
   var opened = @current.number
   var was_reading = 0
-  live is_interrupted = @revisions.any(it => it.number > @opened and it.kind == :substantial)
+  live is_interrupted = @reading.last_substantial > @opened
   live last_acknowledged = @reading.receipts.last()?.version else 0
 
   fn show_changes() {
@@ -50,7 +50,7 @@ view ReadingScreen(id: Text) at "/announcements/{id}" in Shell {
         </button>
       }
     </div>
-    if @revisions.size > 1 {
+    if @current.number > 1 {
       <History revisions={@revisions} receipts={@reading.receipts}/>
     }
   </article>
