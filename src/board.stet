@@ -156,11 +156,31 @@ fn duty_of(db: State, user: User, id: Str) -> Duty? {
 export query reading(user: User, db: State, id: Text) -> Reading {
   claim if db.is_whole() and (db.is_asked(id, user.id) or is_past(db, id, user.id)) { succeeds }
 
-  // The words are those of the version that it names, which is the newest for anyone who is asked.
+  // The words are those of the version that each names, and anyone who is asked gets the newest.
   claim if succeeds {
-    Revision { number, title, body, note, .. } = result.current
-    db.wordings.row((id, number)) == Private(id, Wording { title, body, note })
-      and if db.is_asked(id, user.id) { db.announcements.row(id)?.versions.size == number }
+    result.current.is_true(db, id) and every revision in result.earlier { revision.is_true(db, id) }
+  }
+
+  claim if succeeds and db.is_asked(id, user.id) {
+    db.announcements.row(id)?.versions.size == result.current.number
+  }
+
+  // An employee who is no longer asked gets their last acknowledgment's version, and none later.
+  claim if succeeds and user.role < Role.publisher.rank() and not db.is_asked(id, user.id) {
+    db.last_acknowledgment(id, user.id)?.version == result.current.number
+  }
+
+  // Up to there, a publisher gets every version, and an employee just those that they acknowledged
+  // or that were addressed to where they work.
+  claim every number: Int {
+    if succeeds {
+      (number == result.current.number or result.earlier.any(it => it.number == number))
+        == (1 <= number <= result.current.number and is_meant_for(db, user, id, number))
+    }
+  }
+
+  claim if user.role >= Role.publisher.rank() and db.is_whole() and db.announcements.has(id) {
+    succeeds and db.announcements.row(id)?.versions.size == result.current.number
   }
 
   claim if succeeds {
@@ -170,6 +190,11 @@ export query reading(user: User, db: State, id: Text) -> Reading {
   newest = access.newest_readable(db, user, id)
   var earlier = List<Revision>()
   for number in 1..newest {
+    invariant every revision in earlier { revision.is_true(db, id) }
+    invariant every other: Int {
+      earlier.any(it => it.number == other) == (1 <= other < number and is_meant_for(db, user, id, other))
+    }
+
     if access.may_read(db, user, id, number) { earlier.push(revision(db, user, id, number)) }
   }
 
@@ -182,6 +207,17 @@ export query reading(user: User, db: State, id: Text) -> Reading {
     duty: duty_of(db, user, id),
     receipts: given.map(it => Receipt { version: it.version, at: it.at }),
   }
+}
+
+spec fn is_meant_for(db: State, user: User, id: Text, number: Int) -> Bool {
+  user.role >= Role.publisher.rank()
+    or db.was_addressed(id, number, user.id)
+    or db.has_acknowledged(id, number, user.id)
+}
+
+spec fn Revision.is_true(self, db: State, id: Text) -> Bool {
+  Revision { number, title, body, note, .. } = self
+  db.wordings.row((id, number)) == Private(id, Wording { title, body, note })
 }
 
 fn revision(db: State, user: User, id: Str, number: Int) -> Revision {

@@ -138,6 +138,17 @@ pub State is saved_state.Stored {
     kept_acknowledgments = tx.keeps_rule("an acknowledgment never changes", only_added)
     proved require kept_acknowledgments
 
+    // Someone who is no longer asked reads up to their last, so that has to cover all the others.
+    are_in_order = acknowledgments.all_changes(before.acknowledgments, (_, was, now) => {
+      (some(earlier), some(later)) = (was?.last(), now?.last()) else return true
+      earlier.version < later.version
+    })
+
+    tx.guard_rule("each acknowledgment is of a later version than the last", are_in_order)
+    if not tx.skips_proof {
+      proved require if before.is_whole() { are_in_order }
+    }
+
     // One at a time, so that none slips in behind the last, which is what the rules above test.
     are_dated = acknowledgments.all_changes(before.acknowledgments, (_, was, now) => {
       now is some(given) and given.size == (was?.size else 0) + 1 and given.last()?.at == tx.now

@@ -215,6 +215,17 @@ test "an acknowledgment never changes" {
   expect not may_record("ann", "ann", [3])
 }
 
+test "each acknowledgment is of a later version than the last" {
+  var before = sample_state()
+  (first, second) = (each(2, 3), each(2, 3))
+  before.acknowledgments.put(("parking", "bo"), of_versions([first]))
+  is_accepted = is_allowed_on(before, "bo", :publisher, db => {
+    db.acknowledgments.put(("parking", "bo"), of_versions([first, second]))
+  })
+
+  expect is_accepted == (first < second)
+}
+
 test "acknowledgments are added one at a time, dated now" {
   expect not may_record("bo", "bo", [1, 3])
   misdated = [Acknowledgment { version: 3, at: Moment.epoch() + each(-1s, 1s) }]
