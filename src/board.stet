@@ -9,7 +9,7 @@ import ./content { Wording }
 import ./groups { AudienceNames }
 import ./roles { Role }
 import ./state { State }
-import ./versions { Acknowledgment, Kind, Standing }
+import ./versions { Acknowledgment, Kind, Standing, Version }
 
 pub data Revision {
   key number: Int,
@@ -138,7 +138,8 @@ fn notice_of(db: State, user: User, id: Str) -> Notice? {
   duty = duty_of(db, user, id)
   acknowledged_at = access.own_acknowledgments(db, user, id).last()?.at
   if duty is none and acknowledged_at is none { return none }
-  current = revision(db, user, id, access.newest_readable(db, user, id))
+  published = access.announcement(db, user, id).versions
+  current = revision(db, user, id, published, access.newest_readable(db, user, id))
   excerpt = current.body.first_bytes(excerpt_bytes)
   Notice { id, title: current.title, excerpt, updated_at: current.at, duty, acknowledged_at }
 }
@@ -187,23 +188,27 @@ export query reading(user: User, db: State, id: Text) -> Reading {
     (result.duty is some(duty) and duty.standing != :acknowledged) == db.owes(id, user.id)
   }
 
+  published = access.announcement(db, user, id).versions
   newest = access.newest_readable(db, user, id)
   var earlier = List<Revision>()
   for number in 1..newest {
     invariant every revision in earlier { revision.is_true(db, id) }
     invariant every other: Int {
-      earlier.any(it => it.number == other) == (1 <= other < number and is_meant_for(db, user, id, other))
+      earlier.any(it => it.number == other)
+        == (1 <= other < number and is_meant_for(db, user, id, other))
     }
 
-    if access.may_read(db, user, id, number) { earlier.push(revision(db, user, id, number)) }
+    if access.may_read(db, user, id, number) {
+      earlier.push(revision(db, user, id, published, number))
+    }
   }
 
   given = access.own_acknowledgments(db, user, id)
   Reading {
     id,
-    current: revision(db, user, id, newest),
+    current: revision(db, user, id, published, newest),
     earlier,
-    last_substantial: versions.last_substantial(access.announcement(db, user, id).versions[..newest]),
+    last_substantial: versions.last_substantial(published[..newest]),
     duty: duty_of(db, user, id),
     receipts: given.map(it => Receipt { version: it.version, at: it.at }),
   }
@@ -220,10 +225,9 @@ spec fn Revision.is_true(self, db: State, id: Text) -> Bool {
   db.wordings.row((id, number)) == Private(id, Wording { title, body, note })
 }
 
-fn revision(db: State, user: User, id: Str, number: Int) -> Revision {
+fn revision(db: State, user: User, id: Str, published: [Version], number: Int) -> Revision {
   wording = access.wording(db, user, id, number)
-  announcement = access.announcement(db, user, id)
-  version = announcement.versions[number - 1]
+  version = published[number - 1]
   Revision {
     number,
     kind: version.kind,

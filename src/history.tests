@@ -2,7 +2,6 @@
 import calls { Seen }
 import test_tabs { css }
 import server/scenarios { becomes_true, kill, start }
-import ./board
 import ./company { Colleague, Company, hired, policy }
 import ./content { Content }
 import ./groups { Group }
