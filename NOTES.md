@@ -1,7 +1,6 @@
 # Notes
 
 ## Open questions
-- **Should newcomers to an audience see its earlier versions?** Here they do. So if a publisher takes something confidential out and then widens the audience, the new readers find it in the history, and nobody can erase it. They could instead see only the versions since the audience last changed.
 - **Should "Everyone" include an administrator who has no placement?** Here it doesn't, so a report can say 100% though the first administrator was never asked. Setting up could instead make them place themselves.
 - **Is the CSV meant as audit evidence?** Here it has only the table of people. It doesn't name the announcement, or say that it's archived.
 
@@ -9,7 +8,9 @@
 
 ### Who may see and do what
 - An **employee** reads the announcements that are addressed to them, and acknowledges them. They never see who else has.
-- Someone who has left an audience can still read the versions up to the last one that they acknowledged, and no later one.
+- No employee is shown a version that was never addressed to their present department and location while it was the newest, unless they acknowledged that very version. That goes for its title, text and note, even in a comparison.
+- Anyone who is asked can read the newest version, and everyone can reread what they acknowledged. Hiding a version changes nobody's standing.
+- An employee who is no longer asked reads nothing later than their last acknowledgment.
 - A **publisher** is an employee who can also publish, revise and archive announcements, read all of them, and see who has acknowledged each.
 - A draft is seen and changed only by its author.
 - An **administrator** is a publisher who can also invite people, give roles, keep the lists of departments and locations, and record transfers and departures. Nobody else can do those, or see an email address.
@@ -34,17 +35,19 @@
 - Someone who transfers in gets the announcement's one due date, even if that has passed.
 - Someone who has been invited is in their audiences at once, even before they've signed in.
 - Someone who has left the company is in no audience. Nor is the first administrator, until they give themselves a department and a location.
-- Someone in an audience can read all of the announcement's versions, including those from before they were in it.
+- An employee reads the earlier versions that were addressed to where they work now, including those from before they worked there. A revision that changes both text and audience gives the new audience only the new version.
+- Versions keep their numbers. The history compares each with the last readable one before it, and shows the first readable one whole.
+- An employee can't acknowledge a version that's hidden from them, even if only minor revisions have followed it, since that would open it. They acknowledge the newest instead.
 - Publishers owe the announcements that are addressed to them, including their own.
 - Any publisher may revise any announcement, and their marking of minor is final.
 - Drafts and versions have no limit.
 - Two departments can't share a name, whatever its capitals, and nor can two locations. Renaming one changes no audience.
-- A department or a location can't be removed while anyone's record or any published announcement names it, even an archived one. A draft doesn't stop that, and then can't be published until its audience is changed.
+- A department or a location can't be removed while anyone's record or any published announcement names it, even an archived one. A former audience doesn't stop that. Nor does a draft, which then can't be published until its audience is changed.
 - What's in an editor stays on the device until it's saved or canceled, or its author signs out. A revision's marking and note may have to be entered again.
 - The editor doesn't save while a department or a location is typed but not picked, and Enter in those fields only picks.
 - A revision has to be marked minor or substantial, and neither is the default. A substantial one needs a note that says why, and asks everyone again even if the wording is the same.
 - Changing only the audience or the due date needs no marking, makes no new version, and leaves acknowledgments as they are. With a note it's a revision like any other, so readers find the note in the history.
-- If a substantial revision arrives while someone is reading, they're shown what has changed since the version that they opened, and since the last that they acknowledged, before they can acknowledge it.
+- If a substantial revision arrives while someone is reading, they're shown what has changed since the version that they opened, and since the last that they acknowledged, before they can acknowledge it. That's so even if the substantial version is hidden from them.
 - A due date is optional. It can't be set to a day that has ended everywhere, and a substantial revision can't keep such a day.
 - An announcement is overdue from the day after its due date, by the reader's own calendar. It can still be acknowledged.
 - Nobody owes an archived announcement, and it can't be acknowledged or revised until it's restored. Its report shows how it would stand if it were.

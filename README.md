@@ -14,14 +14,22 @@ Sign in at http://127.0.0.1:8081, where the first screen lists what to set up. E
 
 To check a change, run `stet prove --thorough` and `stet test --thorough --scripts`. The page tests need Chromium.
 
+**Older data.** Announcements that were saved before former audiences were recorded have no record of them. Their newest version counts as addressed to their audience as saved, and earlier versions as addressed to nobody, so an employee reads one of those only if they acknowledged it. Once an announcement has been revised or readdressed, going back to an earlier build takes a backup.
+
+**Size.** Drafts and versions have no limit, but a reader is sent all the versions that they may read, so an announcement stops opening once those come to about 130 MB. At the greatest length, 20,000 characters of four bytes each, it opens with 1,600 versions and is refused with 1,650. With 20,000 plain letters, it opens with 6,000 and is refused with 6,600. Short versions get slow first: 3,000 took 0.7 s to open, and 10,000 took 9 s.
+
 ## What's proved
 These rest on Stet's store and sign-in working as documented. They stop at what the server saves and replies, and say nothing of a call that panics.
 
 **Acknowledgments**
 - An acknowledgment survives a minor revision, and never satisfies a later substantial one.
-- The server refuses an acknowledgment of a version that a substantial revision has followed. If only minor ones have, it accepts it from anyone who is asked.
+- The server refuses an acknowledgment of a version that a substantial revision has followed. If only minor ones have, it accepts it from anyone who is asked and may read that version.
 - What's saved is the version that was sent and the time that it was accepted. A refusal or a second press saves nothing.
-- The wording sent to a reader is that of the version that it's labeled with, which is the newest for anyone who is asked.
+
+**Who reads which version**
+- Anyone who is asked gets the newest version, and a publisher gets them all. An employee who is no longer asked gets the last that they acknowledged, and none later.
+- Of the versions before that, an employee gets just those that they acknowledged, or that were addressed to their present department and location while they were the newest.
+- Each version is sent with its own title, text and note.
 
 **Who owes what**
 - Someone owes an announcement just when it's on the board, they're a current employee in its departments and locations, and they haven't acknowledged it as it stands.
@@ -42,18 +50,20 @@ These rest on Stet's store and sign-in working as documented. They stop at what 
 - None places someone in, or addresses an announcement to, a department or a location that doesn't exist, or removes one that either names. Drafts aren't covered.
 - None gives an announcement an audience that names a department or a location twice.
 - None revises an archived announcement, or records a round of reminders within 24 hours of its last. That mail only goes with a recorded round, and doesn't pile up in an outage, is only tested.
-- Saved wording is only opened for a publisher or an administrator, someone who is asked to acknowledge it, or someone who acknowledged that version or a later one. A saved draft is only opened for its author. Where the text goes from there is only tested.
+- None makes up, alters or forgets an audience that a version had.
+- None records an employee's acknowledgment of a version that wasn't addressed to where they work, or anyone's of a version that's no later than their last.
+- A version's wording is only opened for a publisher or an administrator, for someone who acknowledged it, or for someone whose present department and location it was addressed to. The last must also be asked, or have acknowledged a later version. A saved draft is only opened for its author. Where the text goes from there is only tested.
 
 ## What's checked at run time
 The rules in src/rules.stet are also checked on every change. No proof covers rows that another build saved, so the server checks those as it starts. It won't start if a person or an announcement names a department or a location that doesn't exist, if someone's last acknowledgment names a version that doesn't, or if a version has no wording.
 
 ## What's only tested
 - The rest of the page, including that it shows the wording that it's sent, sends the number of the version that it shows, marks what has changed, and sends the audience that was picked.
-- Who is reminded, the editor's count of an audience, and earlier versions' wording. These, the boards and the reports are compared with a plain model, through random audiences, invitations, transfers, departures, revisions, archiving, restarts and late acknowledgments.
-- That no route gives away an email address, a draft, another audience's wording or a colleague's acknowledgment.
+- Who is reminded, and the editor's count of an audience. These, the boards, the readable versions and the reports are compared with a plain model, through random audiences, invitations, transfers, departures, revisions, archiving, restarts and late acknowledgments.
+- That no route gives away an email address, a draft, another audience's wording, a hidden version or a colleague's acknowledgment.
 - Accounts and roles, due dates, marking a revision, unique names and the CSV.
 - That no request panics. The search for one can't follow a mailed link, so only scenes test choosing a password.
-- Races, lost replies, crashes and restarts, and the built server with 2,000 people and 100 announcements.
+- Races, lost replies, crashes and restarts, and the built server with 2,000 people and 100 announcements, and on older data.
 
 ## Reading the code
 NOTES.md has the rules and the open questions. Start with src/versions.stet and src/audience.stet, which hold the two main ideas. src/state.stet is what's saved, src/rules.stet is how that may change, and src/access.stet is who may see it. The screens are in site/src/.
