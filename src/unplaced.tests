@@ -1,9 +1,14 @@
 // The board of someone who has no department and location, as the first administrator hasn't.
+import calls { Edit }
 import test_tabs { css }
-import server/scenarios
+import server/scenarios { kill, start }
+import ./account { signed_in }
+import ./audience { Placement }
 import ./company { Company, policy }
 import ./main { play }
+import ./people
 import ./reports
+import ./roles { Role }
 import ./tally { Tally }
 
 with scenarios
@@ -30,5 +35,35 @@ test "an administrator is told that nothing reaches them, until they place thems
     tab.visit("/")
     expect not tab.is_visible(warning) and tab.texts(css(".notice h2")) == ["Conduct"]
     expect firm.admin.send(report).summary.total == Tally { acknowledged: 2, outstanding: 1 }
+  })
+}
+
+// A new ADMIN_EMAIL adds someone with no placement, who may then be given any role.
+test "a board only says that someone is up to date if they can be reached, and owe nothing"
+    with test_tabs {
+  set_time_limit(2m)
+  play(() => {
+    firm = Company()
+    kill()
+    start(["ADMIN_EMAIL=second@example.com"])
+    (second, id) = (signed_in("second"), firm.id_of("second"))
+    role = each(Role.employee, Role.publisher, Role.admin)
+    (is_placed, is_published) = (each(true, false), each(true, false))
+    _ = firm.admin.send(Server.people.set_role(id, Edit.of(Role.admin, role)))
+    if is_published { _ = firm.publish(policy("Conduct")) }
+    if is_placed {
+      placement = Placement { department: firm.sales, location: firm.leeds }
+      _ = firm.admin.send(Server.people.transfer(id, Edit.of(none, some(placement))))
+    }
+
+    tab = second.open_tab("/")
+    expect tab.is_visible("You're up to date") == (is_placed and not is_published)
+    expect tab.is_visible(warning) == not is_placed
+
+    // Only an administrator can open a record.
+    expect tab.is_visible("Open your record") == (not is_placed and role == :admin)
+    if not is_placed and role == :admin {
+      expect tab.attribute("Open your record", "href") == "/people/{id}"
+    }
   })
 }
