@@ -1,7 +1,6 @@
 # Notes
 
 ## Open questions
-- **Should "Everyone" include an administrator who has no placement?** Here it doesn't, so a report can say 100% though the first administrator was never asked. Setting up could instead make them place themselves.
 - **Is the CSV meant as audit evidence?** Here it has only the table of people. It doesn't name the announcement, or say that it's archived.
 
 ## Rules that must always hold
@@ -34,7 +33,7 @@
 - An acknowledgment survives a transfer out of the audience and back.
 - Someone who transfers in gets the announcement's one due date, even if that has passed.
 - Someone who has been invited is in their audiences at once, even before they've signed in.
-- Someone who has left the company is in no audience. Nor is the first administrator, until they give themselves a department and a location.
+- Someone who has left the company is in no audience. Nor is an administrator who has no department and location. Until they're placed, their board says so in place of "You're up to date", and links to their record. If they've since lost that role, it tells them to ask an administrator.
 - An employee reads the earlier versions that were addressed to where they work now, including those from before they worked there. A revision that changes both text and audience gives the new audience only the new version.
 - Versions keep their numbers. The history compares each with the last readable one before it, and shows the first readable one whole.
 - An employee can't acknowledge a version that's hidden from them, even if only minor revisions have followed it, since that would open it. They acknowledge the newest instead.

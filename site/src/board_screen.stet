@@ -1,7 +1,7 @@
 // The first screen, with what this employee owes and what they've acknowledged.
 import icons { Icon }
 import locale
-import ../../src/account
+import ../../src/account { Me }
 import ../../src/board { Notice }
 import ./labels { audience_label, DueBadge, has_passed }
 import ./layout { Shell }
@@ -16,7 +16,9 @@ view BoardScreen() at "/" in Shell {
     if not @mine.owed.is_empty() { <p>{summary(@mine.owed)}</p> }
   </hgroup>
   if @me.has_to_set_up { <FirstSteps/> }
-  if @mine.owed.is_empty() {
+  if not @me.is_placed {
+    <Unplaced me={@me}/>
+  } else if @mine.owed.is_empty() {
     <div class="empty">
       <span class="emblem done"><Icon name={icons.check}/></span>
       <h2>"You're up to date"</h2>
@@ -39,6 +41,19 @@ view FirstSteps() {
       <li><a href="/people">"Invite your colleagues"</a></li>
       <li><a href="/publishing/new">"Write the first announcement"</a></li>
     </ol>
+  </div>
+}
+
+view Unplaced(me: Me) {
+  <div class="empty">
+    <span class="emblem"><Icon name={icons.map_pin}/></span>
+    <h2>"You aren't in any audience"</h2>
+    <p>"No announcement reaches you until you have a department and a location."</p>
+    if me.is_admin {
+      <a class="button" href="/people/{me.id}">"Open your record"</a>
+    } else {
+      <p>"Ask an administrator to record them."</p>
+    }
   </div>
 }
 
