@@ -1,6 +1,7 @@
 import test_tabs
-import server/scenarios { anonymous }
-import ./company { Company, hired, policy }
+import server/scenarios { anonymous, wait }
+import ./archive
+import ./company { Colleague, Company, hired, policy }
 import ./main { play }
 
 test "a publisher downloads a report, and nobody else can" with scenarios, test_tabs {
@@ -22,5 +23,29 @@ test "a publisher downloads a report, and nobody else can" with scenarios, test_
     expect reply.contains("bo,Sales,Leeds,Outstanding,1,2027-03-01T09:")
     expect reply.contains("cy,Warehouse,York,Outstanding,,")
     expect ann.client.get(address).status() == 403 and anonymous().get(address).status() == 401
+  })
+}
+
+fn download(firm: Company, id: Str) -> Text {
+  firm.admin.get("/reports/{id}/people.csv").body.replace("\u{feff}", "")
+}
+
+test "every row names its announcement and version, and says when it was archived" with scenarios {
+  play(() => {
+    (firm, ann, bo) = (Company(), hired("ann"), hired("bo"))
+    id = firm.publish(policy("Conduct"))
+    for reader in [ann, bo] { reader.acknowledge(id, 1) }
+    firm.transfer(Colleague { id: firm.id_of("admin"), client: firm.admin }, firm.sales, firm.york)
+    firm.rewrite(id, policy("Conduct, 2027"), kind: :minor)
+    lines = download(firm, id).lines()
+    expect lines[0]
+      == "Name,Department,Location,Status,Last version acknowledged,When,Announcement,Current version,Archived"
+    expect lines.size == 4 and lines[1..].all(line => line.ends_with(`,"Conduct, 2027",2,`))
+
+    wait(48h)
+    firm.set_archived(id, true)
+    at = firm.admin.send(Server.archive.list())[0].archived_at
+    expect "{at}".starts_with("2027-03-03T09:")
+    expect download(firm, id).lines()[1..].join("\n") == lines[1..].map(it => "{it}{at}").join("\n")
   })
 }
