@@ -2,6 +2,7 @@ import test_tabs
 import server/scenarios { anonymous, wait }
 import ./archive
 import ./company { Colleague, Company, hired, policy }
+import ./content { Title }
 import ./main { play }
 
 test "a publisher downloads a report, and nobody else can" with scenarios, test_tabs {
@@ -47,5 +48,51 @@ test "every row names its announcement and version, and says when it was archive
     at = firm.admin.send(Server.archive.list())[0].archived_at
     expect "{at}".starts_with("2027-03-03T09:")
     expect download(firm, id).lines()[1..].join("\n") == lines[1..].map(it => "{it}{at}").join("\n")
+  })
+}
+
+type Count = Int where 0 <= it <= 3
+
+// Checks the last three columns through any retitling, and any archiving and restoring.
+fn check_sheet(titles: [Title], archivings: [Bool]) {
+  play(() => {
+    firm = Company()
+    _ = (hired("ann"), hired("bo"), firm.publish(policy("Another")))
+    id = firm.publish(policy("Parking"))
+    for title in titles {
+      firm.rewrite(id, policy(title), kind: :minor, note: "Retitled")
+    }
+
+    for is_archived in archivings {
+      wait(1m)
+      firm.set_archived(id, is_archived)
+    }
+
+    archived = firm.admin.send(Server.archive.list()).map(it => "{it.archived_at}").join("")
+    expect archived.is_empty() == (archivings.last() != true)
+    expected: List<Text> = [titles.last() else "Parking", "{titles.size + 1}", archived]
+    rows = csv.rows(download(firm, id), ',')
+    expect rows.size == 3
+    for row in rows[1..] {
+      expect row[6..].map(cell => csv.unescape_formula(cell)) == expected
+    }
+  })
+}
+
+test "a sheet says what it's about, whatever has happened to the announcement" (
+  titles: [Title; 3],
+  archivings: [Bool; 3],
+  revisions: Count,
+  filings: Count,
+) with scenarios {
+  set_time_limit(2m)
+  check_sheet(titles[..revisions], archivings[..filings])
+}
+
+test "a title isn't run as a formula, or read as a number" with scenarios {
+  play(() => {
+    (firm, _) = (Company(), hired("ann"))
+    title = each("=1+1", "007")
+    expect csv.rows(download(firm, firm.publish(policy(title))), ',')[1].get(6) == "'{title}"
   })
 }
