@@ -1,7 +1,7 @@
 # Notes
 
 ## Open questions
-- **Is the CSV meant as audit evidence?** Here it has only the table of people. It doesn't name the announcement, or say that it's archived.
+None.
 
 ## Rules that must always hold
 
@@ -50,6 +50,6 @@
 - A due date is optional. It can't be set to a day that has ended everywhere, and a substantial revision can't keep such a day.
 - An announcement is overdue from the day after its due date, by the reader's own calendar. It can still be acknowledged.
 - Nobody owes an archived announcement, and it can't be acknowledged or revised until it's restored. Its report shows how it would stand if it were.
-- The CSV adds nothing to tell namesakes apart.
+- Every row of the CSV ends with the announcement's newest title, its current version, and the time that it was archived, if it is. It adds nothing to tell namesakes apart.
 - A percentage is rounded down, so 100% means everyone.
 - A reminder goes by email to those who have accepted their invitation and still owe the announcement when it's sent. Each announcement gets at most one round of reminders in 24 hours. Mail that can't be sent is tried for three days, or until that announcement's next round replaces it.

@@ -5,7 +5,7 @@ import error
 import server/backend { Request, Router, User }
 import server/sheets
 import server/verbs { Verbs }
-import ./reports { Recipient }
+import ./reports { Report }
 import ./state { database }
 
 pub fn add_download(edit router: Router) {
@@ -17,19 +17,31 @@ pub fn add_download(edit router: Router) {
       },
     )
 
-    sheets.download("acknowledgments.csv", sheet(report.people))
+    sheets.download("acknowledgments.csv", sheet(report))
   })
 }
 
-fn sheet(people: [Recipient]) -> csv.Writer {
-  var rows = csv.Writer.for_people(',', [:words, :words, :words])
-  rows.write_row(["Name", "Department", "Location", "Status", "Last version acknowledged", "When"])
-  for person in people {
+fn sheet(report: Report) -> csv.Writer {
+  var rows =
+    csv.Writer.for_people(',', [:words, :words, :words, :general, :general, :general, :words])
+  rows.write_row([
+    "Name", "Department", "Location", "Status", "Last version acknowledged", "When",
+    "Announcement", "Current version", "Archived",
+  ])
+
+  summary = report.summary
+  archived = time_cell(summary.archived_at)
+  for person in report.people {
     status = if person.standing == :acknowledged { "Acknowledged" } else { "Outstanding" }
     version = person.version.map(number => "{number}") else ""
-    when = person.acknowledged_at.map(at => "{at}") else ""
-    rows.write_row([person.name, person.department, person.location, status, version, when])
+    when = time_cell(person.acknowledged_at)
+    rows.write_row([
+      person.name, person.department, person.location, status, version, when,
+      summary.title, "{summary.version}", archived,
+    ])
   }
 
   rows
 }
+
+fn time_cell(moment: Moment?) -> Text { moment.map(at => "{at}") else "" }

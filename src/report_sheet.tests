@@ -28,7 +28,8 @@ test "a publisher downloads a report, and nobody else can" with scenarios, test_
 }
 
 fn download(firm: Company, id: Str) -> Text {
-  firm.admin.get("/reports/{id}/people.csv").body.replace("\u{feff}", "")
+  reply = firm.admin.get("/reports/{id}/people.csv")
+  reply.body.strip_prefix("\u{feff}") else panic("a sheet begins with a byte-order mark")
 }
 
 test "every row names its announcement and version, and says when it was archived" with scenarios {
