@@ -1,6 +1,6 @@
 import calls { Seen }
 import tasks
-import test_tabs { css }
+import test_tabs { BrowserTab, css }
 import server/scenarios { anonymous, checkpoint, wait }
 import ./account { mailed_code, signed_in }
 import ./company { Company, hired, invitation }
@@ -63,6 +63,35 @@ test "the first administrator names and places themselves, and each move is list
     expect office.texts(css(".moves strong")) == ["Sales, York", "Sales, Leeds"]
     expect office.texts(css(".moves small"))[0] == "Recorded on Mar 1, 2027 by Ada"
   })
+}
+
+test "someone's moves outlast their departure, their return and another's withdrawal"
+    with test_tabs {
+  play(() => {
+    firm = Company()
+    ann = firm.hire("ann", firm.sales, firm.leeds)
+    wait(24h)
+    firm.transfer(ann, firm.sales, firm.york)
+    wait(24h)
+    office = firm.admin.open_tab("/people/{ann.id}")
+    expect_two_moves(office)
+    for has_left in [true, false] {
+      firm.admin.send(Server.people.set_has_left(ann.id, has_left))
+      expect_two_moves(office)
+    }
+
+    cy = firm.admin.send(Server.people.invite(invitation("cy", firm.sales, firm.leeds)))
+    expect_two_moves(office)
+    firm.admin.send(Server.people.withdraw(cy))
+    expect_two_moves(office)
+  })
+}
+
+fn expect_two_moves(office: BrowserTab) {
+  office.reload()
+  expect office.texts(css(".moves strong")) == ["Sales, York", "Sales, Leeds"]
+  expect office.texts(css(".moves small"))
+    == ["Recorded on Mar 2, 2027 by Admin", "Recorded on Mar 1, 2027 by Admin"]
 }
 
 test "an invitation can be sent again, or withdrawn" with test_tabs {
