@@ -27,6 +27,10 @@ None.
 - Nobody is placed in, and no announcement is addressed to, a department or a location that doesn't exist.
 - An audience names each department and location at most once.
 
+### People
+- Only withdrawing a person's unused invitation removes their record or any of their transfer history.
+- A recorded move is never altered.
+
 ## Other rules
 - People join only by invitation. Inviting someone again sends a new link, and leaves their record as it is.
 - With departments and locations both chosen, a person has to match both. Choosing neither reaches everyone.

@@ -34,7 +34,7 @@ These rest on Stet's store and sign-in working as documented. They stop at what 
 **Who owes what**
 - Someone owes an announcement just when it's on the board, they're a current employee in its departments and locations, and they haven't acknowledged it as it stands.
 - A board lists just what its employee owes, has acknowledged and is no longer asked for. The count beside it and their record agree on what they owe. The order, and what each card says, are only tested.
-- An administrator's transfer is accepted just when its form is up to date and names a person, a department and a location that exist. It saves that placement, moves nobody else, and leaves them owing by the rule above. Someone who has left owes nothing, and renaming someone moves nobody. Inviting, and that only an unused invitation can be withdrawn, are only tested.
+- An administrator's transfer is accepted just when its form is up to date and names a person, a department and a location that exist. It saves that placement, moves nobody else, and leaves them owing by the rule above. Someone who has left owes nothing, and renaming someone moves nobody. Inviting is only tested.
 - Publishing and revising save the title, text, audience and due date that were sent, and a revision's note unless it's blank. Everyone who is asked then owes a new announcement or a substantial revision. Archiving and restoring change nobody's standing. That these are accepted when they should be is only tested.
 
 **Reports**
@@ -47,6 +47,7 @@ These rest on Stet's store and sign-in working as documented. They stop at what 
 **Every change, including any that's added later**
 - None records an acknowledgment for someone else, for someone who isn't asked or with another time, or alters or removes an acknowledgment or a published version.
 - Only publishers and administrators change announcements, only administrators change people's records, departments and locations, and only its author changes a draft.
+- None alters a recorded move, or removes one unless it removes that person's record too. No code removes an account except by withdrawing its unused invitation. That a record only goes with its account is checked on every change.
 - None places someone in, or addresses an announcement to, a department or a location that doesn't exist, or removes one that either names. Drafts aren't covered.
 - None gives an announcement an audience that names a department or a location twice.
 - None revises an archived announcement, or records a round of reminders within 24 hours of its last. That mail only goes with a recorded round, and doesn't pile up in an outage, is only tested.
@@ -55,11 +56,11 @@ These rest on Stet's store and sign-in working as documented. They stop at what 
 - A version's wording is only opened for a publisher or an administrator, for someone who acknowledged it, or for someone whose present department and location it was addressed to. The last must also be asked, or have acknowledged a later version. A saved draft is only opened for its author. Where the text goes from there is only tested.
 
 ## What's checked at run time
-The rules in src/rules.stet are also checked on every change. No proof covers rows that another build saved, so the server checks those as it starts. It won't start if a person or an announcement names a department or a location that doesn't exist, if someone's last acknowledgment names a version that doesn't, or if a version has no wording.
+The rules in src/rules.stet are also checked on every change. One is only checked, since a proof can't see the accounts: a change that removes the record of someone who still has an account is refused. No proof covers rows that another build saved, so the server checks those as it starts. It won't start if a person or an announcement names a department or a location that doesn't exist, if someone's last acknowledgment names a version that doesn't, or if a version has no wording.
 
 ## What's only tested
 - The rest of the page, including that it shows the wording that it's sent, sends the number of the version that it shows, marks what has changed, and sends the audience that was picked.
-- Who is reminded, and the editor's count of an audience. These, the boards, the readable versions and the reports are compared with a plain model, through random audiences, invitations, transfers, departures, revisions, archiving, restarts and late acknowledgments.
+- Who is reminded, and the editor's count of an audience. These, the boards, the readable versions, people's histories and the reports are compared with a plain model, through random audiences, invitations, transfers, departures, revisions, archiving, restarts and late acknowledgments.
 - That no route gives away an email address, a draft, another audience's wording, a hidden version or a colleague's acknowledgment.
 - Accounts and roles, due dates, marking a revision, unique names and the CSV.
 - That no request panics. The search for one can't follow a mailed link, so only scenes test choosing a password.

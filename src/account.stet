@@ -7,7 +7,14 @@ pub type UserName = state.UserName
 
 pub fn name_of(db: State, user_id: Str) -> Text { db.employees.get(user_id)?.name else "" }
 
-pub data Me { id: Text, name: Text, is_publisher: Bool, is_admin: Bool, is_placed: Bool, has_to_set_up: Bool }
+pub data Me {
+  id: Text,
+  name: Text,
+  is_publisher: Bool,
+  is_admin: Bool,
+  is_placed: Bool,
+  has_to_set_up: Bool,
+}
 
 export query me(user: User, db: State) -> Me {
   Me {

@@ -10,6 +10,7 @@ import server/compression
 import server/config
 import server/earlier_pages
 import server/http
+import server/members
 import server/private_rows
 import server/saved_state
 import ./access
@@ -19,6 +20,10 @@ import ./state { database }
 
 // Only these can look inside a private row, and each has a claim about whom it does that for.
 claim never uses private_rows.read_as except [access.wording, access.owed_title, access.own_draft]
+
+// An account is only removed by withdrawing its invitation, which is refused once that's been used.
+claim never uses members.remove_account except [members.withdraw_invitation]
+claim never uses members.delete_account
 
 fn main() {
   system.private_file_modes()  // so that this machine's other users can't read what it saves

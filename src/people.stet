@@ -197,6 +197,10 @@ export mutation invite_again(staff: Staff, edit _db: State, edit tx: Tx, id: Tex
 
 // Removes someone who hasn't accepted, which ends their link and frees their address.
 export mutation withdraw(staff: Staff, edit db: State, edit tx: Tx, id: Text) {
+  // Only that person's record goes, and only once their invitation has been withdrawn.
+  claim db.employees.differs_only_at(old db.employees, id)
+  claim if succeeds { members.withdraw_invitation(_, id, _, _) returned _ }
+
   members.withdraw_invitation(edit tx, id, members.as_staff(staff), database)
   db.employees.remove(id)
   _ = db.transfers.remove_range(:under(id))

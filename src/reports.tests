@@ -8,7 +8,7 @@ import ./board { Receipt }
 import ./company { Colleague, Company, hired, invitation, policy }
 import ./content { Content }
 import ./main { play }
-import ./people
+import ./people { Move }
 import ./publishing
 import ./reminders
 import ./reset
@@ -43,8 +43,14 @@ type Event =
 
 // ## The model
 
-// `code` is in the mail to someone who is only invited.
-data Person { colleague: Colleague, desk: Desk, code: Text?, has_left: Bool = false }
+// `code` is in the mail to someone who is only invited. Their newest move comes first.
+data Person {
+  colleague: Colleague,
+  desk: Desk,
+  code: Text?,
+  has_left: Bool = false,
+  moves: List<Move> = [],
+}
 
 data Notice {
   id: Text,
@@ -106,6 +112,10 @@ fn Desk.department(self) -> Text {
   if @is_in_sales { "Sales" } else { "Warehouse" }
 }
 
+fn Desk.location(self) -> Text {
+  if @is_in_leeds { "Leeds" } else { "York" }
+}
+
 fn everyone() -> List<Int> { List.filled_by(headcount, who => who) }
 
 fn Notice.count(self, counted: [Int]) -> Tally {
@@ -150,7 +160,12 @@ fn World.apply(edit self, event: Event) {
     :acknowledge_both(who) => for which in 0..2 { @acknowledge(who, which, 0) }
     :transfer(who, desk) => {
       (department, location) = @group_ids(desk)
-      @firm.transfer(@staff[who].colleague, department, location)
+      (colleague, sent_at) = (@staff[who].colleague, Clock.now())
+      @firm.transfer(colleague, department, location)
+      if desk != @staff[who].desk {
+        @staff[who].moves.insert(0, @new_move(colleague.id, desk, sent_at))
+      }
+
       @staff[who].desk = desk
     }
     :set_has_left(who, has_left) => {
@@ -198,9 +213,19 @@ fn World.revise(edit self, which: Int, is_substantial: Bool, aim: Aim) {
 fn World.invite(self, who: Int, desk: Desk) -> Person {
   wait(11m)  // An address is sent at most one link every ten minutes.
   ((department, location), since) = (@group_ids(desk), checkpoint())
+  sent_at = Clock.now()
   id = @firm.admin.send(Server.people.invite(invitation("person{who}", department, location)))
   colleague = Colleague { id, client: anonymous() }
-  Person { colleague, desk, code: account.mailed_code("person{who}", since) }
+  moves = [@new_move(id, desk, sent_at)]
+  Person { colleague, desk, code: account.mailed_code("person{who}", since), moves }
+}
+
+// Only the time comes from the server, and it has to be that of the call.
+fn World.new_move(self, id: Str, desk: Desk, sent_at: Moment) -> Move {
+  answered_at = Clock.now()
+  at = @firm.admin.send(Server.people.profile(id)).moves[0].at
+  expect sent_at.ms() <= at.ms() <= answered_at.ms()
+  Move { department: desk.department(), location: desk.location(), at, recorded_by: "Admin" }
 }
 
 fn World.accept_invitation(edit self, who: Int) {
@@ -266,7 +291,7 @@ fn World.recipient(self, notice: Notice, who: Int) -> Recipient {
     id: person.colleague.id,
     name: "person{who}",
     department: person.desk.department(),
-    location: if person.desk.is_in_leeds { "Leeds" } else { "York" },
+    location: person.desk.location(),
     standing: if notice.is_done[who] { :acknowledged } else { unfinished },
     version: last?.version,
     acknowledged_at: last?.at,
@@ -286,6 +311,14 @@ fn World.compare_report(self, notice: Notice) -> Summary {
 
   expect shown.departments == departments.filter(it => it.total != Tally {})
   shown.summary
+}
+
+fn World.compare_profile(self, who: Int) {
+  Person { colleague, desk, has_left, moves, .. } = @staff[who]
+  shown = @firm.admin.send(Server.people.profile(colleague.id))
+  expect shown.person.name == "person{who}" and shown.person.has_left == has_left
+  expect shown.person.department == desk.department() and shown.person.location == desk.location()
+  expect shown.moves == moves
 }
 
 fn World.compare_record(self, who: Int) {
@@ -342,6 +375,7 @@ fn World.compare(self) {
     == @ids_where(it => it.is_archived).sorted()
 
   for who, person in @staff {
+    @compare_profile(who)
     @compare_record(who)
     if person.can_sign_in() {
       @compare_board(person.colleague.client, who)

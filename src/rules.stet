@@ -28,6 +28,21 @@ pub State is saved_state.Stored {
       tx.keeps_rule("only an administrator changes people's records", admin_keeps_records)
     proved require kept_records
 
+    // A proof can't see the accounts, so this one is only checked. The claims in main.stet show
+    // that an account only goes when its unused invitation is withdrawn.
+    records_stay = employees.all_changes(before.employees, (id, _, now) => {
+      now is not none or tx.members.get(id) is none
+    })
+
+    tx.guard_rule("a record is only removed with its account", records_stay)
+
+    moves_stay = transfers.all_changes(before.transfers, (key, was, now) => {
+      was is none or (now is none and not employees.has(key.0))
+    })
+
+    kept_moves = tx.keeps_rule("a move never changes, and only goes with its record", moves_stay)
+    proved require kept_moves
+
     admin_keeps_groups = groups.all_changes(before.groups, (_, _, _) => is_admin)
     kept_groups = tx.keeps_rule(
       "only an administrator changes the departments and locations",

@@ -67,6 +67,34 @@ test "only an administrator logs a transfer" {
   expect is_allowed("ann", role, db => db.transfers.put(("ann", "1"), move)) == (role == :admin)
 }
 
+test "a record is only removed with its account" {
+  var before = State {}, tx = saved_state.fake_tx("ada", Moment.epoch(), Role.admin.rank())
+  id = members.add_account(edit tx, "ann@example.com", members.no_password(), database).id
+  for key in [id, "withdrawn"] { before.employees.insert(key, Employee { name: "Someone" }) }
+  has_account = each(true, false)
+  var after = copy before
+  after.employees.remove(if has_account { id } else { "withdrawn" })
+  saved_state.run_rules(before, after, edit tx)
+  expect (tx.broken_rule is none) == not has_account
+}
+
+test "a move never changes, and only goes with its record" {
+  var before = sample_state()
+  move = Transfer { department: "Sales", location: "Leeds", at: Moment.epoch(), admin_id: "ada" }
+  before.transfers.insert(("bo", "1"), move)
+  altered = each(Transfer { ..move, location: "York" }, Transfer { ..move, admin_id: "ann" })
+  expect not is_allowed_on(before, "ada", :admin, db => db.transfers.put(("bo", "1"), altered))
+  expect not is_allowed_on(before, "ada", :admin, db => db.transfers.remove(("bo", "1")))
+
+  withdrawn = each("bo", "cy")
+  is_accepted = is_allowed_on(before, "ada", :admin, db => {
+    db.employees.remove(withdrawn)
+    db.transfers.remove(("bo", "1"))
+  })
+
+  expect is_accepted == (withdrawn == "bo")
+}
+
 test "people are placed in groups that exist, and those aren't removed" {
   misplaced = in_sales_at(each("mars", "sales"))
   expect not is_allowed("ann", :admin, db => db.employees.put("ann", misplaced))
