@@ -89,6 +89,20 @@ test "a report is only overdue, and only offers a reminder, while someone owes i
   })
 }
 
+test "a report gives the date of the newest version, and not of a later change" with test_tabs {
+  play(() => {
+    firm = Company()
+    id = firm.publish(policy("Parking"))
+    wait(72h)
+    revised = Content { ..policy("Parking"), body: "Park in the North Lot." }
+    firm.rewrite(id, revised, kind: :minor)
+    wait(48h)
+    firm.rewrite(id, Content { ..revised, due: day("2027-04-01") })
+    tab = firm.admin.open_tab("/publishing/{id}/report")
+    expect tab.has_text(css("hgroup"), "Everyone · Version 2, Mar 4, 2027")
+  })
+}
+
 test "a person's record shows what a transfer does to what they owe" with test_tabs {
   play(() => {
     firm = Company()
