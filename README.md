@@ -29,18 +29,19 @@ These rest on Stet's store and sign-in working as documented. They stop at what 
 **Who reads which version**
 - Anyone who is asked gets the newest version, and a publisher gets them all. An employee who is no longer asked gets the last that they acknowledged, and none later.
 - Of the versions before that, an employee gets just those that they acknowledged, or that were addressed to their present department and location while they were the newest.
-- Each version is sent with its own title, text and note.
+- Each version is sent with its own title, text, note, marking and date.
 
 **Who owes what**
 - Someone owes an announcement just when it's on the board, they're a current employee in its departments and locations, and they haven't acknowledged it as it stands.
-- A board lists just what its employee owes, has acknowledged and is no longer asked for. The count beside it and their record agree on what they owe. The order, and what each card says, are only tested.
+- A board lists just what its employee owes, has acknowledged and is no longer asked for. The count beside it and their record agree on what they owe. A card has the title and the date of the version that it opens. The order, and the rest of a card, are only tested.
 - An administrator's transfer is accepted just when its form is up to date and names a person, a department and a location that exist. It saves that placement, moves nobody else, and leaves them owing by the rule above. Someone who has left owes nothing, and renaming someone moves nobody. Inviting is only tested.
 - Publishing and revising save the title, text, audience and due date that were sent, and a revision's note unless it's blank. Everyone who is asked then owes a new announcement or a substantial revision. Archiving and restoring change nobody's standing. That these are accepted when they should be is only tested.
 
 **Reports**
 - A report names just the current audience, with each person's true department, location, standing and last acknowledgment.
 - Its acknowledged and outstanding figures are the true counts of those people, so they add up to the audience. So are each department's, under that department's name, and the departments add up to the whole.
-- The overview has every announcement that isn't archived, with the same true figures. The titles, dates and audiences' names beside the figures are only tested.
+- The overview has every announcement that isn't archived, with the same true figures.
+- A report and the overview give the newest version's number, title and date, and the saved due date and times of archiving and reminding. A person's record and the archive's list give the newest title. The audience's names are only tested.
 - Reports, the overview and records only go to publishers and administrators. Those are never refused the overview or a report, and nobody is refused their own board.
 - The page works out 100% just when there's an audience and nobody is outstanding.
 
@@ -51,6 +52,7 @@ These rest on Stet's store and sign-in working as documented. They stop at what 
 - None places someone in, or addresses an announcement to, a department or a location that doesn't exist, or removes one that either names. Drafts aren't covered.
 - None gives an announcement an audience that names a department or a location twice.
 - None revises an archived announcement, or records a round of reminders within 24 hours of its last. That mail only goes with a recorded round, and doesn't pile up in an outage, is only tested.
+- None gives a new version any date but that of the change.
 - None makes up, alters or forgets an audience that a version had.
 - None records an employee's acknowledgment of a version that wasn't addressed to where they work, or anyone's of a version that's no later than their last.
 - A version's wording is only opened for a publisher or an administrator, for someone who acknowledged it, or for someone whose present department and location it was addressed to. The last must also be asked, or have acknowledged a later version. A saved draft is only opened for its author. Where the text goes from there is only tested.
@@ -62,7 +64,7 @@ The rules in src/rules.stet are also checked on every change. One is only checke
 - The rest of the page, including that it shows the wording that it's sent, sends the number of the version that it shows, marks what has changed, and sends the audience that was picked.
 - Who is reminded, and the editor's count of an audience. These, the boards, the readable versions, people's histories and the reports are compared with a plain model, through random audiences, invitations, transfers, departures, revisions, archiving, restarts and late acknowledgments.
 - That no route gives away an email address, a draft, another audience's wording, a hidden version or a colleague's acknowledgment.
-- Accounts and roles, due dates, marking a revision, unique names and the CSV.
+- Accounts and roles, the board of someone with no placement, due dates, marking a revision, unique names and the CSV.
 - That no request panics. The search for one can't follow a mailed link, so only scenes test choosing a password.
 - Races, lost replies, crashes and restarts, and the built server with 2,000 people and 100 announcements, and on older data.
 

@@ -15,6 +15,14 @@ pub fn Filing.new(id: Str, saved: Announcement) -> Filing {
 
 // The last to be archived comes first.
 export query list(user: User, db: State) -> List<Archived> {
+  claim if succeeds {
+    every entry in result {
+      db.announcements.row(entry.id) is some(saved)
+        and saved.archived_at == entry.archived_at
+        and db.is_titled(entry.id, saved.versions.size, entry.title)
+    }
+  }
+
   access.check_publisher(user.role)
   var found = List<Archived>()
   for (id, saved) in db.announcements.all().to_list() {

@@ -125,6 +125,14 @@ export query owed_count(user: User, db: State) -> Int {
 fn notice_of(db: State, user: User, id: Str) -> Notice? {
   claim if db.is_whole() { succeeds }
   claim if succeeds and result is some(notice) { notice.id == id }
+
+  // It has the title and the date of the version that opening it would show.
+  claim if succeeds and result is some(notice) {
+    number = access.newest_readable(db, user, id)
+    db.is_titled(id, number, notice.title)
+      and db.announcements.row(id)?.versions.get(number - 1)?.at == notice.updated_at
+  }
+
   claim if succeeds {
     (result is none)
       == (not db.is_asked(id, user.id) and db.last_acknowledgment(id, user.id) is none)
@@ -157,7 +165,7 @@ fn duty_of(db: State, user: User, id: Str) -> Duty? {
 export query reading(user: User, db: State, id: Text) -> Reading {
   claim if db.is_whole() and (db.is_asked(id, user.id) or is_past(db, id, user.id)) { succeeds }
 
-  // The words are those of the version that each names, and anyone who is asked gets the newest.
+  // Each has the words and the date of the version that it names, and anyone who is asked gets the newest.
   claim if succeeds {
     result.current.is_true(db, id) and every revision in result.earlier { revision.is_true(db, id) }
   }
@@ -221,8 +229,12 @@ spec fn is_meant_for(db: State, user: User, id: Text, number: Int) -> Bool {
 }
 
 spec fn Revision.is_true(self, db: State, id: Text) -> Bool {
-  Revision { number, title, body, note, .. } = self
+  Revision { number, kind, title, body, note, author, at } = self
   db.wordings.row((id, number)) == Private(id, Wording { title, body, note })
+    and db.announcements.row(id)?.versions.get(number - 1) is some(version)
+    and version.kind == kind
+    and version.at == at
+    and account.name_of(db, version.author_id) == author
 }
 
 fn revision(db: State, user: User, id: Str, published: [Version], number: Int) -> Revision {

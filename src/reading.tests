@@ -171,6 +171,21 @@ test "someone who has acknowledged twice is told about the second time" with tes
   })
 }
 
+test "a card, a heading and the history each give their own version's date" with test_tabs {
+  play(() => {
+    (firm, ann) = (Company(), hired("ann"))
+    id = firm.publish(policy("Parking"))
+    wait(72h)
+    firm.revise(id, :minor, "Park in the North Lot.")
+    wait(48h)
+    tab = ann.open_tab("/")
+    expect tab.is_visible("Everyone · Mar 4, 2027")
+    tab.click("Parking")
+    expect tab.is_visible("Version 2 · Admin · Mar 4, 2027")
+    expect tab.texts(css(".history small")) == ["Admin · Mar 4, 2027", "Admin · Mar 1, 2027"]
+  })
+}
+
 test "an announcement is overdue by the reader's own calendar" with test_tabs {
   play(() => {
     _ = Company().publish(Content { ..policy("Parking"), due: day("2027-02-28") })

@@ -127,6 +127,10 @@ export query record_of(user: User, db: State, employee_id: Text) -> List<RecordL
     }
   }
 
+  claim if succeeds {
+    every line in result { line.is_true(db, employee_id) }
+  }
+
   claim if succeeds { user.role >= Role.publisher.rank() }
 
   access.check_publisher(user.role)
@@ -158,7 +162,9 @@ fn summarize(db: State, user: User, id: Str, addressees: [Addressee]) -> Summary
     succeeds
   }
 
-  claim if succeeds { result.id == id and result.total.counts(addressees) }
+  claim if succeeds {
+    result.id == id and result.describes_newest(db) and result.total.counts(addressees)
+  }
 
   announcement = access.announcement(db, user, id)
   version = announcement.versions.size
@@ -209,7 +215,28 @@ fn recipient(db: State, id: Str, person: Addressee) -> Recipient {
 
 spec fn Summary.is_true(self, db: State) -> Bool {
   db.announcements.row(@id) is some(saved)
+    and @describes_newest(db)
     and @total.counts(tally.in_audience(db, @id, saved.audience))
+}
+
+spec fn Summary.describes_newest(self, db: State) -> Bool {
+  db.announcements.row(@id) is some(saved)
+    and @version == saved.versions.size
+    and @updated_at == saved.versions.last()?.at
+    and db.is_titled(@id, saved.versions.size, @title)
+    and @audience == groups.names_in(db, saved.audience)
+    and @due == saved.due
+    and @archived_at == saved.archived_at
+    and @reminded_at == saved.reminded_at
+}
+
+spec fn RecordLine.is_true(self, db: State, employee_id: Text) -> Bool {
+  last = db.last_acknowledgment(@id, employee_id)
+  db.announcements.row(@id) is some(saved)
+    and db.is_titled(@id, saved.versions.size, @title)
+    and @is_asked == db.is_asked(@id, employee_id)
+    and @version == last?.version
+    and @acknowledged_at == last?.at
 }
 
 spec fn Recipient.is_true(self, db: State, id: Text) -> Bool {

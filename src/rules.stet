@@ -83,6 +83,15 @@ pub State is saved_state.Stored {
     kept_history = tx.keeps_rule("a published version never changes", history_is_fixed)
     proved require kept_history
 
+    are_current = announcements.all_changes(before.announcements, (_, was, now) => {
+      later = now else return true
+      known = was?.versions.size else 0
+      known >= later.versions.size or later.versions[known..].all(version => version.at == tx.now)
+    })
+
+    kept_version_dates = tx.keeps_rule("a new version is dated now", are_current)
+    proved require kept_version_dates
+
     // These two make `was_addressed` true to what happened: nothing is made up, and nothing missed.
     were_real = former_audiences.all_changes(before.former_audiences, (key, was, now) => {
       before.announcements.get(key.0) is some(earlier)

@@ -156,6 +156,11 @@ pub fn State.owes(self, id: Str, employee_id: Str) -> Bool {
   @is_asked(id, employee_id) and @standing(id, employee_id) != :acknowledged
 }
 
+pub spec fn State.is_titled(self, id: Text, number: Int, title: Text) -> Bool {
+  @wordings.row((id, number)) is some(stored)
+    and stored.read(private_rows.read_as(id))?.title == title
+}
+
 fn State.has_group(self, kind: GroupKind, id: Str) -> Bool { @groups.get(id)?.kind == kind }
 
 pub fn State.has_placement(self, placement: Placement) -> Bool {

@@ -173,6 +173,14 @@ test "a version's audience is remembered when it's changed, or a new version fol
   expect not is_allowed("pat", :publisher, db => db.announcements.put("parking", now))
 }
 
+test "a new version is dated now" {
+  (was, offset) = (parking([:substantial]), each(-1s, 0s, 1s))
+  added = Version { kind: :minor, author_id: "pat", at: Moment.epoch() + offset }
+  revised = Announcement { ..was, versions: was.versions + [added] }
+  expect may_become(was, revised) == (offset == 0s)
+  expect is_allowed("pat", :publisher, db => db.announcements.put("new", revised)) == (offset == 0s)
+}
+
 test "an audience names each group once" {
   was = parking([:substantial])
   once = Audience { departments: ["sales"], locations: ["york", "leeds"] }
