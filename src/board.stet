@@ -165,7 +165,8 @@ fn duty_of(db: State, user: User, id: Str) -> Duty? {
 export query reading(user: User, db: State, id: Text) -> Reading {
   claim if db.is_whole() and (db.is_asked(id, user.id) or is_past(db, id, user.id)) { succeeds }
 
-  // Each has the words and the date of the version that it names, and anyone who is asked gets the newest.
+  // Each has the words and the date of the version that it names, and anyone who is asked gets the
+  // newest.
   claim if succeeds {
     result.current.is_true(db, id) and every revision in result.earlier { revision.is_true(db, id) }
   }

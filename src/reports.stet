@@ -68,6 +68,8 @@ export query overview(user: User, db: State) -> List<Summary> {
   var summaries = List<Summary>()
   for at, id in ids {
     invariant summaries.map(it => it.id) == ids[..at]
+
+    // Each summary is true as it's added.
     invariant every summary in summaries { summary.is_true(db) }
 
     summaries.push(summarize(db, user, id, access.addressees(db, user, id)))
@@ -191,6 +193,8 @@ fn department_totals(db: State, addressees: [Addressee]) -> List<DepartmentTotal
   counted = tally.by_department(addressees)
   var totals = counted.map((id, total) => DepartmentTotal { name: groups.name_of(db, id), total })
   prove totals.sum(it => it.total.acknowledged) == counted.values().sum(it => it.acknowledged)
+
+  // Naming the departments leaves this sum as it is, as it does the one above.
   prove totals.sum(it => it.total.outstanding) == counted.values().sum(it => it.outstanding)
   prove are_true_totals(totals, db, addressees)
   totals.sort_by(department => text_order.sort_key(department.name))
