@@ -23,13 +23,13 @@ These rest on Stet's store and sign-in working as documented. They stop at what 
 
 **Acknowledgments**
 - An acknowledgment survives a minor revision, and never satisfies a later substantial one.
-- The server refuses an acknowledgment of a version that a substantial revision has followed. If only minor ones have, it accepts it from anyone who is asked and may read that version.
+- The server refuses an acknowledgment of a version that a substantial revision has followed. If only minor ones have, it accepts it from anyone who is asked, so long as it was addressed to where they work or they're a publisher.
 - What's saved is the version that was sent and the time that it was accepted. A refusal or a second press saves nothing.
 
 **Who reads which version**
 - Anyone who is asked gets the newest version, and a publisher gets them all. An employee who is no longer asked gets the last that they acknowledged, and none later.
 - Of the versions before that, an employee gets just those that they acknowledged, or that were addressed to their present department and location while they were the newest.
-- Each version is sent with its own title, text, note, marking and date.
+- Each version is sent with its own title, text, note, marking and date. The title that's opened for a reminder is the newest.
 
 **Who owes what**
 - Someone owes an announcement just when it's on the board, they're a current employee in its departments and locations, and they haven't acknowledged it as it stands.

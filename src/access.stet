@@ -71,6 +71,11 @@ pub fn wording(db: State, user: User, id: Str, number: Int) -> Wording {
 pub fn owed_title(db: State, id: Str, employee_id: Str) -> Text? {
   claim if result is not none { db.owes(id, employee_id) }
 
+  // It's the newest version's, since an earlier one may be hidden from them.
+  claim if result is some(title) {
+    db.announcements.row(id) is some(saved) and db.is_titled(id, saved.versions.size, title)
+  }
+
   if not db.owes(id, employee_id) { return none }
   saved = try db.announcements.get(id)
   stored = try db.wordings.get((id, saved.versions.size))

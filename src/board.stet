@@ -69,6 +69,12 @@ export query mine(user: User, db: State) -> Board {
   // Nothing is owed twice, and the count beside the board's link agrees.
   claim if succeeds { result.owed.size == number_owed(db, user.id) }
 
+  claim if succeeds {
+    (every notice in result.owed { notice.is_true(db, user) })
+      and (every notice in result.acknowledged { notice.is_true(db, user) })
+      and every notice in result.past { notice.is_true(db, user) }
+  }
+
   var board = Board {}
   ids = db.announcements.all().keys().reversed()
   prove every id: Text { ids.has(id) == db.announcements.has(id) }
@@ -95,6 +101,13 @@ export query mine(user: User, db: State) -> Board {
 }
 
 spec fn lists(notices: [Notice], id: Text) -> Bool { notices.any(notice => notice.id == id) }
+
+// A card has the title and the date of the version that opening it would show.
+spec fn Notice.is_true(self, db: State, user: User) -> Bool {
+  number = access.newest_readable(db, user, @id)
+  db.is_titled(@id, number, @title)
+    and db.announcements.row(@id)?.versions.get(number - 1)?.at == @updated_at
+}
 
 spec fn is_settled(db: State, id: Text, employee_id: Text) -> Bool {
   db.is_asked(id, employee_id) and db.standing(id, employee_id) == :acknowledged
@@ -124,14 +137,7 @@ export query owed_count(user: User, db: State) -> Int {
 
 fn notice_of(db: State, user: User, id: Str) -> Notice? {
   claim if db.is_whole() { succeeds }
-  claim if succeeds and result is some(notice) { notice.id == id }
-
-  // It has the title and the date of the version that opening it would show.
-  claim if succeeds and result is some(notice) {
-    number = access.newest_readable(db, user, id)
-    db.is_titled(id, number, notice.title)
-      and db.announcements.row(id)?.versions.get(number - 1)?.at == notice.updated_at
-  }
+  claim if succeeds and result is some(notice) { notice.id == id and notice.is_true(db, user) }
 
   claim if succeeds {
     (result is none)
@@ -268,8 +274,8 @@ export mutation acknowledge(user: User, edit db: State, edit tx: Tx, id: Text, v
   claim db.acknowledgments.differs_only_at(old db.acknowledgments, (id, tx.user_id))
   claim identical(db, State { ..old db, acknowledgments: db.acknowledgments })
 
-  // Someone who is asked is never refused a version that they may read, if only minor revisions
-  // have followed it.
+  // Someone who is asked is never refused a version that was addressed to where they work, and a
+  // publisher none at all, if only minor revisions have followed it.
   claim if user.id == tx.user_id
       and (old db).is_asked(id, user.id)
       and (tx.role >= Role.publisher.rank() or (old db).was_addressed(id, version, user.id))
