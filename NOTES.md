@@ -27,6 +27,14 @@ None.
 - Nobody is placed in, and no announcement is addressed to, a department or a location that doesn't exist.
 - An audience names each department and location at most once.
 
+### Due dates
+- No newcomer is overdue until both the announcement's due date and their own days have run out.
+- Overdue people are always among the outstanding, and no date or mail changes who owes what.
+
+### The daily mail
+- It names only what its recipient owes when it's sent, under the newest titles.
+- Nobody gets two in one UTC day, even through restarts. Only a crash or a lost reply in the middle of sending may repeat one.
+
 ### People
 - Only withdrawing a person's unused invitation removes their record or any of their transfer history.
 - A recorded move is never altered.
@@ -35,7 +43,6 @@ None.
 - People join only by invitation. Inviting someone again sends a new link, and leaves their record as it is.
 - With departments and locations both chosen, a person has to match both. Choosing neither reaches everyone.
 - An acknowledgment survives a transfer out of the audience and back.
-- Someone who transfers in gets the announcement's one due date, even if that has passed.
 - Someone who has been invited is in their audiences at once, even before they've signed in.
 - Someone who has left the company is in no audience. Nor is an administrator who has no department and location. Until they're placed, their board says so in place of "You're up to date", and links to their record. If they've since lost that role, it tells them to ask an administrator.
 - An employee reads the earlier versions that were addressed to where they work now, including those from before they worked there. A revision that changes both text and audience gives the new audience only the new version.
@@ -49,11 +56,22 @@ None.
 - What's in an editor stays on the device until it's saved or canceled, or its author signs out. A revision's marking and note may have to be entered again.
 - The editor doesn't save while a department or a location is typed but not picked, and Enter in those fields only picks.
 - A revision has to be marked minor or substantial, and neither is the default. A substantial one needs a note that says why, and asks everyone again even if the wording is the same.
-- Changing only the audience or the due date needs no marking, makes no new version, and leaves acknowledgments as they are. With a note it's a revision like any other, so readers find the note in the history.
+- Changing only the audience, the due date or the days for newcomers needs no marking, makes no new version, and leaves acknowledgments as they are. With a note it's a revision like any other, so readers find the note in the history.
 - If a substantial revision arrives while someone is reading, they're shown what has changed since the version that they opened, and since the last that they acknowledged, before they can acknowledge it. That's so even if the substantial version is hidden from them.
 - A due date is optional. It can't be set to a day that has ended everywhere, and a substantial revision can't keep such a day.
-- An announcement is overdue from the day after its due date, by the reader's own calendar. It can still be acknowledged.
-- Nobody owes an archived announcement, and it can't be acknowledged or revised until it's restored. Its report shows how it would stand if it were.
-- Every row of the CSV ends with the announcement's newest title, its current version, and the time that it was archived, if it is. It adds nothing to tell namesakes apart.
+- Each draft and announcement has "Days for newcomers", a whole number from 1 to 90, and 14 by default.
+- A newcomer is anyone who enters the audience after publishing: by invitation, transfer, first placement, return to the company or a change of audience, even while it's archived. Their latest entry counts, by its day in UTC. Moving within the audience isn't an entry, and nor is restoring from the archive.
+- A newcomer's own due date is the later of the announcement's due date and their entry day plus those days. Everyone else's is the announcement's. If it has none, nobody has one.
+- Someone is overdue while they're outstanding after their own date, by the reader's own calendar. They can still acknowledge.
+- Boards, their order, the reading screen and a person's record use the own date. A report shows it for each outstanding person, and can list just the overdue.
+- Reports count overdue people overall and by department, and the overview does for each announcement. An announcement is marked overdue only while someone is. If its date has passed and only newcomers with time left are outstanding, it just says when it was due.
+- Nobody owes an archived announcement, and it can't be acknowledged or revised until it's restored. Its report and its CSV show how it would stand if it were, with own dates and overdue people.
+- Every row of the CSV has the announcement's newest title, its current version, and the time that it was archived, if it is. The last column, "Due", is the person's own date, like 2027-03-24, and is empty if they've acknowledged or have none. It adds nothing to tell namesakes apart.
 - A percentage is rounded down, so 100% means everyone.
-- A reminder goes by email to those who have accepted their invitation and still owe the announcement when it's sent. Each announcement gets at most one round of reminders in 24 hours. Mail that can't be sent is tried for three days, or until that announcement's next round replaces it.
+- A reminder goes by email to those who have accepted their invitation and still owe the announcement when it's sent. Each announcement gets at most one round of reminders in 24 hours, but a substantial revision ends that wait. Mail that can't be sent is tried for three days, or until that announcement's next round replaces it.
+- Each day at 12:00 UTC, a current employee who has accepted their invitation gets the daily mail if any of these is true of something that they owe. Reminders have no effect on it.
+  1. No daily mail has listed it to them since it was published, last substantially revised or restored, or since they last entered its audience.
+  2. Their own date is tomorrow, or was yesterday, in UTC.
+  3. Their own date has passed, and their last daily mail went seven or more calendar days ago.
+- The daily mail lists everything that they owe at the moment it's sent, in their board's order: the newest title, their own date, whether that has passed in UTC, and a link. Its subject gives the count. One that's held up goes so long as they owe anything, even if not what it was for.
+- If the server or the relay is down, that day's mail is tried until midnight UTC. Then it's dropped, and counts as never sent, as does one that the relay refuses for good. Missed days aren't made up.
