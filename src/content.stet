@@ -10,11 +10,14 @@ pub type Body = Text
 
 pub type ChangeNote = Text where it.char_count() <= 300, "Keep this to 300 characters."
 
+pub type NewcomerDays = Int where 1 <= it <= 90, "Enter a whole number from 1 to 90."
+
 pub data Content {
   title: Title,
   body: Body,
   audience: Audience = Audience {},
   due: time.Date? = none,
+  newcomer_days: NewcomerDays = 14,
 }
 
 // The words of one version. Its note says what changed, and may be empty.

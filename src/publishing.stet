@@ -14,24 +14,25 @@ pub fn put_on_board(edit db: State, edit tx: Tx, written: Content) -> Text {
   claim if succeeds { is_on_board(db, result, written) }
 
   access.check_publisher(tx.role)
-  Content { title, body, audience, due } = written
+  Content { title, body, audience, due, newcomer_days } = written
   groups.check_audience(db, audience)
   check_not_past(due, tx.now)
 
   id = tx.new_id()
   first = Version { kind: :substantial, author_id: tx.user_id, at: tx.now }
-  db.announcements.insert(id, Announcement { audience, due, versions: [first] })
+  db.announcements.insert(id, Announcement { audience, due, newcomer_days, versions: [first] })
   db.wordings.insert((id, 1), Private(id, Wording { title, body }))
   id
 }
 
-// Whether this announcement's newest wording, its audience and its due date are these.
+// Whether this announcement's newest wording, audience, due date and days are these.
 pub spec fn is_on_board(db: State, id: Text, written: Content) -> Bool {
-  Content { title, body, audience, due } = written
+  Content { title, body, audience, due, newcomer_days } = written
   db.announcements.row(id) is some(saved)
     and saved.archived_at is none
     and saved.audience == audience
     and saved.due == due
+    and saved.newcomer_days == newcomer_days
     and db.wordings.row((id, saved.versions.size)) is some(stored)
     and stored.read(private_rows.read_as(id)) is some(wording)
     and wording.title == title
@@ -40,9 +41,9 @@ pub spec fn is_on_board(db: State, id: Text, written: Content) -> Bool {
 
 export query current(user: User, db: State, id: Text) -> Content {
   access.check_publisher(user.role)
-  announcement = access.announcement(db, user, id)
-  Wording { title, body, .. } = access.wording(db, user, id, announcement.versions.size)
-  Content { title, body, audience: announcement.audience, due: announcement.due }
+  Announcement { audience, due, newcomer_days, versions, .. } = access.announcement(db, user, id)
+  Wording { title, body, .. } = access.wording(db, user, id, versions.size)
+  Content { title, body, audience, due, newcomer_days }
 }
 
 // New wording or a note makes a new version. A substantial revision always has a note, so one with
@@ -110,6 +111,7 @@ export mutation revise(
 
   announcement.audience = now.audience
   announcement.due = now.due
+  announcement.newcomer_days = now.newcomer_days
   if is_new_version and kind is some(marked) {
     announcement.versions.push(Version { kind: marked, author_id: tx.user_id, at: tx.now })
     wording = Wording { title: now.title, body: now.body, note }

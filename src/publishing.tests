@@ -106,3 +106,13 @@ test "an audience can't name the same location over and over" {
       and e.message.contains("only once")
   })
 }
+
+test "the server takes only a whole number of days for newcomers, from 1 to 90" {
+  play(() => {
+    admin = Company().admin
+    for (days, status) in [("1", 200), ("90", 200), ("0", 400), ("91", 400), ("1.5", 400)] {
+      body = `{"written": {"title": "Tea", "body": "At 4.", "newcomer_days": ` + days + "}}"
+      expect admin.post("/_calls/drafts/add", body).status() == status
+    }
+  })
+}

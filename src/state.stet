@@ -9,7 +9,7 @@ import server/private_rows { Private }
 import server/saved_state
 import server/store
 import ./audience { Audience, Placement }
-import ./content { Content, Wording }
+import ./content { Content, NewcomerDays, Wording }
 import ./roles { Role }
 import ./versions { Acknowledgment, Standing, Version }
 
@@ -61,6 +61,7 @@ pub data Announcement {
   versions: List<Version>,
   archived_at: Moment? = none,
   reminded_at: Moment? = none,
+  newcomer_days: NewcomerDays = 14,
 } where versions.size > 0
 
 // Whom a version was addressed to while it was the newest, apart from the announcement's present

@@ -5,6 +5,8 @@ import ./board
 import ./company { Company, hired, policy }
 import ./main { play }
 import ./drafts
+import ./reports
+import ./publishing
 
 with scenarios
 
@@ -138,5 +140,36 @@ test "a half-written announcement is still there after a reload" with test_tabs 
     tab.reload()
     expect tab.value("Text") == "The warehouse is closing."
     expect tab.texts(css(".reach")) == ["Warehouse: 0 people today"]
+  })
+}
+
+test "the days for newcomers start at 14, and changing them needs no marking" with test_tabs {
+  play(() => {
+    (firm, ann) = (Company(), hired("ann"))
+    tab = firm.admin.open_tab("/publishing/new")
+    expect tab.value("Days for newcomers") == "14"
+    tab.type("Title", "Forklift")
+    tab.type("Text", "Sound the horn at corners.")
+    tab.type("Due date (optional)", "2027-03-05")
+    tab.type("Days for newcomers", "90")
+    tab.click("Save and preview")
+    expect tab.is_visible("90 days for newcomers")
+    tab.click("Publish to 1 person")
+    id = copy firm.admin.send(Server.reports.overview())[0].id
+    ann.acknowledge(id, 1)
+
+    tab.click("Revise")
+    expect tab.value("Days for newcomers") == "90"
+    for refused in ["0", "91", "1.5", ""] {
+      tab.type("Days for newcomers", refused)
+      tab.click("Publish revision")
+      expect tab.count(css(".field-error")) == 1
+      expect firm.admin.send(Server.publishing.current(id)).newcomer_days == 90
+    }
+
+    tab.type("Days for newcomers", "1")
+    tab.click("Publish revision")
+    expect firm.admin.send(Server.publishing.current(id)).newcomer_days == 1
+    expect ann.versions_of(id) == [1] and ann.owed().is_empty()
   })
 }

@@ -45,6 +45,15 @@ pub view AudienceFields(edit draft: Draft<Content>, all_groups: [Group]) {
       </span>
     </p>
     <Field label="Due date (optional)" type="date" value={edit @draft.due}/>
+    <Field
+      label="Days for newcomers"
+      inputmode="numeric"
+      value={edit @draft.newcomer_days}
+      aria-describedby="newcomer-hint"
+    />
+    <small id="newcomer-hint" class="muted">
+      "If there's a due date, anyone who joins the audience later gets at least this long."
+    </small>
   </div>
 }
 

@@ -102,6 +102,9 @@ view PreviewScreen(id: Text) at "/publishing/{id}/preview" in Shell {
     <div class="row">
       <span class="audience"><Icon name={icons.users}/>{audience_label(@preview.audience)}</span>
       <DueBadge due={@written.due}/>
+      if @written.due is not none {
+        <span class="badge">"{@written.newcomer_days.with_noun("day", "days")} for newcomers"</span>
+      }
     </div>
     <div class="wording">{@written.body}</div>
     <div class="card row">
