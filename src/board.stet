@@ -6,6 +6,7 @@ import server/private_rows { Private }
 import ./access
 import ./account
 import ./content { Wording }
+import ./due_dates
 import ./groups { AudienceNames }
 import ./roles { Role }
 import ./state { State }
@@ -21,7 +22,7 @@ pub data Revision {
   at: Moment,
 }
 
-// What an announcement asks of someone in its audience.
+// What an announcement asks of someone in its audience. `due` is their own date.
 pub data Duty { standing: Standing, due: time.Date?, audience: AudienceNames }
 
 pub data Notice {
@@ -96,7 +97,7 @@ export query mine(user: User, db: State) -> Board {
   }
 
   prove ids.count(it => db.owes(it, user.id)) == number_owed(db, user.id)
-  board.owed.sort_with((a, b) => is_due_sooner(a.duty?.due, b.duty?.due))
+  board.owed.sort_with((a, b) => due_dates.is_sooner(a.duty?.due, b.duty?.due))
   board
 }
 
@@ -121,12 +122,6 @@ spec fn is_past(db: State, id: Text, employee_id: Text) -> Bool {
 
 spec fn number_owed(db: State, employee_id: Text) -> Int {
   db.announcements.entries().count(entry => db.owes(entry.0, employee_id))
-}
-
-fn is_due_sooner(first: time.Date?, second: time.Date?) -> Bool {
-  day = first else return false
-  other_day = second else return true
-  day < other_day
 }
 
 export query owed_count(user: User, db: State) -> Int {
@@ -163,7 +158,7 @@ fn duty_of(db: State, user: User, id: Str) -> Duty? {
   announcement = access.announcement(db, user, id)
   Duty {
     standing: db.standing(id, user.id),
-    due: announcement.due,
+    due: db.own_due(id, user.id),
     audience: groups.names_in(db, announcement.audience),
   }
 }

@@ -2,7 +2,7 @@
 import calls { Edit, Seen }
 import test_tabs { BrowserTab }
 import time
-import server/scenarios { TestClient, anonymous, checkpoint }
+import server/scenarios { TestClient, anonymous, checkpoint, wait }
 import ./account { mailed_code, signed_in }
 import ./archive { Filing }
 import ./audience { Audience, Placement }
@@ -77,6 +77,12 @@ pub fn Colleague.open_tab(self, address: Str) -> BrowserTab { @client.open_tab(a
 
 pub fn day(text: Str) -> time.Date { time.Date.parse(text) else panic("not a date") }
 
+// Lets time pass until a moment in 2027, such as "03-10 09:00".
+pub fn wait_until(when: Str) {
+  moment = time.parse("2027-{when.replace(" ", "T")}:00Z") else panic("not a time")
+  wait(Duration.from_ms(moment.ms() - checkpoint().at))
+}
+
 pub fn policy(title: Str, departments: List<Text> = [], locations: List<Text> = []) -> Content {
   Content { title, body: "Park in the north lot.", audience: Audience { departments, locations } }
 }
@@ -102,6 +108,26 @@ pub fn Company.set_archived(self, id: Str, is_archived: Bool) {
   summary = @admin.send(Server.reports.report(id)).summary
   filing = Filing { id, version: summary.version, archived_at: summary.archived_at }
   @admin.send(Server.archive.set_archived(Seen.of(filing), is_archived))
+}
+
+// Ann works in Sales and Bo in Warehouse, both in Leeds. `id` is that of "Forklift", which goes to
+// Warehouse on March 1 and is due on March 5.
+pub data Depot { firm: Company, ann: Colleague, bo: Colleague, id: Text }
+
+pub fn Depot.new() -> Depot {
+  firm = Company()
+  (ann, bo) = (hired("ann"), firm.hire("bo", firm.warehouse, firm.leeds))
+  written = Content { ..policy("Forklift", departments: [firm.warehouse]), due: day("2027-03-05") }
+  Depot { id: firm.publish(written), firm, ann, bo }
+}
+
+pub fn Company.current(self, id: Str) -> Content { @admin.send(Server.publishing.current(id)) }
+
+// Returns the date that their record gives for something that they owe, or "none".
+pub fn Company.due_for(self, employee_id: Str, id: Str) -> Text {
+  lines = @admin.send(Server.reports.record_of(employee_id))
+  line = lines.first_where(it => it.id == id and it.is_owed) else panic("not owed")
+  line.due.map(it => "{it}") else "none"
 }
 
 pub fn Colleague.acknowledge(self, id: Str, version: Int) {

@@ -11,6 +11,7 @@ import ./account { UserName }
 import ./account_mail
 import ./audience { Placement }
 import ./groups
+import ./newcomers
 import ./roles { Role }
 import ./state { database, Employee, State }
 
@@ -119,7 +120,12 @@ export mutation transfer(
   }
 
   claim db.employees.differs_only_at(old db.employees, id)
-  claim identical(db, State { ..old db, employees: db.employees, transfers: db.transfers })
+  claim identical(db, State {
+    ..old db,
+    employees: db.employees,
+    transfers: db.transfers,
+    entered_at: db.entered_at,
+  })
 
   // They then owe everything on the board that reaches their new placement, unless they had already
   // acknowledged it as it stands, and they owe nothing else.
@@ -143,7 +149,7 @@ export mutation transfer(
 // Saves the employee at this placement, and logs the move if it is one.
 fn place(edit db: State, edit tx: Tx, id: Str, employee: Employee, placement: Placement) {
   if not db.has_placement(placement) { fail groups.missing() }
-  db.employees.put(id, Employee { ..employee, placement })
+  save_record(edit db, tx, id, employee, Employee { ..employee, placement })
   if employee.placement == placement { return }
 
   transfer = state.Transfer {
@@ -154,6 +160,11 @@ fn place(edit db: State, edit tx: Tx, id: Str, employee: Employee, placement: Pl
   }
 
   db.transfers.insert((id, tx.new_id()), transfer)
+}
+
+fn save_record(edit db: State, tx: Tx, id: Str, was: Employee, now: Employee) {
+  db.employees.put(id, now)
+  newcomers.note_move(edit db, tx.now, id, was, now)
 }
 
 // ## Accounts
@@ -204,6 +215,7 @@ export mutation withdraw(staff: Staff, edit db: State, edit tx: Tx, id: Text) {
   members.withdraw_invitation(edit tx, id, members.as_staff(staff), database)
   db.employees.remove(id)
   _ = db.transfers.remove_range(:under(id))
+  _ = db.entered_at.remove_range(:under(id))
 }
 
 export mutation set_role(
@@ -231,7 +243,7 @@ export mutation set_has_left(staff: Staff, edit db: State, edit tx: Tx, id: Text
   }
 
   employee = db.employees.get(id) else fail nobody()
-  db.employees.put(id, Employee { ..employee, has_left })
+  save_record(edit db, tx, id, employee, Employee { ..employee, has_left })
   if has_left {
     members.disable(edit tx, id, members.as_staff(staff), database)
   } else {

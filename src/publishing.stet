@@ -6,6 +6,7 @@ import server/private_rows { Private }
 import ./access
 import ./content { ChangeNote, Content, Wording }
 import ./groups
+import ./newcomers
 import ./state { Announcement, FormerAudiences, State }
 import ./versions { Kind, Version }
 
@@ -107,6 +108,10 @@ export mutation revise(
     newest = (id, announcement.versions.size)
     former = db.former_audiences.get(newest)?.audiences else []
     db.former_audiences.put(newest, FormerAudiences { audiences: former + [was.audience] })
+  }
+
+  if now.audience != was.audience {
+    newcomers.note_readdressing(edit db, tx.now, id, was.audience, now.audience)
   }
 
   announcement.audience = now.audience

@@ -37,12 +37,14 @@ pub data Recipient {
 
 pub data Report { summary: Summary, departments: List<DepartmentTotal>, people: List<Recipient> }
 
-// A line of one person's record. `version` is the last that they acknowledged.
+// A line of one person's record. `version` is the last that they acknowledged, and `due` is their
+// own date if they owe it.
 pub data RecordLine {
   key id: Text,
   title: Text,
   is_asked: Bool,
   is_owed: Bool,
+  due: time.Date?,
   version: Int?,
   acknowledged_at: Moment?,
 }
@@ -140,11 +142,13 @@ export query record_of(user: User, db: State, employee_id: Text) -> List<RecordL
   for (id, announcement) in db.announcements.all().reversed().to_list() {
     (is_asked, last) = (db.is_asked(id, employee_id), db.last_acknowledgment(id, employee_id))
     if not is_asked and last is none { continue }
+    is_owed = db.owes(id, employee_id)
     lines.push(RecordLine {
       id,
       title: access.wording(db, user, id, announcement.versions.size).title,
       is_asked,
-      is_owed: db.owes(id, employee_id),
+      is_owed,
+      due: if is_owed { db.own_due(id, employee_id) } else { none },
       version: last?.version,
       acknowledged_at: last?.at,
     })
@@ -239,6 +243,7 @@ spec fn RecordLine.is_true(self, db: State, employee_id: Text) -> Bool {
   db.announcements.row(@id) is some(saved)
     and db.is_titled(@id, saved.versions.size, @title)
     and @is_asked == db.is_asked(@id, employee_id)
+    and @due == (if db.owes(@id, employee_id) { db.own_due(@id, employee_id) } else { none })
     and @version == last?.version
     and @acknowledged_at == last?.at
 }

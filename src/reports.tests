@@ -329,6 +329,7 @@ fn World.compare_record(self, who: Int) {
     title: "Parking",
     is_asked: @is_asked(notice, who),
     is_owed: @owes(notice, who),
+    due: none,
     version: notice.receipts[who].last()?.version,
     acknowledged_at: notice.receipts[who].last()?.at,
   })

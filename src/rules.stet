@@ -16,6 +16,7 @@ pub State is saved_state.Stored {
       wordings,
       former_audiences,
       acknowledgments,
+      entered_at,
       drafts,
     } = after
 
@@ -111,6 +112,27 @@ pub State is saved_state.Stored {
 
     kept_former = tx.keeps_rule("a version's audience is remembered", are_remembered)
     proved require kept_former
+
+    // These two do the same for `own_due`.
+    are_real_entries = entered_at.all_changes(before.entered_at, (key, _, now) => {
+      at = now else return not employees.has(key.0)
+      at == tx.now and enters(before, after, key.1, key.0)
+    })
+
+    kept_entries = tx.keeps_rule("only entering an audience is an entry", are_real_entries)
+    proved require kept_entries
+
+    moves_are_noted = employees.all_changes(before.employees, (employee_id, _, _) => {
+      announcements.all().keys().all(id => is_noted(before, after, tx.now, id, employee_id))
+    })
+
+    readdressings_are_noted = announcements.all_changes(before.announcements, (id, was, now) => {
+      was?.audience == now?.audience
+        or employees.all().keys().all(who => is_noted(before, after, tx.now, id, who))
+    })
+
+    kept_noted = tx.keeps_rule("every entry is noted", moves_are_noted and readdressings_are_noted)
+    proved require kept_noted
 
     archived_is_fixed = announcements.all_changes(before.announcements, (_, was, now) => {
       (some(earlier), some(later)) = (was, now) else return true
@@ -218,6 +240,23 @@ pub State is saved_state.Stored {
       after.is_whole()
     }
   }
+}
+
+// Returns whether this change takes this person into the audience of something already published.
+fn enters(before: State, after: State, id: Str, employee_id: Str) -> Bool {
+  before.announcements.has(id)
+    and not before.is_in_audience(id, employee_id)
+    and after.is_in_audience(id, employee_id)
+}
+
+fn is_noted(before: State, after: State, now: Moment, id: Str, employee_id: Str) -> Bool {
+  not enters(before, after, id, employee_id) or after.entered_at.get((employee_id, id)) == now
+}
+
+fn State.is_in_audience(self, id: Str, employee_id: Str) -> Bool {
+  @announcements.get(id) is some(saved)
+    and @employees.get(employee_id) is some(employee)
+    and employee.is_in(saved.audience)
 }
 
 // No row that a query looks for is missing. The claims that a query isn't refused rest on this.

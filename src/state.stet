@@ -10,6 +10,7 @@ import server/saved_state
 import server/store
 import ./audience { Audience, Placement }
 import ./content { Content, NewcomerDays, Wording }
+import ./due_dates
 import ./roles { Role }
 import ./versions { Acknowledgment, Standing, Version }
 
@@ -53,8 +54,8 @@ pub EmployeeIndexes is store.Indexes<Text, Employee> {
 // A line in someone's history. It has the names as they were, so it outlasts a group's removal.
 pub data Transfer { department: Text, location: Text, at: Moment, admin_id: Text }
 
-// Its people aren't saved, but worked out from `audience` each time, so a transfer has nothing to
-// update.
+// Its people aren't saved, but worked out from `audience` each time, so a transfer never changes
+// it.
 pub data Announcement {
   audience: Audience,
   due: time.Date?,
@@ -84,6 +85,9 @@ pub type State {
 
   // By announcement and employee, oldest first.
   pub acknowledgments: store.Table<(Text, Text), List<Acknowledgment>> = store.Table(),
+
+  // When each newcomer last entered an audience, by employee and announcement.
+  pub entered_at: store.Table<(Text, Text), Moment> = store.Table(),
 
   // By author and id.
   pub drafts: store.Table<(Text, Text), Private<SavedDraft>> = store.Table(),
@@ -155,6 +159,11 @@ pub fn State.owes(self, id: Str, employee_id: Str) -> Bool {
           })
 
   @is_asked(id, employee_id) and @standing(id, employee_id) != :acknowledged
+}
+
+pub fn State.own_due(self, id: Str, employee_id: Str) -> time.Date? {
+  (due, days) = try @announcements.read(id, saved => (saved.due, saved.newcomer_days))
+  due_dates.own(due, days, @entered_at.get((employee_id, id)))
 }
 
 pub spec fn State.is_titled(self, id: Text, number: Int, title: Text) -> Bool {

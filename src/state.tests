@@ -173,6 +173,56 @@ test "a version's audience is remembered when it's changed, or a new version fol
   expect not is_allowed("pat", :publisher, db => db.announcements.put("parking", now))
 }
 
+test "only entering an audience is an entry, and it's dated now" {
+  var before = sample_state()
+  before.employees.put("di", in_sales_at("york"))
+  (who, offset) = (each("di", "bo", "cy"), each(-1s, 0s, 1s))
+  is_accepted = is_allowed_on(before, "ada", :admin, db => {
+    db.employees.put("di", in_sales_at("leeds"))
+    db.employees.put("bo", in_sales_at("hull"))
+    db.entered_at.put(("di", "parking"), Moment.epoch())
+    db.entered_at.put((who, "parking"), Moment.epoch() + offset)
+  })
+
+  expect is_accepted == (who == "di" and offset == 0s)
+}
+
+test "being there at publishing isn't an entry, and an entry only goes with its record" {
+  expect not is_allowed("pat", :publisher, db => {
+    db.announcements.put("new", parking([:substantial]))
+    db.entered_at.put(("bo", "new"), Moment.epoch())
+  })
+
+  var before = sample_state()
+  before.entered_at.put(("bo", "parking"), Moment.epoch())
+  withdrawn = each("bo", "cy")
+  is_accepted = is_allowed_on(before, "ada", :admin, db => {
+    db.employees.remove(withdrawn)
+    db.entered_at.remove(("bo", "parking"))
+  })
+
+  expect is_accepted == (withdrawn == "bo")
+}
+
+test "every entry is noted, whether the person or the audience changes" {
+  var before = sample_state()
+  before.employees.put("di", in_sales_at("york"))
+  (who, has_row) = (each("cy", "di", "invitee"), each(true, false))
+  was = parking([:substantial, :substantial, :minor])
+  is_accepted = is_allowed_on(before, "ada", :admin, db => {
+    if who == "di" {
+      db.announcements.put("parking", Announcement { ..was, audience: Audience {} })
+      db.former_audiences.put(("parking", 3), FormerAudiences { audiences: [was.audience] })
+    } else {
+      db.employees.put(who, in_sales_at("leeds"))
+    }
+
+    if has_row { db.entered_at.put((who, "parking"), Moment.epoch()) }
+  })
+
+  expect is_accepted == has_row
+}
+
 test "a new version is dated now" {
   (was, offset) = (parking([:substantial]), each(-1s, 0s, 1s))
   added = Version { kind: :minor, author_id: "pat", at: Moment.epoch() + offset }

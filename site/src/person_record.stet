@@ -1,6 +1,7 @@
 // What one person owes and has acknowledged.
 import locale
 import ../../src/reports { RecordLine }
+import ./labels { DueBadge }
 
 pub view PersonRecord(lines: [RecordLine]) {
   <section class="record">
@@ -18,6 +19,7 @@ pub view PersonRecord(lines: [RecordLine]) {
               </small>
             }
           </div>
+          <DueBadge due={line.due}/>
           if line.is_owed {
             <span class="status warning">"Outstanding"</span>
           } else if line.is_asked {
