@@ -26,7 +26,7 @@ fn sheet(report: Report) -> csv.Writer {
     csv.Writer.for_people(',', [:words, :words, :words, :general, :general, :general, :words])
   rows.write_row([
     "Name", "Department", "Location", "Status", "Last version acknowledged", "When",
-    "Announcement", "Current version", "Archived",
+    "Announcement", "Current version", "Archived", "Due",
   ])
 
   summary = report.summary
@@ -35,9 +35,10 @@ fn sheet(report: Report) -> csv.Writer {
     status = if person.standing == :acknowledged { "Acknowledged" } else { "Outstanding" }
     version = person.version.map(number => "{number}") else ""
     when = time_cell(person.acknowledged_at)
+    due = person.due.map(day => "{day}") else ""
     rows.write_row([
       person.name, person.department, person.location, status, version, when,
-      summary.title, "{summary.version}", archived,
+      summary.title, "{summary.version}", archived, due,
     ])
   }
 

@@ -1,7 +1,7 @@
 import test_tabs
 import server/scenarios { anonymous, wait }
 import ./archive
-import ./company { Colleague, Company, hired, policy }
+import ./company { Colleague, Company, Depot, hired, policy, wait_until }
 import ./content { Title }
 import ./main { play }
 
@@ -41,20 +41,21 @@ test "every row names its announcement and version, and says when it was archive
     firm.rewrite(id, policy("Conduct, 2027"), kind: :minor)
     lines = download(firm, id).lines()
     expect lines[0]
-      == "Name,Department,Location,Status,Last version acknowledged,When,Announcement,Current version,Archived"
-    expect lines.size == 4 and lines[1..].all(line => line.ends_with(`,"Conduct, 2027",2,`))
+      == "Name,Department,Location,Status,Last version acknowledged,When,Announcement,Current version,Archived,Due"
+    expect lines.size == 4 and lines[1..].all(line => line.ends_with(`,"Conduct, 2027",2,,`))
 
     wait(48h)
     firm.set_archived(id, true)
     at = firm.admin.send(Server.archive.list())[0].archived_at
     expect "{at}".starts_with("2027-03-03T09:")
-    expect download(firm, id).lines()[1..].join("\n") == lines[1..].map(it => "{it}{at}").join("\n")
+    archived = lines[1..].map(it => it.replace(`2027",2,,`, `2027",2,` + "{at},"))
+    expect download(firm, id).lines()[1..].join("\n") == archived.join("\n")
   })
 }
 
 type Count = Int where 0 <= it <= 3
 
-// Checks the last three columns through any retitling, and any archiving and restoring.
+// Checks the last four columns through any retitling, and any archiving and restoring.
 fn check_sheet(titles: [Title], archivings: [Bool]) {
   play(() => {
     firm = Company()
@@ -71,7 +72,7 @@ fn check_sheet(titles: [Title], archivings: [Bool]) {
 
     archived = firm.admin.send(Server.archive.list()).map(it => "{it.archived_at}").join("")
     expect archived.is_empty() == (archivings.last() != true)
-    expected: List<Text> = [titles.last() else "Parking", "{titles.size + 1}", archived]
+    expected: List<Text> = [titles.last() else "Parking", "{titles.size + 1}", archived, ""]
     rows = csv.rows(download(firm, id), ',')
     expect rows.size == 3
     for row in rows[1..] {
@@ -96,4 +97,19 @@ test "a title isn't run as a formula, or read as a number" with scenarios {
     title = each("=1+1", "007")
     expect csv.rows(download(firm, firm.publish(policy(title))), ',')[1].get(6) == "'{title}"
   })
+}
+
+test "the last column has each outstanding person's own date" with scenarios {
+  play(() => {
+    Depot { firm, ann, bo, id } = Depot()
+    wait_until("03-10 09:00")
+    firm.transfer(ann, firm.warehouse, firm.leeds)
+    expect due_cells(firm, id) == ["ann 2027-03-24", "bo 2027-03-05"]
+    bo.acknowledge(id, 1)
+    expect due_cells(firm, id) == ["ann 2027-03-24", "bo "]
+  })
+}
+
+fn due_cells(firm: Company, id: Str) -> List<Text> {
+  csv.rows(download(firm, id), ',')[1..].map(row => "{row[0]} {row[9]}").sorted()
 }

@@ -24,13 +24,15 @@ pub data Summary {
 
 pub data DepartmentTotal { key name: Text, total: Tally }
 
-// The version and the time are those of their last acknowledgment, even if that's outdated.
+// The version and the time are those of their last acknowledgment, even if that's outdated. `due` is
+// their own date, while they're outstanding.
 pub data Recipient {
   key id: Text,
   name: Text,
   department: Text,
   location: Text,
   standing: Standing,
+  due: time.Date?,
   version: Int?,
   acknowledged_at: Moment?,
 }
@@ -214,6 +216,7 @@ fn recipient(db: State, id: Str, person: Addressee) -> Recipient {
     department: groups.name_of(db, person.department),
     location: groups.name_of(db, employee.placement?.location else ""),
     standing: person.standing,
+    due: person.due,
     version: last?.version,
     acknowledged_at: last?.at,
   }
@@ -255,6 +258,7 @@ spec fn Recipient.is_true(self, db: State, id: Text) -> Bool {
     and @department == groups.name_of(db, placed.department)
     and @location == groups.name_of(db, placed.location)
     and @standing == db.standing(id, @id)
+    and @due == (if @standing != :acknowledged { db.own_due(id, @id) } else { none })
     and @version == last?.version
     and @acknowledged_at == last?.at
 }

@@ -293,6 +293,7 @@ fn World.recipient(self, notice: Notice, who: Int) -> Recipient {
     department: person.desk.department(),
     location: person.desk.location(),
     standing: if notice.is_done[who] { :acknowledged } else { unfinished },
+    due: none,
     version: last?.version,
     acknowledged_at: last?.at,
   }

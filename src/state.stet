@@ -54,8 +54,7 @@ pub EmployeeIndexes is store.Indexes<Text, Employee> {
 // A line in someone's history. It has the names as they were, so it outlasts a group's removal.
 pub data Transfer { department: Text, location: Text, at: Moment, admin_id: Text }
 
-// Its people aren't saved, but worked out from `audience` each time, so a transfer never changes
-// it.
+// Its people aren't saved, but worked out from `audience` each time, so no transfer changes it.
 pub data Announcement {
   audience: Audience,
   due: time.Date?,

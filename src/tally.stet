@@ -1,12 +1,14 @@
 // Works out an announcement's current audience, and counts who has acknowledged it.
+import time
 import ./audience { Audience }
 import ./state { Employee, State }
 import ./versions { Standing }
 
-// One person in an audience.
-pub data Addressee { id: Text, department: Text, standing: Standing }
+// One person in an audience. `due` is their own date, while they're outstanding.
+pub data Addressee { id: Text, department: Text, standing: Standing, due: time.Date? }
 
-pub data Tally { acknowledged: Int = 0, outstanding: Int = 0 }
+// `due_on` counts the outstanding by their own dates.
+pub data Tally { acknowledged: Int = 0, outstanding: Int = 0, due_on: Map<time.Date, Int> = Map() }
 
 // Whether this is the true count of these people.
 pub spec fn Tally.counts(self, people: [Addressee]) -> Bool {
@@ -29,7 +31,9 @@ pub spec fn in_audience(db: State, id: Text, addressed: Audience) -> [Addressee]
 
 spec fn as_addressee(db: State, id: Text, employee_id: Text, employee: Employee) -> Addressee {
   department = employee.placement?.department else ""
-  Addressee { id: employee_id, department, standing: db.standing(id, employee_id) }
+  standing = db.standing(id, employee_id)
+  due = if standing != :acknowledged { db.own_due(id, employee_id) } else { none }
+  Addressee { id: employee_id, department, standing, due }
 }
 
 pub fn addressees(db: State, id: Str, addressed: Audience) -> List<Addressee> {
@@ -45,7 +49,8 @@ pub fn addressees(db: State, id: Str, addressed: Audience) -> List<Addressee> {
 
     if employee.is_in(addressed) and employee.placement is some(placement) {
       standing = db.standing(id, employee_id)
-      found.push(Addressee { id: employee_id, department: placement.department, standing })
+      due = if standing == :acknowledged { none } else { db.own_due(id, employee_id) }
+      found.push(Addressee { id: employee_id, department: placement.department, standing, due })
     }
   }
 
@@ -57,7 +62,7 @@ pub fn overall(people: [Addressee]) -> Tally {
   claim result.acknowledged + result.outstanding == people.size
 
   var total = Tally {}
-  for person in people { total.add(person.standing) }
+  for person in people { total.add(person) }
   total
 }
 
@@ -82,12 +87,13 @@ pub fn by_department(people: [Addressee]) -> Map<Text, Tally> {
 
   var totals = Map<Text, Tally>()
   for person in people {
-    totals.get_or_insert(person.department, Tally {}).add(person.standing)
+    totals.get_or_insert(person.department, Tally {}).add(person)
   }
 
   totals
 }
 
-fn Tally.add(edit self, standing: Standing) {
-  if standing == :acknowledged { @acknowledged += 1 } else { @outstanding += 1 }
+fn Tally.add(edit self, person: Addressee) {
+  if person.standing == :acknowledged { @acknowledged += 1 } else { @outstanding += 1 }
+  if person.due is some(day) { @due_on.get_or_insert(day, 0) += 1 }
 }

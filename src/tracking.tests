@@ -1,9 +1,11 @@
 // What a publisher's screens show, against figures that were worked out by hand.
 import test_tabs { css }
 import server/scenarios { wait }
-import ./company { Company, day, policy }
+import ./account { sign_in_by_form }
+import ./company { Company, Depot, day, hired, policy, wait_until }
 import ./content { Content }
 import ./main { play }
+import ./audience { Audience }
 
 with scenarios
 
@@ -25,10 +27,10 @@ test "a report shows each person and each department's totals, and follows a tra
 
     tab = firm.admin.open_tab("/publishing")
     tab.click("Parking")
-    expect tab.texts(css(".stats dd")) == ["5", "2", "3", "40%"]
+    expect tab.texts(css(".stats dd")) == ["5", "2", "3", "0", "40%"]
     expect tab.attribute(css(".stats .fill"), "style") is some(style) and style.contains("40%")
     expect tab.texts(css(".departments td")).join(" ").trim()
-      == "Sales 1 1 0 100% Warehouse 4 1 3 25%"
+      == "Sales 1 1 0 0 100% Warehouse 4 1 3 0 25%"
     expect tab.texts(css(".recipients strong")) == ["cy", "di", "ed", "ann", "bo"]
     expect tab.texts(css(".recipients .status"))
       == List<Text>.filled(3, "Outstanding") + List<Text>.filled(2, "Acknowledged")
@@ -43,9 +45,9 @@ test "a report shows each person and each department's totals, and follows a tra
     firm.transfer(flo, firm.sales, firm.leeds)
     firm.transfer(bo, firm.sales, firm.leeds)
     wait(15s)
-    expect tab.texts(css(".stats dd")) == ["6", "2", "4", "33%"]
+    expect tab.texts(css(".stats dd")) == ["6", "2", "4", "0", "33%"]
     expect tab.texts(css(".departments td")).join(" ").trim()
-      == "Sales 3 2 1 66% Warehouse 3 0 3 0%"
+      == "Sales 3 2 1 0 66% Warehouse 3 0 3 0 0%"
   })
 }
 
@@ -69,7 +71,8 @@ test "the overview counts what's owed, and is only overdue where someone is" wit
     expect tab.texts(css("td .badge")) == ["Complete", "Overdue, was due Mar 1, 2027"]
     expect tab.texts(css("td:nth-child(3)")) == ["2", "1", "0", "3"]
     expect tab.texts(css("td:nth-child(4)")) == ["2", "0", "0", "3"]
-    expect tab.texts(css("td:nth-child(5)")) == ["0%", "100%", "Nobody", "0%"]
+    expect tab.texts(css("td:nth-child(5)")) == ["0", "0", "0", "3"]
+    expect tab.texts(css("td:nth-child(6)")) == ["0%", "100%", "Nobody", "0%"]
   })
 }
 
@@ -127,4 +130,66 @@ test "a person's record shows what a transfer does to what they owe" with test_t
     expect tab.texts(css(".record .status")) == ["Outstanding", "Outstanding"]
     expect tab.is_visible("Acknowledged version 1 on Mar 1, 2027 (superseded)")
   })
+}
+
+test "a report counts and lists those who are past their own date" with test_tabs {
+  play(() => {
+    Depot { firm, ann, id, .. } = Depot()
+    firm.rewrite(id, Content { ..firm.current(id), audience: Audience { locations: [firm.leeds] } })
+    hired("cy").acknowledge(id, 1)
+    _ = firm.hire("di", firm.warehouse, firm.york)
+    wait_until("03-10 09:00")
+    _ = firm.hire("ed", firm.warehouse, firm.leeds)
+    wait_until("03-15 09:00")
+
+    tab = firm.admin.open_tab("/publishing/{id}/report")
+    expect tab.texts(css(".stats dd")) == ["4", "1", "3", "1", "25%"]
+    expect tab.texts(css(".departments td")).join(" ").trim()
+      == "Sales 2 1 1 0 50% Warehouse 2 0 2 1 0%"
+    expect tab.texts(css(".recipients strong")) == ["ann", "bo", "ed", "cy"]
+    expect tab.texts(css(".recipients td .badge"))
+      == ["Due today", "Overdue, was due Mar 5, 2027", "Due Mar 24, 2027"]
+    tab.click("Only overdue")
+    expect tab.texts(css(".recipients strong")) == ["bo"]
+
+    wait_until("03-16 00:02")
+    expect tab.texts(css(".recipients strong")) == ["ann", "bo"]
+    expect tab.texts(css(".stats dd"))[3] == "2"
+    expect tab.texts(css(".departments td:nth-child(5)")) == ["1", "1"]
+    ann.acknowledge(id, 1)
+    tab.click("Only overdue")
+    expect tab.count(css(".recipients strong")) == 4
+  })
+}
+
+test "an announcement is marked overdue only while someone is" with test_tabs {
+  set_time_limit(2m)
+  play(() => {
+    Depot { firm, ann, bo, id } = Depot()
+    wait_until("03-10 09:00")
+    firm.transfer(ann, firm.warehouse, firm.leeds)
+    expect_marking(firm, id, outstanding: "2", overdue: "1", "Overdue, was due Mar 5, 2027")
+    bo.acknowledge(id, 1)
+    expect_marking(firm, id, outstanding: "1", overdue: "0", "Was due Mar 5, 2027")
+    wait_until("03-24 23:50")
+    expect_marking(firm, id, outstanding: "1", overdue: "0", "Was due Mar 5, 2027")
+    wait_until("03-25 00:00")
+    expect_marking(firm, id, outstanding: "1", overdue: "1", "Overdue, was due Mar 5, 2027")
+
+    abroad = test_tabs.open_blank_tab()
+    abroad.set_time_zone("Pacific/Honolulu")  // It's still March 24 there.
+    abroad.visit("/publishing")
+    sign_in_by_form(abroad, "admin", "a-password")
+    expect abroad.texts(css("td .badge")) == ["Was due Mar 5, 2027"]
+  })
+}
+
+fn expect_marking(firm: Company, id: Str, outstanding: Text, overdue: Text, badge: Text) {
+  tab = firm.admin.open_tab("/publishing/{id}/report")
+  expect tab.texts(css(".stats dd"))[2..4] == [outstanding, overdue]
+  expect tab.texts(css("hgroup .badge")) == [badge]
+  tab.visit("/publishing")
+  expect tab.texts(css("td"))[3..5] == [outstanding, overdue]
+  expect tab.texts(css("td .badge")) == [badge] and tab.texts(css(".stats dd"))[2] == overdue
+  tab.close()
 }

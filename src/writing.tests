@@ -26,7 +26,7 @@ test "a publisher has to mark a revision, and that decides who owes it" with tes
     expect tab.is_visible("Mark this revision as minor or substantial.")
     tab.click(css("input[value=minor]"))
     tab.click("Publish revision")
-    expect tab.texts(css(".stats dd")) == ["2", "1", "1", "50%"]
+    expect tab.texts(css(".stats dd")) == ["2", "1", "1", "0", "50%"]
 
     tab.click("Revise")
     tab.type("Text", "Walk.")
@@ -40,7 +40,7 @@ test "a publisher has to mark a revision, and that decides who owes it" with tes
     expect tab.is_visible("That day has passed. Choose a later one, or none.")
     tab.type("Due date (optional)", "2027-03-09")
     tab.click("Publish revision")
-    expect tab.texts(css(".stats dd")) == ["2", "0", "2", "0%"]
+    expect tab.texts(css(".stats dd")) == ["2", "0", "2", "0", "0%"]
       and tab.is_visible("Due Mar 9, 2027")
     expect ann.client.send(Server.board.reading(id)).current.author == "pat"
   })
@@ -102,7 +102,7 @@ test "a publisher drafts, previews, corrects and publishes an announcement" with
     tab.set_network(each(:ok, :lost_reply(1)))
     tab.click("Publish to 1 person")
     scenarios.wait(45s)
-    expect tab.texts(css(".stats dd")) == ["1", "0", "1", "0%"] and ann.owed() == ["Forklifts"]
+    expect tab.texts(css(".stats dd")) == ["1", "0", "1", "0", "0%"] and ann.owed() == ["Forklifts"]
   })
 }
 

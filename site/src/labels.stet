@@ -1,7 +1,9 @@
 // How several screens describe an announcement's audience and its due date.
 import locale
 import time
+import ../../share/overdue
 import ../../src/groups { AudienceNames }
+import ../../src/tally { Tally }
 
 var today = local_day()
 
@@ -18,7 +20,9 @@ fn local_day() -> time.Date {
   locale.local_date(now) else time.date(now)
 }
 
-pub fn has_passed(due: time.Date?) -> Bool { due is some(day) and day < @today }
+pub fn has_passed(due: time.Date?) -> Bool { overdue.is_overdue(due, @today) }
+
+pub fn overdue_count(total: Tally) -> Int { overdue.headcount(total.due_on, @today) }
 
 pub view DueBadge(due: time.Date?) {
   day = due else return
@@ -29,6 +33,15 @@ pub view DueBadge(due: time.Date?) {
     <span class="badge warning">"Due today"</span>
   } else {
     <span class="badge">"Due {locale.date(day)}"</span>
+  }
+}
+
+// An announcement's date may have passed while those who still owe it are newcomers with time left.
+pub view AnnouncementDueBadge(due: time.Date?, overdue_people: Int) {
+  if due is some(day) and has_passed(day) and overdue_people == 0 {
+    <span class="badge">"Was due {locale.date(day)}"</span>
+  } else {
+    <DueBadge due={due}/>
   }
 }
 

@@ -9,7 +9,7 @@ import widgets/tabs
 import ../../src/archive { Archived }
 import ../../src/drafts { Preview }
 import ../../src/reports { Summary }
-import ./labels { audience_label, DueBadge, has_passed }
+import ./labels { AnnouncementDueBadge, audience_label, overdue_count }
 import ./layout { Shell }
 import ./progress { headcount, percent, Progress }
 
@@ -20,6 +20,7 @@ data Row {
   due: time.Date?,
   people: Int,
   outstanding: Int,
+  overdue: Int,
   share: Int?,
 }
 
@@ -35,6 +36,7 @@ fn Row.new(summary: Summary) -> Row {
     due,
     people: headcount(total),
     outstanding: total.outstanding,
+    overdue: overdue_count(total),
     share: percent(total),
   }
 }
@@ -58,7 +60,7 @@ view OverviewScreen(edit shelf: Shelf = :published) at "/publishing" in Shell {
       <dt>"Acknowledgments owed"</dt><dd>"{@unfinished.sum(it => it.total.outstanding)}"</dd>
     </div>
     <div>
-      <dt>"Overdue announcements"</dt><dd>"{@unfinished.count(it => has_passed(it.due))}"</dd>
+      <dt>"Overdue announcements"</dt><dd>"{@unfinished.count(it => overdue_count(it.total) > 0)}"</dd>
     </div>
   </dl>
   <tabs.Tabs
@@ -122,6 +124,7 @@ view PublishedTable(published: [Summary]) {
     data_table.column("due", "Due"),
     data_table.column("people", "Audience"),
     data_table.column("outstanding", "Outstanding"),
+    data_table.column("overdue", "Overdue"),
     data_table.column("share", "Progress"),
   ]
   live rows = published.map(summary => Row(summary))
@@ -135,7 +138,7 @@ view PublishedTable(published: [Summary]) {
           <small>{row.audience}</small>
         </div>
         "due" if row.share == 100 => <span class="badge success">"Complete"</span>
-        "due" => if row.outstanding > 0 { <DueBadge due={row.due}/> }
+        "due" => if row.outstanding > 0 { <AnnouncementDueBadge due={row.due} overdue_people={row.overdue}/> }
         "share" => <Progress share={row.share}/>
         else => "{@table.cell_text(row, field)}"
       }

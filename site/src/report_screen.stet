@@ -1,7 +1,7 @@
 // Who has acknowledged one announcement, and who hasn't.
 import locale
 import ../../src/reports
-import ./labels { audience_label, DueBadge }
+import ./labels { AnnouncementDueBadge, audience_label, overdue_count }
 import ./layout { Shell }
 import ./progress { headcount, percent, Progress }
 import ./report_actions { ReportActions }
@@ -19,7 +19,7 @@ view ReportScreen(id: Text) at "/publishing/{id}/report" in Shell {
       <p>
         "{audience_label(@summary.audience)} · Version {@summary.version}, {locale.moment_date(@summary.updated_at)} "
         if @total.outstanding > 0 and @summary.archived_at is none {
-          <DueBadge due={@summary.due}/>
+          <AnnouncementDueBadge due={@summary.due} overdue_people={overdue_count(@total)}/>
         }
       </p>
     </hgroup>
@@ -34,6 +34,7 @@ view ReportScreen(id: Text) at "/publishing/{id}/report" in Shell {
     <div><dt>"Audience"</dt><dd>"{headcount(@total)}"</dd></div>
     <div><dt>"Acknowledged"</dt><dd>"{@total.acknowledged}"</dd></div>
     <div><dt>"Outstanding"</dt><dd>"{@total.outstanding}"</dd></div>
+    <div><dt>"Overdue"</dt><dd>"{overdue_count(@total)}"</dd></div>
     <div><dt>"Progress"</dt><dd><Progress share={percent(@total)}/></dd></div>
   </dl>
   if @report.people.is_empty() {

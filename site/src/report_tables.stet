@@ -4,9 +4,10 @@ import fields
 import locale
 import extra/data_table { DataTable }
 import ../../src/reports { DepartmentTotal, Recipient }
+import ./labels { DueBadge, has_passed, overdue_count }
 import ./progress { headcount, percent, Progress }
 
-data DepartmentRow { name: Text, people: Int, acknowledged: Int, outstanding: Int, share: Int? }
+data DepartmentRow { name: Text, people: Int, acknowledged: Int, outstanding: Int, overdue: Int, share: Int? }
 
 DepartmentRow is fields.Fields
 
@@ -17,6 +18,7 @@ fn DepartmentRow.new(department: DepartmentTotal) -> DepartmentRow {
     people: headcount(total),
     acknowledged: total.acknowledged,
     outstanding: total.outstanding,
+    overdue: overdue_count(total),
     share: percent(total),
   }
 }
@@ -27,6 +29,7 @@ pub view DepartmentTable(departments: [DepartmentTotal]) {
     data_table.column("people", "Audience"),
     data_table.column("acknowledged", "Acknowledged"),
     data_table.column("outstanding", "Outstanding"),
+    data_table.column("overdue", "Overdue"),
     data_table.column("share", "Progress"),
   ]
   live rows = departments.map(department => DepartmentRow(department))
@@ -61,13 +64,34 @@ pub view PeopleTable(people: [Recipient]) {
     data_table.column("person.department", "Department", filter: true),
     data_table.column("person.location", "Location", filter: true),
     data_table.column("status", "Status", filter: true),
+    data_table.column("person.due", "Due"),
     data_table.column("person.acknowledged_at", "Last acknowledged"),
   ]
-  live rows = people.map(person => PersonRow(person))
-  live table =
-    data_table.table(@rows, row => row.person.id, @columns, default_sort: "-status,person.name")
+  var query = data_table.Query {}
+  live is_only_overdue = @query.filter_value("overdue") != ""
+  live listed = people.filter(person => not @is_only_overdue or has_passed(person.due))
+  live rows = @listed.map(person => PersonRow(person))
+  live table = data_table.table(
+    @rows,
+    row => row.person.id,
+    @columns,
+    @query,
+    default_sort: "-status,person.name",
+    own_filters: ["overdue"],
+    on.query: @query = value,
+  )
 
-  <DataTable table={@table} label="People in the audience">
+  <DataTable table={@table} label="People in the audience" empty="Nobody is overdue.">
+    view filters() {
+      <label>
+        <input
+          type="checkbox"
+          checked={@is_only_overdue}
+          on.change={@table.show(@query.with_filter_value("overdue", if checked { "yes" } else { "" }))}
+        />
+        "Only overdue"
+      </label>
+    }
     view cell(row, field) {
       match field {
         "person.name" => <span class="person">
@@ -77,6 +101,7 @@ pub view PeopleTable(people: [Recipient]) {
           {row.status}
         </span>
         "status" => <span class="status warning">{row.status}</span>
+        "person.due" => <DueBadge due={row.person.due}/>
         "person.acknowledged_at" => <LastAcknowledged person={row.person}/>
         else => "{@table.cell_text(row, field)}"
       }
