@@ -10,6 +10,7 @@ import ./access
 import ./account_mail
 import ./mail_settings { Mailer }
 import ./state { database, State }
+import ./versions
 
 const least_gap = 24h
 
@@ -37,7 +38,11 @@ Round is backend.Change {
   fn save(self, user: User, edit db: State, edit tx: Tx) -> Int {
     access.check_publisher(tx.role)
     var announcement = access.announcement(db, user, @id)
-    if announcement.reminded_at is some(last) and tx.now < last + least_gap {
+
+    // A substantial revision ends the wait, so that a correction can go out at once.
+    if announcement.reminded_at is some(last)
+        and tx.now < last + least_gap
+        and not versions.has_substantial_since(announcement.versions, last) {
       fail calls.invalid("A reminder has already gone out in the last 24 hours.")
     }
 

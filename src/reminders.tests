@@ -1,7 +1,7 @@
 import tasks
 import test_tabs
 import server/scenarios { Checkpoint, checkpoint, last_as_reply, wait }
-import ./company { Company, hired, invitation, policy }
+import ./company { Company, Depot, hired, invitation, policy, wait_until }
 import ./main { play }
 import ./people
 
@@ -105,5 +105,29 @@ test "however an outage's rounds fall, each announcement's reminder then arrives
     for id in ids {
       expect mails.count(it => last_as_reply([it]).contains(id)) == Int(reminded.has(id))
     }
+  })
+}
+
+test "a substantial revision ends the wait between rounds, and a minor one doesn't" {
+  play(() => {
+    Depot { firm, id, .. } = Depot()
+    (call, since) = (Server.reminders.send(id), checkpoint())
+    expect firm.admin.send(call) == 1
+    wait_until("03-01 10:00")
+    expect mails_to("bo", since) == 1
+    expect firm.admin.send(call) fails e and e.message.contains("24 hours")
+    firm.revise(id, :minor, "Sound the horn.")
+    expect firm.admin.send(call) fails e and e.message.contains("24 hours")
+
+    wait_until("03-01 10:30")
+    firm.revise(id, :substantial, "Wear a vest.")
+    if each(false, true) { firm.revise(id, :minor, "Wear a yellow vest.") }
+    expect firm.admin.send(call) == 1
+    expect firm.admin.send(call) fails e and e.message.contains("24 hours")
+    wait_until("03-02 10:29")
+    expect mails_to("bo", since) == 2
+    expect firm.admin.send(call) fails e and e.message.contains("24 hours")
+    wait_until("03-02 10:31")
+    expect firm.admin.send(call) == 1
   })
 }

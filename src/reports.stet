@@ -24,8 +24,8 @@ pub data Summary {
 
 pub data DepartmentTotal { key name: Text, total: Tally }
 
-// The version and the time are those of their last acknowledgment, even if that's outdated. `due` is
-// their own date, while they're outstanding.
+// The version and the time are those of their last acknowledgment, even if that's outdated. `due`
+// is their own date, while they're outstanding.
 pub data Recipient {
   key id: Text,
   name: Text,

@@ -207,7 +207,10 @@ fn World.revise(edit self, which: Int, is_substantial: Bool, aim: Aim) {
   notice.version += 1
   notice.aim_at(aim)
   notice.minor_streak = if is_substantial { 0 } else { notice.minor_streak + 1 }
-  if is_substantial { notice.is_done.fill(false) }
+  if is_substantial {
+    notice.is_done.fill(false)
+    notice.is_reminded = false
+  }
 }
 
 fn World.invite(self, who: Int, desk: Desk) -> Person {
@@ -260,7 +263,7 @@ fn World.acknowledge(edit self, who: Int, which: Int, lag: Int) {
   notice.receipts[who].push(Receipt { version, at })
 }
 
-// No run lasts a day, so there's at most one round.
+// No run lasts a day, so only a substantial revision allows another round.
 fn World.remind(edit self, which: Int) {
   (notice, since) = (copy @notices[which], checkpoint())
   owing = everyone().filter(who => @owes(notice, who) and @staff[who].code is none)

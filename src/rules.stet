@@ -146,11 +146,13 @@ pub State is saved_state.Stored {
     are_spaced = announcements.all_changes(before.announcements, (_, was, now) => {
       if now?.reminded_at == was?.reminded_at { return true }
       if now?.reminded_at != tx.now { return false }
-      last = was?.reminded_at else return true
-      tx.now >= last + 24h
+      earlier = was else return true
+      last = earlier.reminded_at else return true
+      tx.now >= last + 24h or earlier.versions.any(it => it.kind == :substantial and it.at > last)
     })
 
-    kept_spacing = tx.keeps_rule("rounds of reminders are 24 hours apart", are_spaced)
+    kept_spacing =
+      tx.keeps_rule("reminders are 24 hours or a substantial revision apart", are_spaced)
     proved require kept_spacing
 
     only_own = acknowledgments.all_changes(before.acknowledgments, (key, _, _) => {

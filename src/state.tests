@@ -255,7 +255,8 @@ test "an archived announcement is only restored" {
 }
 
 fn reminded(at: Moment?) -> Announcement {
-  Announcement { ..parking([:substantial]), reminded_at: at }
+  published = Version { kind: :substantial, author_id: "pat", at: Moment.epoch() - 48h }
+  Announcement { ..parking([:substantial]), versions: [published], reminded_at: at }
 }
 
 test "rounds of reminders are 24 hours apart, and each is dated now" {
@@ -266,6 +267,15 @@ test "rounds of reminders are 24 hours apart, and each is dated now" {
   expect not may_become(reminded(now - 24h), reminded(none))
   expect not may_become(reminded(now), reminded(now + 24h))
   expect not may_become(reminded(none), reminded(now - 24h))
+}
+
+test "only a substantial revision since the last round ends that wait" {
+  now = Moment.epoch()
+  (kind, at) = (each(versions.Kind.minor, versions.Kind.substantial), now - each(3h, 2h, 1h))
+  first = Version { kind: :substantial, author_id: "pat", at: now - 4h }
+  was = Announcement { ..reminded(now - 2h), versions: [first, Version { ..first, kind, at }] }
+  expect may_become(was, Announcement { ..was, reminded_at: now })
+    == (kind == :substantial and at == now - 1h)
 }
 
 fn may_record(user_id: Str, employee_id: Str, numbers: [Int]) -> Bool {

@@ -23,6 +23,10 @@ pub fn last_substantial(versions: [Version]) -> Int {
   at + 1
 }
 
+pub fn has_substantial_since(versions: [Version], since: Moment) -> Bool {
+  versions.any(version => version.kind == :substantial and version.at > since)
+}
+
 pub fn standing(versions: [Version], latest: Acknowledgment?) -> Standing {
   acknowledgment = latest else return :unacknowledged
   if satisfies(versions, acknowledgment.version) { :acknowledged } else { :outdated }
