@@ -1,6 +1,9 @@
 // The mail that invites someone, or lets them choose a new password.
 import calls
+import error
 import logging
+import smtp
+import server/jobs
 import server/mail
 import server/members
 import server/password_reset
@@ -12,6 +15,17 @@ pub fn check_can_send() {
 }
 
 pub fn read_settings() -> (Mailer, Href) { (mail_settings.mailer(), mail_settings.site_url()) }
+
+// For a job's handler, which gives up if the address isn't one.
+pub fn message(mailer: Mailer, to: Str, subject: Str, text: Str) -> smtp.Mail {
+  address = smtp.Address.parse_international(to) else fail jobs.give_up(error.other("bad address"))
+  smtp.Mail {
+    sender: smtp.Mailbox { name: "Must Read", address: mailer.sender },
+    to: [smtp.Mailbox { name: "", address }],
+    subject,
+    text,
+  }
+}
 
 // Sends the links to choose a password until the server stops.
 pub fn send_links<D: members.Database>(database: D) {

@@ -50,7 +50,8 @@ export mutation set_archived(
 
   claim if succeeds and (old db).announcements.row(seen.value.id) is some(was) {
     archived_at = if is_archived { some(tx.now) } else { none }
-    db.announcements.row(seen.value.id) == Announcement { ..was, archived_at }
+    restored_at = if is_archived or was.archived_at is none { was.restored_at } else { some(tx.now) }
+    db.announcements.row(seen.value.id) == Announcement { ..was, archived_at, restored_at }
   }
 
   claim db.announcements.differs_only_at(old db.announcements, seen.value.id)
@@ -60,6 +61,7 @@ export mutation set_archived(
   id = seen.value.id
   var announcement = access.announcement(db, user, id)
   seen.check_unchanged(Filing(id, announcement))
+  if announcement.archived_at is not none and not is_archived { announcement.restored_at = tx.now }
   announcement.archived_at = if is_archived { tx.now } else { none }
   db.announcements.put(id, announcement)
 }

@@ -1,8 +1,6 @@
 // Emails the people who still owe an announcement.
 import calls
-import error
 import json { Json }
-import smtp
 import server/backend { After, Tx, User }
 import server/jobs
 import server/mail
@@ -76,15 +74,9 @@ fn deliver(mailer: Mailer, site_url: Href, reminder: Reminder) {
   Reminder { announcement_id, employee_id } = reminder
   title = access.owed_title(database.state(), announcement_id, employee_id) else return
   member = database.members().get(employee_id) else return
-  address =
-    smtp.Address.parse_international(member.name) else fail jobs.give_up(error.other("bad address"))
   link: Href = "{site_url}/announcements/{announcement_id}"
-  message = smtp.Mail {
-    sender: smtp.Mailbox { name: "Must Read", address: mailer.sender },
-    to: [smtp.Mailbox { name: "", address }],
-    subject: "An announcement needs your acknowledgment",
-    text: "Please read and acknowledge \"{title}\".\n\n{link}\n",
-  }
-
+  text = "Please read and acknowledge \"{title}\".\n\n{link}\n"
+  message =
+    account_mail.message(mailer, member.name, "An announcement needs your acknowledgment", text)
   with mail.Transport = mailer.relay { jobs.require_sent(mail.try_send("", message)) }
 }

@@ -1,15 +1,18 @@
 import tasks
 import test_tabs
-import server/scenarios { Checkpoint, checkpoint, last_as_reply, wait }
+import server/scenarios { Checkpoint, OutgoingCall, checkpoint, last_as_reply, wait }
 import ./company { Company, Depot, hired, invitation, policy, wait_until }
+import ./daily_mail
 import ./main { play }
 import ./people
 
 with scenarios
 
-fn mails_to(name: Str, since: Checkpoint) -> Int {
-  since.outgoing_calls("MAIL {name}@example.com").size
+fn reminders_to(name: Str, since: Checkpoint) -> List<OutgoingCall> {
+  since.outgoing_calls("MAIL {name}@example.com").filter(it => not daily_mail.is_daily(it))
 }
+
+fn mails_to(name: Str, since: Checkpoint) -> Int { reminders_to(name, since).size }
 
 test "a reminder goes only to those who owe it, and at most once a day" with test_tabs {
   play(() => {
@@ -27,7 +30,7 @@ test "a reminder goes only to those who owe it, and at most once a day" with tes
     tab.close()
     wait(23h)
     expect ["ann", "bo", "outsider", "invitee"].map(name => mails_to(name, since)) == [0, 1, 0, 0]
-    sent = last_as_reply(since.outgoing_calls("MAIL bo@example.com"))
+    sent = last_as_reply(reminders_to("bo", since))
     expect sent.contains("Parking") and sent.contains("https://app.example/announcements/{id}")
     expect firm.admin.send(Server.reminders.send(id)) fails e and e.message.contains("24 hours")
     wait(1h)
@@ -101,7 +104,7 @@ test "however an outage's rounds fall, each announcement's reminder then arrives
     since = checkpoint()
     scenarios.set_peer("smtp", :ok)
     wait(1h)
-    mails = since.outgoing_calls("MAIL ann@example.com")
+    mails = reminders_to("ann", since)
     for id in ids {
       expect mails.count(it => last_as_reply([it]).contains(id)) == Int(reminded.has(id))
     }
@@ -124,8 +127,9 @@ test "a substantial revision ends the wait between rounds, and a minor one doesn
     if each(false, true) { firm.revise(id, :minor, "Wear a yellow vest.") }
     expect firm.admin.send(call) == 1
     expect firm.admin.send(call) fails e and e.message.contains("24 hours")
+    daily_mail.live_through(1, 1)
     wait_until("03-02 10:29")
-    expect mails_to("bo", since) == 2
+    expect mails_to("bo", since) == 2 and daily_mail.times_mailed("bo", since) == ["03-01 12:00"]
     expect firm.admin.send(call) fails e and e.message.contains("24 hours")
     wait_until("03-02 10:31")
     expect firm.admin.send(call) == 1

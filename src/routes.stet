@@ -5,6 +5,7 @@ import ./account
 import ./account_mail
 import ./archive
 import ./board
+import ./daily_mail
 import ./drafts
 import ./groups
 import ./people
@@ -38,6 +39,8 @@ pub fn add(edit router: backend.Router) {
   backend.add_sign_out(edit router, database)
   router.background(() => account_mail.send_links(database))
   router.background(() => reminders.send_queued())
+  router.background(() => daily_mail.queue_daily())
+  router.background(() => daily_mail.send_queued())
 }
 
 // Says who sent each request.

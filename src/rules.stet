@@ -17,6 +17,7 @@ pub State is saved_state.Stored {
       former_audiences,
       acknowledgments,
       entered_at,
+      daily_mails,
       drafts,
     } = after
 
@@ -137,11 +138,25 @@ pub State is saved_state.Stored {
     archived_is_fixed = announcements.all_changes(before.announcements, (_, was, now) => {
       (some(earlier), some(later)) = (was, now) else return true
       earlier.archived_at is none
-        or later == Announcement { ..earlier, archived_at: later.archived_at }
+        or later == Announcement {
+          ..earlier,
+          archived_at: later.archived_at,
+          restored_at: later.restored_at,
+        }
     })
 
     kept_archived = tx.keeps_rule("an archived announcement is only restored", archived_is_fixed)
     proved require kept_archived
+
+    restorings_are_dated = announcements.all_changes(before.announcements, (_, was, now) => {
+      (some(earlier), some(later)) = (was, now) else return true
+      is_restored = earlier.archived_at is not none and later.archived_at is none
+      later.restored_at == if is_restored { some(tx.now) } else { earlier.restored_at }
+    })
+
+    kept_restorings =
+      tx.keeps_rule("each restoring is noted, and nothing else as one", restorings_are_dated)
+    proved require kept_restorings
 
     are_spaced = announcements.all_changes(before.announcements, (_, was, now) => {
       if now?.reminded_at == was?.reminded_at { return true }
@@ -204,6 +219,11 @@ pub State is saved_state.Stored {
 
     kept_dates = tx.keeps_rule("acknowledgments are added one at a time, dated now", are_dated)
     proved require kept_dates
+
+    // Forgetting one would let someone be mailed twice in a day.
+    mails_stay = daily_mails.all_changes(before.daily_mails, (_, _, now) => now is not none)
+    kept_mails = tx.keeps_rule("someone's last daily mail is remembered", mails_stay)
+    proved require kept_mails
 
     only_own_drafts = drafts.all_changes(before.drafts, (key, _, _) => key.0 == tx.user_id)
     kept_drafts = tx.keeps_rule("only its author changes a draft", only_own_drafts)

@@ -62,6 +62,7 @@ pub data Announcement {
   archived_at: Moment? = none,
   reminded_at: Moment? = none,
   newcomer_days: NewcomerDays = 14,
+  restored_at: Moment? = none,
 } where versions.size > 0
 
 // Whom a version was addressed to while it was the newest, apart from the announcement's present
@@ -69,6 +70,13 @@ pub data Announcement {
 pub data FormerAudiences { audiences: List<Audience> }
 
 pub data SavedDraft { content: Content, at: Moment }
+
+// All that can make someone owe an announcement afresh. A mail remembers this and not a time, so it
+// misses nothing that happens while it's being sent.
+pub data Occasion { last_substantial: Int, restored_at: Moment?, entered_at: Moment? }
+
+// `listed` is by announcement.
+pub data DailyMail { day: time.Date, listed: Map<Text, Occasion> }
 
 pub type State {
   pub employees: store.Table<Text, Employee, store.InMemory, EmployeeIndexes> = store.Table(),
@@ -87,6 +95,9 @@ pub type State {
 
   // When each newcomer last entered an audience, by employee and announcement.
   pub entered_at: store.Table<(Text, Text), Moment> = store.Table(),
+
+  // Each employee's last. That listed all that they owed, so the earlier ones don't matter.
+  pub daily_mails: store.Table<Text, DailyMail> = store.Table(),
 
   // By author and id.
   pub drafts: store.Table<(Text, Text), Private<SavedDraft>> = store.Table(),

@@ -249,9 +249,30 @@ test "an audience names each group once" {
 test "an archived announcement is only restored" {
   archived = Announcement { ..parking([:substantial]), archived_at: Moment.epoch() }
   revised = parking([:substantial, :minor])
-  expect may_become(archived, parking([:substantial]))
+  expect may_become(archived, Announcement {
+    ..parking([:substantial]),
+    restored_at: Moment.epoch(),
+  })
+
   expect not may_become(archived, Announcement { ..archived, versions: revised.versions })
   expect not may_become(archived, Announcement { ..archived, audience: Audience {} })
+}
+
+test "each restoring is noted, and nothing else as one" {
+  was = parking([:substantial])
+  archived = Announcement { ..was, archived_at: Moment.epoch() }
+  expect not may_become(archived, Announcement {
+    ..was,
+    restored_at: each(none, some(Moment.epoch() - 1s)),
+  })
+
+  expect not may_become(was, Announcement { ..was, restored_at: Moment.epoch() })
+}
+
+test "someone's last daily mail is remembered" {
+  var before = sample_state()
+  before.daily_mails.put("bo", DailyMail { day: time.date(Moment.epoch()), listed: Map() })
+  expect not is_allowed_on(before, "ada", :admin, db => db.daily_mails.remove("bo"))
 }
 
 fn reminded(at: Moment?) -> Announcement {
