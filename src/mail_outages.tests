@@ -1,0 +1,196 @@
+// The daily mail through restarts, outages and a slow relay.
+import sim
+import tasks
+import server/scenarios { checkpoint, kill, set_peer, start, wait }
+import ./company { Company, Depot, hired, policy, wait_until }
+import ./content { Content }
+import ./daily_mail { listings, live_through, mails_to, times_mailed }
+import ./main { play }
+import ./people
+import ./board
+
+with scenarios
+
+test "a restart after noon sends no second mail, and no first for what has happened since" {
+  play(() => {
+    (Depot { firm, .. }, since) = (Depot(), checkpoint())
+    live_through(1, 1)
+    _ = firm.publish(policy("Conduct"))
+    wait_until("03-01 12:30")
+    if each(true, false) { kill() }
+    start([])
+    wait_until("03-01 23:59")
+    expect times_mailed("bo", since) == ["03-01 12:00"] and mails_to("ann", since).is_empty()
+  })
+}
+
+test "a server that was down at noon mails when it's back, unless that's on a later morning" {
+  play(() => {
+    (_, since) = (Depot(), checkpoint())
+    (back, expected) = each<(Text, Text)>(
+      ("03-01 15:00", "03-01 15:00"),
+      ("03-03 09:00", "03-03 12:00"),
+      ("03-03 15:00", "03-03 15:00"),
+    )
+
+    wait_until("03-01 11:00")
+    kill()
+    wait_until(back)
+    start([])
+    wait(1m)
+    if back == "03-03 09:00" { live_through(3, 3) }
+    wait_until("03-04 11:00")
+    expect times_mailed("bo", since) == [expected]
+  })
+}
+
+test "a mail is tried until midnight, and then counts as never sent" {
+  play(() => {
+    _ = Depot()
+    set_peer("smtp", :down)
+    live_through(1, 1)
+    is_back_in_time = each(true, false)
+    wait_until(if is_back_in_time { "03-01 23:57" } else { "03-02 00:00" })
+    since = checkpoint()
+    set_peer("smtp", :ok)
+    wait(3m)
+    expect mails_to("bo", since).size == Int(is_back_in_time)
+    live_through(2, 3)
+    expect mails_to("bo", since).size == 1
+    expect (times_mailed("bo", since) == ["03-02 12:00"]) != is_back_in_time
+  })
+}
+
+test "a mail that's held up lists what's owed when it goes, or doesn't go" {
+  play(() => {
+    Depot { firm, bo, id, .. } = Depot()
+    wait_until("03-01 11:00")
+    set_peer("smtp", :down)
+    wait_until("03-01 14:00")
+    change = each(0..4)
+    match change {
+      0 => firm.transfer(bo, firm.sales, firm.leeds)
+      1 => firm.admin.send(Server.people.set_has_left(bo.id, true))
+      2 => firm.rewrite(id, Content { ..firm.current(id), title: "Trucks" }, kind: :minor)
+      else => {
+        bo.acknowledge(id, 1)
+        _ = firm.publish(policy("Conduct"))
+      }
+    }
+
+    wait_until("03-01 15:00")
+    since = checkpoint()
+    set_peer("smtp", :ok)
+    live_through(2, 3)
+    expected = ["", "", "Trucks: Due 2027-03-05", "Conduct: No due date"]
+    expect listings("bo", since).join(" / ") == expected[change]
+  })
+}
+
+test "a revision that's made while the relay has yet to answer is still news the next day" {
+  play(() => {
+    (Depot { firm, id, .. }, since) = (Depot(), checkpoint())
+    set_peer("smtp", :slow(20s))
+    wait_until("03-01 11:59")
+    wait(70s)
+    firm.revise(id, :substantial, "Wear a vest.")
+    live_through(2, 3)
+    expect times_mailed("bo", since) == ["03-01 12:00", "03-02 12:00"]
+  })
+}
+
+test "a mail that the relay only takes after midnight is the new day's one mail" {
+  play(() => {
+    (Depot { firm, .. }, since) = (Depot(), checkpoint())
+    kill()
+    wait_until("03-01 23:59")
+    set_peer("smtp", :slow(2m))
+    start([])
+    wait(5m)
+    set_peer("smtp", :ok)
+    _ = firm.publish(policy("Conduct"))
+    live_through(2, 3)
+    expect listings("bo", since)
+      == ["Forklift: Due 2027-03-05", "Forklift: Due 2027-03-05; Conduct: No due date"]
+    expect times_mailed("bo", since)[1] == "03-03 12:00"
+  })
+}
+
+test "a shutdown in the middle of sending doesn't repeat a mail" {
+  play(() => {
+    (_, since) = (Depot(), checkpoint())
+    set_peer("smtp", :slow(10s))
+    wait_until("03-01 11:59")
+    wait(1m + each(0s, 100ms, 1s, 5s, 10s))
+    start([])
+    wait(1h)
+    expect mails_to("bo", since).size == 1
+  })
+}
+
+test "a clock that's set back past noon sends no second mail" {
+  play(() => {
+    (Depot { firm, .. }, since) = (Depot(), checkpoint())
+    live_through(1, 1)
+    firm.revise(firm.publish(policy("Conduct")), :substantial, "Be kind.")
+    scenarios.move_clock(-1h)
+    wait(3h)
+    expect mails_to("bo", since).size == 1
+  })
+}
+
+// After a failed sync, a simulation kills the server, which may not have saved that a mail went.
+const repeating: List<sim.FaultKind> = [:crash, :power_loss, :error, :lost_reply]
+const harmless: List<sim.FaultKind> = [:lost_request, :slow, :outage, :disk_full]
+
+test "whatever fails at noon, each mail arrives, and only a crash or a lost reply repeats it" {
+  set_time_limit(5m)
+  play(() => {
+    (firm, _, _) = (Company(), hired("ann"), hired("bo"))
+    _ = firm.publish(policy("Conduct"))
+    wait_until("03-01 11:59")
+    wait(59s)
+    since = checkpoint()
+    may_repeat = each(true, false)
+    simulate(only: if may_repeat { repeating[..] } else { harmless[..] }, () => wait(3s))
+    wait(1h, jumps: 10)
+    for name in ["ann", "bo"] {
+      expect 1 <= mails_to(name, since).size <= 1 + Int(may_repeat)
+    }
+
+    later = checkpoint()
+    live_through(2, 2)
+    expect later.outgoing_calls("MAIL").is_empty()
+  })
+}
+
+test "people who acknowledge just as the mails go get at most one, and the others just one" {
+  set_time_limit(5m)
+  play(() => {
+    (firm, readers) = (Company(), ["ann", "bo", "cy"].map(name => hired(name)))
+    id = firm.publish(policy("Conduct"))
+    wait_until("03-01 11:59")
+    since = checkpoint()
+    simulate(only: [], () => {
+      wait(1m)
+      _ = tasks.map_index(2, i => readers[i].client.post_call(Server.board.acknowledge(id, 1)))
+      wait(1s)
+    })
+
+    live_through(2, 2)
+    expect mails_to("ann", since).size <= 1 and mails_to("bo", since).size <= 1
+    expect times_mailed("cy", since) == ["03-01 12:00"]
+    expect readers.map(it => it.owed().size) == [0, 0, 1]
+  })
+}
+
+test "with no mail settings, everything else works" {
+  play(() => {
+    (Depot { firm, bo, id, .. }, since) = (Depot(), checkpoint())
+    start(["SMTP=", "MAIL_FROM=", "SITE_URL="])
+    live_through(1, 2)
+    expect firm.due_for(bo.id, id) == "2027-03-05"
+    bo.acknowledge(id, 1)
+    expect since.outgoing_calls("MAIL").is_empty() and not since.was_logged("daily mail")
+  })
+}
