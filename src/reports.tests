@@ -1,12 +1,15 @@
-// Compares the server's reports and boards with a plain model, through any mix of events. The model
-// keeps a flag for each person and announcement, and notes which desks each version has reached.
+// Compares the server's reports, boards and mail with a plain model, through any mix of events. The
+// model keeps flags for each person and announcement, and notes which desks each version has
+// reached.
 import calls { Edit }
+import time
 import server/scenarios { TestClient, anonymous, checkpoint, kill, start, wait }
 import ./account
 import ./archive
 import ./board { Receipt }
-import ./company { Colleague, Company, hired, invitation, policy }
+import ./company { Colleague, Company, day, hired, invitation, policy, wait_until }
 import ./content { Content }
+import ./daily_mail
 import ./main { play }
 import ./people { Move }
 import ./publishing
@@ -21,6 +24,7 @@ const headcount = 4
 type Who = Int where 0 <= it < headcount
 type Which = Int where 0 <= it < 2
 type Lag = Int where 0 <= it < 3
+type Days = Int where 1 <= it <= 4
 
 data Desk { is_in_sales: Bool, is_in_leeds: Bool }
 
@@ -38,16 +42,23 @@ type Event =
   | readdress(which: Which, aim: Aim)
   | revise_and_readdress(which: Which, is_substantial: Bool, aim: Aim)
   | set_archived(which: Which, is_archived: Bool)
+  | set_dates(which: Which, due_in: Days?, newcomer_days: Days)
   | remind(which: Which)
+  | pass(days: Days)
   | restart
 
 // ## The model
+
+// Days are numbered from March 1, which is 0.
+fn date_of(number: Int) -> time.Date { day("2027-03-01").plus_days(number) else panic("too far") }
 
 // `code` is in the mail to someone who is only invited. Their newest move comes first.
 data Person {
   colleague: Colleague,
   desk: Desk,
   code: Text?,
+  invited_on: Int,
+  mailed_on: Int? = none,
   has_left: Bool = false,
   moves: List<Move> = [],
 }
@@ -58,14 +69,18 @@ data Notice {
   version: Int = 1,
   minor_streak: Int = 0,
   is_archived: Bool = false,
-  is_reminded: Bool = false,
+  due: Int? = 1,
+  newcomer_days: Int = 3,
+  reminded_at_ms: Int? = none,
+  entered_on: List<Int?> = List<Int?>.filled(headcount, none),
+  is_news: List<Bool> = List.filled(headcount, true),
   is_done: List<Bool> = List.filled(headcount, false),
   receipts: List<List<Receipt>> = List.filled(headcount, List<Receipt>()),
   ever_reached: Set<(Int, Desk)> = Set(),  // by version
 }
 
 // The newest notice comes first.
-type World { firm: Company, staff: List<Person> = [], notices: List<Notice> = [] }
+type World { firm: Company, staff: List<Person> = [], notices: List<Notice> = [], today: Int = 0 }
 
 fn Aim.takes_in(self, desk: Desk) -> Bool {
   (@sales == @warehouse or @sales == desk.is_in_sales)
@@ -94,6 +109,28 @@ fn World.owes(self, notice: Notice, who: Int) -> Bool {
   @is_asked(notice, who) and not notice.is_done[who]
 }
 
+fn Notice.own_day(self, who: Int) -> Int? {
+  due = try @due
+  if @entered_on[who] is some(entry) { max(due, entry + @newcomer_days) } else { due }
+}
+
+fn Notice.outstanding_date(self, who: Int) -> time.Date? {
+  if @is_done[who] { none } else { @own_day(who).map(date_of) }
+}
+
+// In the order of their board.
+fn World.owed_by(self, who: Int) -> List<Notice> {
+  @notices.filter(it => @owes(it, who)).sorted_by(it => it.own_day(who) else Int.max_value())
+}
+
+fn World.is_to_be_mailed(self, who: Int) -> Bool {
+  @staff[who].can_sign_in() and @owed_by(who).any(notice => {
+    if notice.is_news[who] { return true }
+    (some(own), some(last)) = (notice.own_day(who), @staff[who].mailed_on) else return false
+    own == @today + 1 or own == @today - 1 or (own < @today and last <= @today - 7)
+  })
+}
+
 fn World.readable(self, notice: Notice, who: Int) -> List<Int> {
   acknowledged = notice.receipts[who].map(it => it.version)
   newest = if @is_asked(notice, who) { notice.version } else { acknowledged.last() else 0 }
@@ -119,22 +156,27 @@ fn Desk.location(self) -> Text {
 fn everyone() -> List<Int> { List.filled_by(headcount, who => who) }
 
 fn Notice.count(self, counted: [Int]) -> Tally {
+  dates = counted.filter_map(who => @outstanding_date(who))
   Tally {
     acknowledged: counted.count(who => @is_done[who]),
     outstanding: counted.count(who => not @is_done[who]),
+    due_on: Map.of(dates, date => (date, dates.count(it => it == date))),
   }
 }
 
 // ## Events, which happen on the server and in the model
 
+// Events happen in the afternoons, and never take until midnight.
 fn World.new(desks: [Desk], aims: [Aim]) -> World {
+  wait_until("03-01 12:01")
   var world = World { firm: Company() }
   for who, desk in desks { world.staff.push(world.invite(who, desk)) }
   for who in 0..headcount - 1 { world.accept_invitation(who) }  // The last is only invited.
   for aim in aims {
-    written = Content { ..policy("Parking"), body: "Take 1", audience: world.audience(aim) }
-    world.notices.insert(0, Notice { id: world.firm.publish(written), aim })
-    world.notices[0].aim_at(aim)
+    var notice = Notice { id: "", aim }
+    notice.id = world.firm.publish(world.content(notice))
+    notice.aim_at(aim)
+    world.notices.insert(0, notice)
   }
 
   world
@@ -152,6 +194,32 @@ fn World.audience(self, aim: Aim) -> Audience {
   if aim.leeds { ticked.locations.push(@firm.leeds) }
   if aim.york { ticked.locations.push(@firm.york) }
   ticked
+}
+
+fn World.content(self, notice: Notice) -> Content {
+  Content {
+    title: "Parking",
+    body: "Take {notice.version}",
+    audience: @audience(notice.aim),
+    due: notice.due.map(date_of),
+    newcomer_days: notice.newcomer_days,
+  }
+}
+
+// Whoever is in an audience after an event, and wasn't before it, has entered it.
+fn World.apply_and_note_entries(edit self, event: Event) {
+  before = copy self
+  @apply(event)
+  for which, was in before.notices {
+    for who in everyone() {
+      is_same_person = before.staff[who].colleague.id == @staff[who].colleague.id
+      if @is_reached(@notices[which], who)
+          and not (is_same_person and before.is_reached(was, who)) {
+        @notices[which].entered_on[who] = @today
+        @notices[which].is_news[who] = true
+      }
+    }
+  }
 }
 
 fn World.apply(edit self, event: Event) {
@@ -188,8 +256,20 @@ fn World.apply(edit self, event: Event) {
     }
     :set_archived(which, is_archived) => {
       @firm.set_archived(@notices[which].id, is_archived)
+      if @notices[which].is_archived and not is_archived { @notices[which].is_news.fill(true) }
       @notices[which].is_archived = is_archived
     }
+    :set_dates(which, due_in, newcomer_days) => {
+      changed = Notice {
+        ..@notices[which],
+        due: due_in.map(days => @today + days - 1),
+        newcomer_days,
+      }
+
+      @firm.rewrite(changed.id, @content(changed))
+      @notices[which] = changed
+    }
+    :pass(days) => @pass(days)
     :remind(which) => @remind(which)
     :restart => {
       kill()
@@ -199,17 +279,20 @@ fn World.apply(edit self, event: Event) {
 }
 
 fn World.revise(edit self, which: Int, is_substantial: Bool, aim: Aim) {
-  body = "Take {@notices[which].version + 1}"
-  written = Content { ..policy("Parking"), body, audience: @audience(aim) }
+  // A substantial revision can't keep a day that has passed.
+  due = @notices[which].due.map(it => if is_substantial { max(it, @today) } else { it })
+  written = @content(Notice { ..@notices[which], version: @notices[which].version + 1, aim, due })
   kind: Kind = if is_substantial { :substantial } else { :minor }
   edit notice = @notices[which]
   @firm.rewrite(notice.id, written, kind: kind, note: "The lot has moved.")
   notice.version += 1
+  notice.due = due
   notice.aim_at(aim)
   notice.minor_streak = if is_substantial { 0 } else { notice.minor_streak + 1 }
   if is_substantial {
     notice.is_done.fill(false)
-    notice.is_reminded = false
+    notice.is_news.fill(true)
+    notice.reminded_at_ms = none
   }
 }
 
@@ -220,7 +303,13 @@ fn World.invite(self, who: Int, desk: Desk) -> Person {
   id = @firm.admin.send(Server.people.invite(invitation("person{who}", department, location)))
   colleague = Colleague { id, client: anonymous() }
   moves = [@new_move(id, desk, sent_at)]
-  Person { colleague, desk, code: account.mailed_code("person{who}", since), moves }
+  Person {
+    colleague,
+    desk,
+    code: account.mailed_code("person{who}", since),
+    invited_on: @today,
+    moves,
+  }
 }
 
 // Only the time comes from the server, and it has to be that of the call.
@@ -232,6 +321,12 @@ fn World.new_move(self, id: Str, desk: Desk, sent_at: Moment) -> Move {
 }
 
 fn World.accept_invitation(edit self, who: Int) {
+  if @staff[who].code is not none and not @staff[who].has_left and @staff[who].invited_on < @today {
+    since = checkpoint()  // Their link may have expired.
+    @firm.admin.send(Server.people.invite_again(@staff[who].colleague.id))
+    @staff[who].code = account.mailed_code("person{who}", since)
+  }
+
   code = @staff[who].code else return
   accepting = Server.reset.set_password(code, "a-password")
   expect (anonymous().send(accepting) fails _) == @staff[who].has_left
@@ -263,16 +358,55 @@ fn World.acknowledge(edit self, who: Int, which: Int, lag: Int) {
   notice.receipts[who].push(Receipt { version, at })
 }
 
-// No run lasts a day, so only a substantial revision allows another round.
+fn World.pass(edit self, days: Int) {
+  for _ in 0..days {
+    @today += 1
+    (since, date) = (checkpoint(), "{date_of(@today)}")
+    for clock in ["11:59", "12:01"] { wait_until("{date[5..]} {clock}") }
+    for who in everyone() {
+      @expect_daily_mail(who, daily_mail.mails_to("person{who}", since))
+    }
+  }
+
+  // Their sessions may have expired.
+  @firm.admin = account.signed_in("admin")
+  for who in everyone().filter(it => @staff[it].can_sign_in()) { @sign_in(who) }
+}
+
+fn World.expect_daily_mail(edit self, who: Int, sent: [scenarios.OutgoingCall]) {
+  expect sent.size == Int(@is_to_be_mailed(who))
+  if sent.is_empty() { return }
+
+  owed = @owed_by(who)
+  paragraphs = owed.map(notice => {
+    when = match notice.own_day(who) {
+      some(own) => "{if own < @today { "Overdue, was due" } else { "Due" }} {date_of(own)}"
+      none => "No due date"
+    }
+
+    "Parking\n{when}\nhttps://app.example/announcements/{notice.id}"
+  })
+
+  expect scenarios.last_as_reply(sent).body.lines().join("\n") == paragraphs.join("\n\n")
+  expect sent[0].header("subject").starts_with("{owed.size} ")
+  @staff[who].mailed_on = @today
+  for edit notice in @notices {
+    if owed.any(it => it.id == notice.id) { notice.is_news[who] = false }
+  }
+}
+
 fn World.remind(edit self, which: Int) {
+  // The model doesn't know the last round's very millisecond, so it keeps clear of the wait's end.
+  ready_at = @notices[which].reminded_at_ms.map(it => it + 24h.ms()) else 0
+  if (ready_at - checkpoint().at).abs() < 1000 { wait(2s) }
   (notice, since) = (copy @notices[which], checkpoint())
   owing = everyone().filter(who => @owes(notice, who) and @staff[who].code is none)
-  reminded: List<Int> = if notice.is_reminded { [] } else { owing }
+  reminded: List<Int> = if since.at < ready_at { [] } else { owing }
   if reminded.is_empty() {
     expect @firm.admin.send(Server.reminders.send(notice.id)) fails e and e.kind is :invalid
   } else {
     expect @firm.admin.send(Server.reminders.send(notice.id)) == reminded.size
-    @notices[which].is_reminded = true
+    @notices[which].reminded_at_ms = since.at
   }
 
   wait(1m)
@@ -296,7 +430,7 @@ fn World.recipient(self, notice: Notice, who: Int) -> Recipient {
     department: person.desk.department(),
     location: person.desk.location(),
     standing: if notice.is_done[who] { :acknowledged } else { unfinished },
-    due: none,
+    due: notice.outstanding_date(who),
     version: last?.version,
     acknowledged_at: last?.at,
   }
@@ -333,7 +467,7 @@ fn World.compare_record(self, who: Int) {
     title: "Parking",
     is_asked: @is_asked(notice, who),
     is_owed: @owes(notice, who),
-    due: none,
+    due: if @owes(notice, who) { notice.outstanding_date(who) } else { none },
     version: notice.receipts[who].last()?.version,
     acknowledged_at: notice.receipts[who].last()?.at,
   })
@@ -343,7 +477,8 @@ fn World.compare_record(self, who: Int) {
 
 fn World.compare_board(self, client: TestClient, who: Int) {
   shown = client.send(Server.board.mine())
-  expect shown.owed.map(it => it.id) == @ids_where(it => @owes(it, who))
+  expect shown.owed.map(it => (it.id, it.duty?.due))
+    == @owed_by(who).map(it => (it.id, it.outstanding_date(who)))
   expect shown.acknowledged.map(it => it.id)
     == @ids_where(it => @is_asked(it, who) and it.is_done[who])
   expect shown.past.map(it => it.id)
@@ -363,6 +498,7 @@ fn World.compare_board(self, client: TestClient, who: Int) {
     expect (reading.earlier + [reading.current]).map(it => (it.number, it.body))
       == readable.map(version => (version, "Take {version}"))
     expect reading.receipts == notice.receipts[who]
+    if @owes(notice, who) { expect reading.duty?.due == notice.outstanding_date(who) }
     card = cards.first_where(it => it.id == notice.id)
     expect card?.excerpt == "Take {newest}" and card?.acknowledged_at == last?.at
   }
@@ -397,11 +533,13 @@ fn follow(desks: [Desk], aims: [Aim], events: [Event]) {
     for event in events {
       wait(1s)
       match event {
-        :revise(which, _) | :readdress(which, _) | :revise_and_readdress(which, _, _)
-            if world.notices[which].is_archived => {
+        :revise(which, _)
+              | :readdress(which, _)
+              | :revise_and_readdress(which, _, _)
+              | :set_dates(which, _, _) if world.notices[which].is_archived => {
           expect world.apply(event) fails e and e.message.contains("archived")
         }
-        else => world.apply(event)
+        else => world.apply_and_note_entries(event)
       }
 
       world.compare()
@@ -459,6 +597,18 @@ test "they also match when an audience keeps changing" (
 ) {
   set_time_limit(5m)
   follow(desks, [aim], turns.flat_map(it => it.events()) + [Event.set_archived(0, true)])
+}
+
+// Something that happens, and the days that then go by.
+data Spell { event: Event, days: Days }
+
+test "they also match, as do the daily mails, when days go by between events" (
+  desks: [Desk; 4],
+  aims: [Aim; 2],
+  spells: [Spell; 8],
+) {
+  set_time_limit(5m)
+  follow(desks, aims, spells.flat_map(it => List.filled(1, it.event) + [Event.pass(it.days)]))
 }
 
 test "an employee can't see a report, even on their own announcement" {
