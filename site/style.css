@@ -41,11 +41,17 @@ main > hgroup { margin-block-end: 1.25rem }
 .reading { --gap: 1.25rem; width: 100%; max-width: 44rem; margin-inline: auto; outline: none; overflow-wrap: anywhere }
 .wording { font-family: var(--font-reading); font-size: 1.125rem; line-height: 1.65; white-space: pre-wrap }
 
+/* Otherwise a comparison's 8 changed to 5 reads as 85. */
+.reading del + ins { margin-inline-start: 0.5em }
+
 .editor { display: grid; grid-template-columns: minmax(0, 1fr); gap: 1.5rem 2rem; align-items: start; max-width: none }
 
 @media (min-width: 64rem) {
   .editor { grid-template-columns: minmax(0, 1fr) 21rem }
 }
+
+/* A refusal goes under the button. It's scrolled to with room for fields' messages to push it down. */
+.editor > .form-error { grid-column: 1; margin-block: -0.75rem 0; scroll-margin-block-end: 6rem }
 
 .sign-in { width: 100%; max-width: 24rem; margin-inline: auto }
 .signed-out { visibility: hidden }

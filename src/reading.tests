@@ -188,8 +188,9 @@ test "a card, a heading and the history each give their own version's date" with
 
 test "an announcement is overdue by the reader's own calendar" with test_tabs {
   play(() => {
+    ann = hired("ann")
     _ = Company().publish(Content { ..policy("Parking"), due: day("2027-02-28") })
-    tab = hired("ann").open_tab("/")
+    tab = ann.open_tab("/")
     expect tab.texts(css(".notice .badge")) == ["Overdue, was due Feb 28, 2027"]
 
     abroad = test_tabs.open_blank_tab()
@@ -277,6 +278,24 @@ test "an open screen compares the text with the last that was read, and the last
           opened = newest
         }
       }
+    }
+  })
+}
+
+test "a comparison sets a removed word apart from the one that replaces it" with test_tabs {
+  play(() => {
+    (firm, ann) = (Company(), hired("ann"))
+    id = firm.publish(Content { ..policy("Speed"), body: "Keep to 8 mph." })
+    ann.acknowledge(id, 1)
+    firm.revise(id, :substantial, "Keep to 5 mph.")
+    tab = ann.open_tab("/announcements/{id}")
+    tab.click(css(".history details:first-of-type summary"))
+    for (removed, added) in [
+      (css(".changes del"), css(".changes ins")),
+      (css(".history del"), css(".history ins")),
+    ] {
+      (eight, five) = (tab.bounding_box(removed), tab.bounding_box(added))
+      expect five.x - (eight.x + eight.width) >= 5.0
     }
   })
 }

@@ -173,3 +173,22 @@ test "the days for newcomers start at 14, and changing them needs no marking" wi
     expect ann.versions_of(id) == [1] and ann.owed().is_empty()
   })
 }
+
+test "a revision's refusal is by its button, and all on the screen" with test_tabs {
+  set_time_limit(2m)
+  play(() => {
+    firm = Company()
+    id = firm.publish(policy("Parking"))
+    tab = firm.admin.open_tab("/publishing/{id}/revise")
+    (width, height) = each((1280, 760), (1280, 600), (390, 700))
+    tab.resize(width, height)
+    tab.type("Days for newcomers", "7")
+    firm.set_archived(id, true)
+    tab.click("Publish revision")
+    expect tab.has_text(css(".form-error"), "has been archived")
+    (refusal, button) = (tab.bounding_box(css(".form-error")), tab.bounding_box("Publish revision"))
+    expect refusal.x == button.x and 0.0 <= refusal.y - (button.y + button.height) <= 16.0
+    expect button.y >= 0.0 and refusal.y + refusal.height <= F64(height)
+    expect refusal.x + refusal.width <= F64(width)
+  })
+}

@@ -81,7 +81,7 @@ pub view PeopleTable(people: [Recipient]) {
     on.query: @query = value,
   )
 
-  <DataTable table={@table} label="People in the audience" empty="Nobody is overdue.">
+  <DataTable table={@table} label="People in the audience">
     view filters() {
       <label>
         <input
