@@ -95,7 +95,7 @@ pub fn addressees(db: State, user: User, id: Str) -> List<Addressee> {
   }
 
   check_publisher(user.role)
-  tally.addressees(db, id, announcement(db, user, id).audience)
+  tally.addressees(db, id, announcement(db, user, id))
 }
 
 pub fn own_draft(db: State, user: User, id: Str) -> SavedDraft {

@@ -50,7 +50,12 @@ export mutation set_archived(
 
   claim if succeeds and (old db).announcements.row(seen.value.id) is some(was) {
     archived_at = if is_archived { some(tx.now) } else { none }
-    restored_at = if is_archived or was.archived_at is none { was.restored_at } else { some(tx.now) }
+    restored_at = if is_archived or was.archived_at is none {
+      was.restored_at
+    } else {
+      some(tx.now)
+    }
+
     db.announcements.row(seen.value.id) == Announcement { ..was, archived_at, restored_at }
   }
 

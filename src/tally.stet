@@ -1,7 +1,8 @@
 // Works out an announcement's current audience, and counts who has acknowledged it.
 import time
 import ./audience { Audience }
-import ./state { Employee, State }
+import ./due_dates
+import ./state { Announcement, Employee, State }
 import ./versions { Standing }
 
 // One person in an audience. `due` is their own date, while they're outstanding.
@@ -36,20 +37,28 @@ spec fn as_addressee(db: State, id: Text, employee_id: Text, employee: Employee)
   Addressee { id: employee_id, department, standing, due }
 }
 
-pub fn addressees(db: State, id: Str, addressed: Audience) -> List<Addressee> {
-  claim result.size == db.employees.entries().count(entry => entry.1.is_in(addressed))
+// The overview does this for every announcement, so `saved` isn't fetched again for each person.
+pub fn addressees(db: State, id: Str, saved: Announcement) -> List<Addressee> {
+  proved require db.announcements.row(id) == saved
+  claim result.size == db.employees.entries().count(entry => entry.1.is_in(saved.audience))
   claim every person in result { person.standing == db.standing(id, person.id) }
-  claim result == in_audience(db, id, addressed)
+  claim result == in_audience(db, id, saved.audience)
 
   var found = List<Addressee>()
   for at, (employee_id, employee) in db.employees.all().to_list() {
-    invariant found == db.employees.entries()[..at]
-      .filter(entry => entry.1.is_in(addressed))
-      .map(entry => as_addressee(db, id, entry.0, entry.1))
+    invariant found
+      == db.employees.entries()[..at]
+        .filter(entry => entry.1.is_in(saved.audience))
+        .map(entry => as_addressee(db, id, entry.0, entry.1))
 
-    if employee.is_in(addressed) and employee.placement is some(placement) {
-      standing = db.standing(id, employee_id)
-      due = if standing == :acknowledged { none } else { db.own_due(id, employee_id) }
+    if employee.is_in(saved.audience) and employee.placement is some(placement) {
+      standing = versions.standing(saved.versions, db.last_acknowledgment(id, employee_id))
+      due = if standing == :acknowledged or saved.due is none {
+        none
+      } else {
+        due_dates.own(saved.due, saved.newcomer_days, db.entered_at.get((employee_id, id)))
+      }
+
       found.push(Addressee { id: employee_id, department: placement.department, standing, due })
     }
   }

@@ -1,13 +1,16 @@
 #!/usr/bin/env node
 // Runs the built server with 2,000 people and 100 announcements of the greatest length, and checks
-// that its reports add up.
+// that its reports add up. Everyone is a newcomer to half of those.
 import assert from "node:assert/strict"
 import { signedIn, withServer } from "./helpers/server.mjs"
 
 const atOnce = (count, make) => Promise.all(Array.from({ length: count }, (_, i) => make(i)))
 
+const due = new Date().toISOString().slice(0, 10)
+
 async function fillCompany(call) {
   const location = await call("groups/add", { kind: "location", name: "Leeds" })
+  await publish(call, location, 0, 50)
   await atOnce(20, async team => {
     const department = await call("groups/add", { kind: "department", name: `Team ${team}` })
     for (let i = 0; i < 100; i++) {
@@ -17,9 +20,13 @@ async function fillCompany(call) {
     }
   })
 
-  for (let i = 0; i < 100; i++) {
+  await publish(call, location, 50, 100)
+}
+
+async function publish(call, location, from, to) {
+  for (let i = from; i < to; i++) {
     const audience = { departments: [], locations: [location] }
-    const content = { title: `Policy ${i}`, body: "📌".repeat(20_000), audience }
+    const content = { title: `Policy ${i}`, body: "📌".repeat(20_000), audience, due }
     const id = await call("drafts/add", { written: content })
     await call("drafts/publish", { seen: { id, content } })
   }
@@ -30,6 +37,8 @@ async function checkReports(call) {
   const overview = await call("reports/overview")
   console.timeEnd("the overview")
   assert.deepEqual(overview.map(it => it.total.outstanding), Array(100).fill(2000))
+  const later = total => Object.entries(total.due_on).reduce((sum, [day, n]) => sum + (day > due ? n : 0), 0)
+  assert.deepEqual(overview.map(it => later(it.total)), [...Array(50).fill(0), ...Array(50).fill(2000)])
 
   const report = await call("reports/report", { id: overview[0].id })
   assert.equal(report.people.length, 2000)

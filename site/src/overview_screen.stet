@@ -60,7 +60,8 @@ view OverviewScreen(edit shelf: Shelf = :published) at "/publishing" in Shell {
       <dt>"Acknowledgments owed"</dt><dd>"{@unfinished.sum(it => it.total.outstanding)}"</dd>
     </div>
     <div>
-      <dt>"Overdue announcements"</dt><dd>"{@unfinished.count(it => overdue_count(it.total) > 0)}"</dd>
+      <dt>"Overdue announcements"</dt>
+      <dd>"{@unfinished.count(it => overdue_count(it.total) > 0)}"</dd>
     </div>
   </dl>
   <tabs.Tabs
@@ -138,7 +139,9 @@ view PublishedTable(published: [Summary]) {
           <small>{row.audience}</small>
         </div>
         "due" if row.share == 100 => <span class="badge success">"Complete"</span>
-        "due" => if row.outstanding > 0 { <AnnouncementDueBadge due={row.due} overdue_people={row.overdue}/> }
+        "due" => if row.outstanding > 0 {
+          <AnnouncementDueBadge due={row.due} overdue_people={row.overdue}/>
+        }
         "share" => <Progress share={row.share}/>
         else => "{@table.cell_text(row, field)}"
       }

@@ -7,7 +7,14 @@ import ../../src/reports { DepartmentTotal, Recipient }
 import ./labels { DueBadge, has_passed, overdue_count }
 import ./progress { headcount, percent, Progress }
 
-data DepartmentRow { name: Text, people: Int, acknowledged: Int, outstanding: Int, overdue: Int, share: Int? }
+data DepartmentRow {
+  name: Text,
+  people: Int,
+  acknowledged: Int,
+  outstanding: Int,
+  overdue: Int,
+  share: Int?,
+}
 
 DepartmentRow is fields.Fields
 
@@ -87,7 +94,9 @@ pub view PeopleTable(people: [Recipient]) {
         <input
           type="checkbox"
           checked={@is_only_overdue}
-          on.change={@table.show(@query.with_filter_value("overdue", if checked { "yes" } else { "" }))}
+          on.change={@table.show(
+            @query.with_filter_value("overdue", if checked { "yes" } else { "" })
+          )}
         />
         "Only overdue"
       </label>
