@@ -70,6 +70,7 @@ pub fn wording(db: State, user: User, id: Str, number: Int) -> Wording {
 // Returns the title for a reminder, or none if this person doesn't owe the announcement.
 pub fn owed_title(db: State, id: Str, employee_id: Str) -> Text? {
   claim if result is not none { db.owes(id, employee_id) }
+  claim if db.is_whole() and db.owes(id, employee_id) { result is not none }
 
   // It's the newest version's, since an earlier one may be hidden from them.
   claim if result is some(title) {

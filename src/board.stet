@@ -103,11 +103,13 @@ export query mine(user: User, db: State) -> Board {
 
 spec fn lists(notices: [Notice], id: Text) -> Bool { notices.any(notice => notice.id == id) }
 
-// A card has the title and the date of the version that opening it would show.
+// A card has the title and the date of the version that opening it would show, and the user's
+// own due date.
 spec fn Notice.is_true(self, db: State, user: User) -> Bool {
   number = access.newest_readable(db, user, @id)
   db.is_titled(@id, number, @title)
     and db.announcements.row(@id)?.versions.get(number - 1)?.at == @updated_at
+    and if @duty is some(duty) { duty.due == db.own_due(@id, user.id) }
 }
 
 spec fn is_settled(db: State, id: Text, employee_id: Text) -> Bool {
@@ -197,6 +199,8 @@ export query reading(user: User, db: State, id: Text) -> Reading {
   claim if succeeds {
     (result.duty is some(duty) and duty.standing != :acknowledged) == db.owes(id, user.id)
   }
+
+  claim if succeeds and result.duty is some(duty) { duty.due == db.own_due(id, user.id) }
 
   published = access.announcement(db, user, id).versions
   newest = access.newest_readable(db, user, id)

@@ -34,6 +34,10 @@ fn needs_chasing(due: time.Date?, last_mailed: time.Date, today: time.Date) -> B
 }
 
 fn needs_mail(db: State, employee_id: Str, today: time.Date) -> Bool {
+  claim result == any id: Text {
+    db.owes(id, employee_id) and calls_for_mail(db, id, employee_id, today.day_number())
+  }
+
   last = db.daily_mails.get(employee_id)
   db.announcements.all().keys().any(id => {
     if not db.owes(id, employee_id) { return false }
@@ -41,6 +45,20 @@ fn needs_mail(db: State, employee_id: Str, today: time.Date) -> Bool {
     mailed.listed.get(id) != occasion_of(db, id, employee_id)
       or needs_chasing(db.own_due(id, employee_id), mailed.day, today)
   })
+}
+
+spec fn calls_for_mail(db: State, id: Text, employee_id: Text, today: Int) -> Bool {
+  last = db.daily_mails.row(employee_id) else return true
+  listed = last.listed.get(id) else return true
+  saved = db.announcements.row(id) else return false
+  own_day = db.own_due(id, employee_id)?.day_number()
+  listed.last_substantial != versions.last_substantial(saved.versions)
+    or listed.restored_at != saved.restored_at
+    or listed.entered_at != db.entered_at.row((employee_id, id))
+    or (own_day is some(own)
+      and (own == today + 1
+        or own == today - 1
+        or (own < today and last.day.day_number() <= today - 7)))
 }
 
 // Each job holds an employee's id, and is for the day on which it was added.
@@ -55,6 +73,8 @@ pub fn queue_daily() {
 }
 
 fn queue_todays(edit db: State, edit tx: Tx) {
+  claim identical(db, old db)
+
   // A noon that was missed is made up at the next start, which may be on a later morning.
   if time.time_of_day(tx.now).hour < hour { return }
 
@@ -75,11 +95,30 @@ data Item { id: Text, title: Text, due: time.Date?, occasion: Occasion }
 // Returns what the mail for this day would list now, in the board's order, or nothing if it's no
 // longer to be sent.
 fn items_to_send(db: State, employee_id: Str, day: time.Date, now: Moment) -> List<Item> {
+  // It names only what they owe, under its newest title and with their own date.
+  claim every item in result { item.is_true(db, employee_id) }
+
+  // It lists all of that, unless its day is over or they've had that day's mail.
+  spec is_wanted = time.date(now) == day
+    and if db.daily_mails.row(employee_id) is some(last) { last.day < day }
+  claim if not is_wanted { result.is_empty() }
+  claim every id: Text {
+    if is_wanted and db.is_whole() and db.owes(id, employee_id) { result.any(it => it.id == id) }
+  }
+
   if time.date(now) != day { return [] }
   if db.daily_mails.get(employee_id) is some(last) and last.day >= day { return [] }
 
   var items = List<Item>()
-  for id in db.announcements.all().keys().reversed() {
+  ids = db.announcements.all().keys().reversed()
+  prove every id: Text { ids.has(id) == db.announcements.has(id) }
+  for at, id in ids {
+    invariant every other: Text {
+      if db.is_whole() and ids[..at].has(other) and db.owes(other, employee_id) {
+        items.any(it => it.id == other)
+      }
+    }
+
     title = access.owed_title(db, id, employee_id) else continue
     due = db.own_due(id, employee_id)
     items.push(Item { id, title, due, occasion: occasion_of(db, id, employee_id) })
@@ -87,6 +126,13 @@ fn items_to_send(db: State, employee_id: Str, day: time.Date, now: Moment) -> Li
 
   items.sort_with((a, b) => due_dates.is_sooner(a.due, b.due))
   items
+}
+
+spec fn Item.is_true(self, db: State, employee_id: Text) -> Bool {
+  db.owes(@id, employee_id)
+    and db.announcements.row(@id) is some(saved)
+    and db.is_titled(@id, saved.versions.size, @title)
+    and @due == db.own_due(@id, employee_id)
 }
 
 fn subject(items: [Item]) -> Text {
@@ -140,5 +186,9 @@ fn deliver(mailer: Mailer, site_url: Href, employee_id: Str, day: time.Date) -> 
 }
 
 fn remember(edit db: State, edit _tx: Tx, employee_id: Text, sent: DailyMail?) {
+  // No mail changes who owes what.
+  claim identical(db, State { ..old db, daily_mails: db.daily_mails })
+  claim db.daily_mails.differs_only_at(old db.daily_mails, employee_id)
+
   if sent is some(mailed) { db.daily_mails.put(employee_id, mailed) }
 }

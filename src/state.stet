@@ -172,6 +172,13 @@ pub fn State.owes(self, id: Str, employee_id: Str) -> Bool {
 }
 
 pub fn State.own_due(self, id: Str, employee_id: Str) -> time.Date? {
+  claim result
+    == if @announcements.row(id) is some(saved) {
+      due_dates.own(saved.due, saved.newcomer_days, @entered_at.row((employee_id, id)))
+    } else {
+      none
+    }
+
   (due, days) = try @announcements.read(id, saved => (saved.due, saved.newcomer_days))
   due_dates.own(due, days, @entered_at.get((employee_id, id)))
 }

@@ -4,6 +4,7 @@ import ./audience { Audience }
 import ./due_dates
 import ./state { Announcement, Employee, State }
 import ./versions { Standing }
+import ../share/overdue
 
 // One person in an audience. `due` is their own date, while they're outstanding.
 pub data Addressee { id: Text, department: Text, standing: Standing, due: time.Date? }
@@ -15,12 +16,24 @@ pub data Tally { acknowledged: Int = 0, outstanding: Int = 0, due_on: Map<time.D
 pub spec fn Tally.counts(self, people: [Addressee]) -> Bool {
   @acknowledged == people.count(it => it.standing == :acknowledged)
     and @outstanding == people.count(it => it.standing != :acknowledged)
+    and every today: time.Date {
+      overdue.due_before(@due_on, today) == people.count(it => it.is_overdue(today))
+    }
 }
 
 pub spec fn Tally.counts_in(self, department: Text, people: [Addressee]) -> Bool {
   @acknowledged == people.count(it => it.department == department and it.standing == :acknowledged)
     and @outstanding
       == people.count(it => it.department == department and it.standing != :acknowledged)
+    and every today: time.Date {
+      overdue.due_before(@due_on, today)
+        == people.count(it => it.department == department and it.is_overdue(today))
+    }
+}
+
+// Only someone who is outstanding can be overdue.
+spec fn Addressee.is_overdue(self, today: time.Date) -> Bool {
+  @standing != :acknowledged and overdue.is_overdue(@due, today)
 }
 
 // Everyone who is in this audience now, by the saved rows.
@@ -71,7 +84,12 @@ pub fn overall(people: [Addressee]) -> Tally {
   claim result.acknowledged + result.outstanding == people.size
 
   var total = Tally {}
-  for person in people { total.add(person) }
+  for at, person in people {
+    invariant total.counts(people[..at])
+
+    total.add(person)
+  }
+
   total
 }
 
@@ -95,7 +113,11 @@ pub fn by_department(people: [Addressee]) -> Map<Text, Tally> {
   claim result.values().sum(it => it.acknowledged + it.outstanding) == people.size
 
   var totals = Map<Text, Tally>()
-  for person in people {
+  for at, person in people {
+    invariant every department: Text {
+      (totals.get(department) else Tally {}).counts_in(department, people[..at])
+    }
+
     totals.get_or_insert(person.department, Tally {}).add(person)
   }
 
@@ -103,6 +125,15 @@ pub fn by_department(people: [Addressee]) -> Map<Text, Tally> {
 }
 
 fn Tally.add(edit self, person: Addressee) {
-  if person.standing == :acknowledged { @acknowledged += 1 } else { @outstanding += 1 }
-  if person.due is some(day) { @due_on.get_or_insert(day, 0) += 1 }
+  claim every today: time.Date {
+    overdue.due_before(@due_on, today)
+      == overdue.due_before(old @due_on, today) + Int(person.is_overdue(today))
+  }
+
+  if person.standing == :acknowledged {
+    @acknowledged += 1
+  } else {
+    @outstanding += 1
+    if person.due is some(day) { @due_on.get_or_insert(day, 0) += 1 }
+  }
 }
