@@ -207,6 +207,8 @@ export query reading(user: User, db: State, id: Text) -> Reading {
   var earlier = List<Revision>()
   for number in 1..newest {
     invariant every revision in earlier { revision.is_true(db, id) }
+
+    // So far it has just the versions that are meant for them.
     invariant every other: Int {
       earlier.any(it => it.number == other)
         == (1 <= other < number and is_meant_for(db, user, id, other))

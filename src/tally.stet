@@ -84,12 +84,7 @@ pub fn overall(people: [Addressee]) -> Tally {
   claim result.acknowledged + result.outstanding == people.size
 
   var total = Tally {}
-  for at, person in people {
-    invariant total.counts(people[..at])
-
-    total.add(person)
-  }
-
+  for person in people { total.add(person) }
   total
 }
 
