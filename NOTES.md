@@ -74,4 +74,4 @@ None.
   2. Their own date is tomorrow, or was yesterday, in UTC.
   3. Their own date has passed, and their last daily mail went seven or more calendar days ago.
 - The daily mail lists everything that they owe at the moment it's sent, in their board's order: the newest title, their own date, whether that has passed in UTC, and a link. Its subject gives the count. One that's held up goes so long as they owe anything, even if not what it was for.
-- If the server or the relay is down, that day's mail is tried until midnight UTC. Then it's dropped, and counts as never sent, as does one that the relay refuses for good. Missed days aren't made up.
+- If the server or the relay is down, that day's mail is tried until midnight UTC. Then it's dropped, and counts as never sent, as does one that the relay refuses for good. Missed days aren't made up. One that the relay only confirms after midnight counts as the new day's mail.
