@@ -1,5 +1,4 @@
 // The daily mail through restarts, outages and a slow relay.
-import sim
 import tasks
 import server/scenarios { checkpoint, kill, set_peer, start, wait }
 import ./company { Company, Depot, hired, policy, wait_until }
@@ -139,9 +138,19 @@ test "a clock that's set back past noon sends no second mail" {
   })
 }
 
-// After a failed sync, a simulation kills the server, which may not have saved that a mail went.
-const repeating: List<sim.FaultKind> = [:crash, :power_loss, :error, :lost_reply]
-const harmless: List<sim.FaultKind> = [:lost_request, :slow, :outage, :disk_full]
+test "a disk that's full when a mail has gone doesn't repeat it" {
+  play(() => {
+    (_, since) = (Depot(), checkpoint())
+    set_peer("smtp", :slow(10s))
+    wait_until("03-01 11:59")
+    wait(65s)
+    scenarios.set_disk_fault(:full)
+    wait(10m)
+    scenarios.set_disk_fault(:ok)
+    live_through(2, 2)
+    expect times_mailed("bo", since) == ["03-01 12:00"]
+  })
+}
 
 test "whatever fails at noon, each mail arrives, and only a crash or a lost reply repeats it" {
   set_time_limit(5m)
@@ -151,11 +160,18 @@ test "whatever fails at noon, each mail arrives, and only a crash or a lost repl
     wait_until("03-01 11:59")
     wait(59s)
     since = checkpoint()
-    may_repeat = each(true, false)
-    simulate(only: if may_repeat { repeating[..] } else { harmless[..] }, () => wait(3s))
+
+    // A jump of the date would change which day's mail is due.
+    simulate(except: [:clock_jump], () => wait(3s))
     wait(1h, jumps: 10)
+    crashes = since.output().lines().count(line => line.starts_with("ready"))
+      + since.log_lines().count(line => line.contains("ran out of memory"))  // of the try alone
+    lost_replies = since.log_lines().count(line => {
+      line.contains("may have been sent") or line.contains("canceled before it had an answer")
+    })
+
     for name in ["ann", "bo"] {
-      expect 1 <= mails_to(name, since).size <= 1 + Int(may_repeat)
+      expect 1 <= mails_to(name, since).size <= 1 + crashes + lost_replies
     }
 
     later = checkpoint()
