@@ -1,7 +1,7 @@
 # Notes
 
 ## Open questions
-None.
+- **Should a publisher's CSV have email addresses too?** The ticket that added the "Email" column doesn't say who sees it, and its cases are all an administrator's. Publishers download the CSV too, but only administrators may see an address (below). That rule is kept, so a publisher's file has the column with every cell empty, and matching against HR takes an administrator's download. Filling it would let any publisher get every employee's address.
 
 ## Rules that must always hold
 
@@ -26,6 +26,10 @@ None.
 - The people who have acknowledged and the people who are outstanding add up to the current audience, overall and in each department.
 - Nobody is placed in, and no announcement is addressed to, a department or a location that doesn't exist.
 - An audience names each department and location at most once.
+
+### The CSV
+- It has one row for each person in the current audience, and agrees with the report.
+- An address in it is always that of the person on its row, even among people who share a name.
 
 ### Due dates
 - No newcomer is overdue until both the announcement's due date and their own days have run out.
@@ -66,7 +70,8 @@ None.
 - Boards, their order, the reading screen and a person's record use the own date. A report shows it for each outstanding person, and can list just the overdue.
 - Reports count overdue people overall and by department, and the overview does for each announcement. An announcement is marked overdue only while someone is. If its date has passed and only newcomers with time left are outstanding, it just says when it was due.
 - Nobody owes an archived announcement, and it can't be acknowledged or revised until it's restored. Its report and its CSV show how it would stand if it were, with own dates and overdue people.
-- Every row of the CSV has the announcement's newest title, its current version, and the time that it was archived, if it is. The last column, "Due", is the person's own date, like 2027-03-24, and is empty if they've acknowledged or have none. It adds nothing to tell namesakes apart.
+- Every row of the CSV has the announcement's newest title, its current version, and the time that it was archived, if it is. "Due" is the person's own date, like 2027-03-24, and is empty if they've acknowledged or have none.
+- The CSV's last column, "Email", has each person's address as the People screen shows it, even if they're only invited or the announcement is archived. One that a spreadsheet could run as a formula gets an apostrophe in front. For a publisher who isn't an administrator, every cell under that heading is empty, even their own.
 - A percentage is rounded down, so 100% means everyone.
 - A reminder goes by email to those who have accepted their invitation and still owe the announcement when it's sent. Each announcement gets at most one round of reminders in 24 hours, but a substantial revision ends that wait. Mail that can't be sent is tried for three days, or until that announcement's next round replaces it.
 - Each day at 12:00 UTC, a current employee who has accepted their invitation gets the daily mail if any of these is true of something that they owe. Reminders have no effect on it.
