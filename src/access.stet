@@ -2,6 +2,7 @@
 // themselves. An export that takes `Staff` is only for administrators.
 import calls
 import server/backend { Tx, User }
+import server/members { Member }
 import server/private_rows { Private }
 import ./content { Wording }
 import ./roles { Role }
@@ -97,6 +98,11 @@ pub fn addressees(db: State, user: User, id: Str) -> List<Addressee> {
 
   check_publisher(user.role)
   tally.addressees(db, id, announcement(db, user, id))
+}
+
+// Only administrators see an email address, even in something that other publishers may have.
+pub fn email_of(user: User, member: Member) -> Text? {
+  if is_admin(user.role) { member.name } else { none }
 }
 
 pub fn own_draft(db: State, user: User, id: Str) -> SavedDraft {

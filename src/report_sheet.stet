@@ -3,9 +3,11 @@ import calls
 import csv
 import error
 import server/backend { Request, Router, User }
+import server/members { Members }
 import server/sheets
 import server/verbs { Verbs }
-import ./reports { Report }
+import ./access
+import ./reports { Recipient, Summary }
 import ./state { database }
 
 pub fn add_download(edit router: Router) {
@@ -17,28 +19,43 @@ pub fn add_download(edit router: Router) {
       },
     )
 
-    sheets.download("acknowledgments.csv", sheet(report))
+    entries = with_addresses(user, report.people, database.members())
+    sheets.download("acknowledgments.csv", sheet(report.summary, entries))
   })
 }
 
-fn sheet(report: Report) -> csv.Writer {
-  var rows =
-    csv.Writer.for_people(',', [:words, :words, :words, :general, :general, :general, :words])
-  rows.write_row([
-    "Name", "Department", "Location", "Status", "Last version acknowledged", "When",
-    "Announcement", "Current version", "Archived", "Due",
+// The address isn't part of a Recipient, since those are sent to every publisher's screen.
+data Entry { person: Recipient, email: Text? }
+
+// The accounts are read after the report. So anyone who has none has just had their invitation
+// withdrawn, and is no longer in the audience.
+fn with_addresses(user: User, people: [Recipient], accounts: Members) -> List<Entry> {
+  people.filter_map(person => {
+    member = try accounts.get(person.id)
+    Entry { person, email: access.email_of(user, member) }
+  })
+}
+
+fn sheet(summary: Summary, entries: [Entry]) -> csv.Writer {
+  var rows = csv.Writer.for_people(',', [
+    :words, :words, :words, :general, :general, :general,
+    :words, :general, :general, :general, :words,
   ])
 
-  summary = report.summary
+  rows.write_row([
+    "Name", "Department", "Location", "Status", "Last version acknowledged", "When",
+    "Announcement", "Current version", "Archived", "Due", "Email",
+  ])
+
   archived = time_cell(summary.archived_at)
-  for person in report.people {
+  for Entry { person, email } in entries {
     status = if person.standing == :acknowledged { "Acknowledged" } else { "Outstanding" }
     version = person.version.map(number => "{number}") else ""
     when = time_cell(person.acknowledged_at)
     due = person.due.map(day => "{day}") else ""
     rows.write_row([
       person.name, person.department, person.location, status, version, when,
-      summary.title, "{summary.version}", archived, due,
+      summary.title, "{summary.version}", archived, due, email else "",
     ])
   }
 

@@ -1,9 +1,14 @@
+import calls { Edit }
 import test_tabs
-import server/scenarios { anonymous, wait }
+import server/scenarios { TestClient, anonymous, checkpoint, kill, start, wait }
+import ./account { mailed_code, signed_in }
 import ./archive
-import ./company { Colleague, Company, Depot, hired, policy, wait_until }
+import ./company { Colleague, Company, Depot, hired, invitation, policy, wait_until }
 import ./content { Title }
 import ./main { play }
+import ./people { Invitation }
+import ./reset
+import ./roles { Role }
 
 test "a publisher downloads a report, and nobody else can" with scenarios, test_tabs {
   play(() => {
@@ -18,19 +23,26 @@ test "a publisher downloads a report, and nobody else can" with scenarios, test_
     tab = firm.admin.open_tab("/publishing/{id}/report")
     tab.click("More")
     expect tab.attribute("Download as CSV", "href") == address
-    reply = firm.admin.get(address)
-    expect reply.body.lines().size == 4
-    expect reply.contains("ann,Sales,Leeds,Acknowledged,2,2027-03-01T09:")
-    expect reply.contains("bo,Sales,Leeds,Outstanding,1,2027-03-01T09:")
-    expect reply.contains("cy,Warehouse,York,Outstanding,,")
+    lines = download(firm.admin, id).map(row => row.join(","))
+    expect lines.size == 4
+    expect lines.any(it => it.starts_with("ann,Sales,Leeds,Acknowledged,2,2027-03-01T09:"))
+    expect lines.any(it => it.starts_with("bo,Sales,Leeds,Outstanding,1,2027-03-01T09:"))
+    expect lines.any(it => it.starts_with("cy,Warehouse,York,Outstanding,,"))
     expect ann.client.get(address).status() == 403 and anonymous().get(address).status() == 401
   })
 }
 
-fn download(firm: Company, id: Str) -> Text {
-  reply = firm.admin.get("/reports/{id}/people.csv")
-  reply.body.strip_prefix("\u{feff}") else panic("a sheet begins with a byte-order mark")
+// Returns the cells of each row, beginning with the headings.
+pub fn download(client: TestClient, id: Str) -> List<List<Text>> {
+  reply = client.get("/reports/{id}/people.csv")
+  text = reply.body.strip_prefix("\u{feff}") else panic("a sheet begins with a byte-order mark")
+  csv.rows(text, ',')
 }
+
+const headings: List<Text> = [
+  "Name", "Department", "Location", "Status", "Last version acknowledged", "When",
+  "Announcement", "Current version", "Archived", "Due", "Email",
+]
 
 test "every row names its announcement and version, and says when it was archived" with scenarios {
   play(() => {
@@ -39,23 +51,23 @@ test "every row names its announcement and version, and says when it was archive
     for reader in [ann, bo] { reader.acknowledge(id, 1) }
     firm.transfer(Colleague { id: firm.id_of("admin"), client: firm.admin }, firm.sales, firm.york)
     firm.rewrite(id, policy("Conduct, 2027"), kind: :minor)
-    lines = download(firm, id).lines()
-    expect lines[0]
-      == "Name,Department,Location,Status,Last version acknowledged,When,Announcement,Current version,Archived,Due"
-    expect lines.size == 4 and lines[1..].all(line => line.ends_with(`,"Conduct, 2027",2,,`))
+    var rows = download(firm.admin, id)
+    expect rows[0] == headings
+    expect rows.size == 4 and rows[1..].all(row => row[6..10] == ["Conduct, 2027", "2", "", ""])
 
     wait(48h)
     firm.set_archived(id, true)
     at = firm.admin.send(Server.archive.list())[0].archived_at
     expect "{at}".starts_with("2027-03-03T09:")
-    archived = lines[1..].map(it => it.replace(`2027",2,,`, `2027",2,` + "{at},"))
-    expect download(firm, id).lines()[1..].join("\n") == archived.join("\n")
+    for i in 1..rows.size { rows[i][8] = "{at}" }
+    expect download(firm.admin, id) == rows
   })
 }
 
 type Count = Int where 0 <= it <= 3
 
-// Checks the last four columns through any retitling, and any archiving and restoring.
+// Checks the columns from Announcement to Due through any retitling, and any archiving and
+// restoring.
 fn check_sheet(titles: [Title], archivings: [Bool]) {
   play(() => {
     firm = Company()
@@ -73,10 +85,10 @@ fn check_sheet(titles: [Title], archivings: [Bool]) {
     archived = firm.admin.send(Server.archive.list()).map(it => "{it.archived_at}").join("")
     expect archived.is_empty() == (archivings.last() != true)
     expected: List<Text> = [titles.last() else "Parking", "{titles.size + 1}", archived, ""]
-    rows = csv.rows(download(firm, id), ',')
+    rows = download(firm.admin, id)
     expect rows.size == 3
     for row in rows[1..] {
-      expect row[6..].map(cell => csv.unescape_formula(cell)) == expected
+      expect row[6..10].map(cell => csv.unescape_formula(cell)) == expected
     }
   })
 }
@@ -95,11 +107,11 @@ test "a title isn't run as a formula, or read as a number" with scenarios {
   play(() => {
     (firm, _) = (Company(), hired("ann"))
     title = each("=1+1", "007")
-    expect csv.rows(download(firm, firm.publish(policy(title))), ',')[1].get(6) == "'{title}"
+    expect download(firm.admin, firm.publish(policy(title)))[1].get(6) == "'{title}"
   })
 }
 
-test "the last column has each outstanding person's own date" with scenarios {
+test "the Due column has each outstanding person's own date" with scenarios {
   play(() => {
     Depot { firm, ann, bo, id } = Depot()
     wait_until("03-10 09:00")
@@ -111,5 +123,134 @@ test "the last column has each outstanding person's own date" with scenarios {
 }
 
 fn due_cells(firm: Company, id: Str) -> List<Text> {
-  csv.rows(download(firm, id), ',')[1..].map(row => "{row[0]} {row[9]}").sorted()
+  download(firm.admin, id)[1..].map(row => "{row[0]} {row[9]}").sorted()
+}
+
+// ## Addresses
+
+// Two people called Sam Lee work in Warehouse, and Ann in Sales, all in Leeds. `id` is that of
+// "Forklift", which goes to Warehouse.
+data Namesakes { firm: Company, sam: Colleague, slee: Colleague, ann: Colleague, id: Text }
+
+fn Namesakes.new() -> Namesakes {
+  firm = Company()
+  (sam, slee) = (hire_sam_lee(firm, "sam.lee"), hire_sam_lee(firm, "slee"))
+  ann = hired("ann")
+  id = firm.publish(policy("Forklift", departments: [firm.warehouse]))
+  Namesakes { firm, sam, slee, ann, id }
+}
+
+fn hire_sam_lee(firm: Company, mailbox: Str) -> Colleague {
+  since = checkpoint()
+  id = invite_to_warehouse(firm, "Sam Lee", "{mailbox}@example.com")
+  anonymous().send(Server.reset.set_password(mailed_code(mailbox, since), "a-password"))
+  Colleague { id, client: signed_in(mailbox) }
+}
+
+fn invite_to_warehouse(firm: Company, name: Str, email: Str) -> Text {
+  invited = Invitation { ..invitation(name, firm.warehouse, firm.leeds), email }
+  firm.admin.send(Server.people.invite(invited))
+}
+
+// Returns each person's name, status, last version and address, from the administrator's sheet.
+fn roll(firm: Company, id: Str) -> List<Text> {
+  download(firm.admin, id)[1..].map(row => "{row[0]},{row[3]},{row[4]},{row[10]}").sorted()
+}
+
+const sams: List<Text> = [
+  "Sam Lee,Outstanding,,sam.lee@example.com",
+  "Sam Lee,Outstanding,,slee@example.com",
+]
+
+test "the last column tells namesakes apart by their addresses" with scenarios {
+  play(() => {
+    Namesakes { firm, id, .. } = Namesakes()
+    expect download(firm.admin, id)[0] == headings and roll(firm, id) == sams
+    expect firm.admin.get("/reports/{id}/people.csv")
+      .header("content-disposition")
+      .contains(`"acknowledgments.csv"`)
+  })
+}
+
+test "the address says which namesake has acknowledged, even once it's archived" with scenarios {
+  play(() => {
+    Namesakes { firm, slee, id, .. } = Namesakes()
+    slee.acknowledge(id, 1)
+    expected: List<Text> = ["Sam Lee,Acknowledged,1,slee@example.com", sams[0]]
+    expect roll(firm, id) == expected
+
+    firm.set_archived(id, true)
+    at = firm.admin.send(Server.archive.list())[0].archived_at
+    expect download(firm.admin, id)[1..].map(row => row[8]) == ["{at}", "{at}"]
+    expect roll(firm, id) == expected
+  })
+}
+
+test "an address stays with its owner through a transfer, a renaming and a restart" with scenarios {
+  play(() => {
+    Namesakes { firm, sam, ann, id, .. } = Namesakes()
+    firm.transfer(ann, firm.warehouse, firm.leeds)
+    _ = firm.admin.send(Server.people.rename(ann.id, Edit.of("ann", "Sam Lee")))
+    renamed: Text = "Sam Lee,Outstanding,,ann@example.com"
+    expect roll(firm, id) == [renamed, sams[0], sams[1]]
+
+    firm.admin.send(Server.people.set_has_left(sam.id, true))
+    expect roll(firm, id) == [renamed, sams[1]]
+    kill()
+    start([])
+    expect roll(firm, id) == [renamed, sams[1]]
+  })
+}
+
+test "an invitee has the address that they were invited at, with its capitals" with scenarios {
+  play(() => {
+    Namesakes { firm, id, .. } = Namesakes()
+    cy = invite_to_warehouse(firm, "Cy", "Cy.Park@Example.com")
+    expect firm.admin.send(Server.people.profile(cy)).person.email == "Cy.Park@Example.com"
+    expect roll(firm, id) == ["Cy,Outstanding,,Cy.Park@Example.com", sams[0], sams[1]]
+
+    firm.admin.send(Server.people.withdraw(cy))
+    _ = invite_to_warehouse(firm, "Cy", "cy@example.com")
+    expect roll(firm, id) == ["Cy,Outstanding,,cy@example.com", sams[0], sams[1]]
+  })
+}
+
+test "an address isn't run as a formula, and is otherwise left as it is" with scenarios {
+  play(() => {
+    Namesakes { firm, id, .. } = Namesakes()
+    (email, cell) = each(
+      ("+ops@example.com", "'+ops@example.com"),
+      ("=1+1@example.com", "'=1+1@example.com"),
+      ("-5@example.com", "'-5@example.com"),
+      ("o'neil@example.com", "o'neil@example.com"),
+      ("zoë@example.com", "zoë@example.com"),
+      ("007+hr@example.com", "007+hr@example.com"),
+    )
+
+    _ = invite_to_warehouse(firm, "Di", email)
+    expect roll(firm, id) == ["Di,Outstanding,,{cell}", sams[0], sams[1]]
+  })
+}
+
+test "with nobody in the audience, a sheet is its eleven headings" with scenarios {
+  play(() => {
+    Namesakes { firm, sam, slee, id, .. } = Namesakes()
+    for colleague in [sam, slee] { firm.transfer(colleague, firm.sales, firm.leeds) }
+    expect download(firm.admin, id) == [headings]
+  })
+}
+
+test "a publisher's sheet is the same but for the addresses, unless they're an administrator"
+    with scenarios {
+  play(() => {
+    Namesakes { firm, slee, id, .. } = Namesakes()
+    slee.acknowledge(id, 1)
+    pat = firm.hire("pat", firm.warehouse, firm.york, :admin)
+    var rows = download(firm.admin, id)
+    expect rows.size == 4 and download(pat.client, id) == rows
+
+    _ = firm.admin.send(Server.people.set_role(pat.id, Edit.of(Role.admin, Role.publisher)))
+    for i in 1..rows.size { rows[i][10] = "" }
+    expect download(signed_in("pat"), id) == rows
+  })
 }
