@@ -1,4 +1,5 @@
 import calls { Edit }
+import tasks
 import test_tabs
 import server/scenarios { TestClient, anonymous, checkpoint, kill, start, wait }
 import ./account { mailed_code, signed_in }
@@ -252,5 +253,22 @@ test "a publisher's sheet is the same but for the addresses, unless they're an a
     _ = firm.admin.send(Server.people.set_role(pat.id, Edit.of(Role.admin, Role.publisher)))
     for i in 1..rows.size { rows[i][10] = "" }
     expect download(signed_in("pat"), id) == rows
+  })
+}
+
+test "a download during a withdrawal has the invitee with their address, or not at all"
+    with scenarios {
+  set_time_limit(2m)
+  play(() => {
+    Namesakes { firm, id, .. } = Namesakes()
+    cy = invite_to_warehouse(firm, "Sam Lee", "cy@example.com")
+    before = roll(firm, id)
+    withdrawal = firm.admin.new_call(Server.people.withdraw(cy))
+    seen = simulate(only: [], () => tasks.map_index(2, i => {
+      if i == 0 { expect withdrawal.send().status() == 200 }
+      roll(firm, id)
+    }))
+
+    expect seen[0] == sams and (seen[1] == before or seen[1] == sams)
   })
 }

@@ -14,6 +14,7 @@ import ./main { play }
 import ./people { Move }
 import ./publishing
 import ./reminders
+import ./report_sheet
 import ./reset
 import ./versions { Kind }
 
@@ -448,7 +449,35 @@ fn World.compare_report(self, notice: Notice) -> Summary {
   })
 
   expect shown.departments == departments.filter(it => it.total != Tally {})
+  @compare_sheet(notice, shown)
   shown.summary
+}
+
+// The sheet has the report's people, in the report's order.
+fn World.compare_sheet(self, notice: Notice, shown: Report) {
+  expected = shown.people.map(person => {
+    who = @staff.find_where(it => it.colleague.id == person.id) else panic("a stranger")
+    @sheet_row(notice, who, shown.summary.archived_at)
+  })
+
+  expect report_sheet.download(@firm.admin, notice.id)[1..] == expected
+}
+
+fn World.sheet_row(self, notice: Notice, who: Int, archived_at: Moment?) -> List<Text> {
+  (desk, last) = (@staff[who].desk, notice.receipts[who].last())
+  [
+    "person{who}",
+    desk.department(),
+    desk.location(),
+    if notice.is_done[who] { "Acknowledged" } else { "Outstanding" },
+    last.map(it => "{it.version}") else "",
+    last.map(it => "{it.at}") else "",
+    "Parking",
+    "{notice.version}",
+    archived_at.map(it => "{it}") else "",
+    notice.outstanding_date(who).map(it => "{it}") else "",
+    "person{who}@example.com",
+  ]
 }
 
 fn World.compare_profile(self, who: Int) {
