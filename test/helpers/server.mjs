@@ -8,7 +8,7 @@ import { setTimeout as sleep } from "node:timers/promises"
 const { PROGRAM, PORT, URL: base } = process.env
 const password = "a-long-test-password"
 
-// Returns a function that makes calls as this person.
+// Returns a function that makes calls as this person. Its `download` fetches a file's text.
 export async function signedIn(name) {
   let cookie = ""
   async function call(route, input = {}) {
@@ -22,6 +22,13 @@ export async function signedIn(name) {
     assert.equal(reply.status, 200, `${route}: ${text}`)
     cookie = reply.headers.get("set-cookie")?.split(";")[0] ?? cookie
     return JSON.parse(text)
+  }
+
+  call.download = async path => {
+    const reply = await fetch(`${base}${path}`, { headers: { cookie }, signal: AbortSignal.timeout(30_000) })
+    const text = await reply.text()
+    assert.equal(reply.status, 200, `${path}: ${text}`)
+    return text
   }
 
   await call("account/sign_in", { email: `${name}@example.com`, password })
