@@ -8,6 +8,7 @@ import server/sheets
 import server/verbs { Verbs }
 import ./access
 import ./reports { Recipient, Summary }
+import ./roles { Role }
 import ./state { database }
 
 pub fn add_download(edit router: Router) {
@@ -30,6 +31,21 @@ data Entry { person: Recipient, email: Text? }
 // The accounts are read after the report. So anyone who has none has just had their invitation
 // withdrawn, and is no longer in the audience.
 fn with_addresses(user: User, people: [Recipient], accounts: Members) -> List<Entry> {
+  // It keeps all of the report's people who have an account, as they are and in their order.
+  claim result.map(it => it.person) == people.filter(it => accounts.get(it.id) is not none)
+
+  // An administrator gets each person's own address, whatever they're called.
+  claim if user.role >= Role.admin.rank() {
+    every entry in result {
+      accounts.get(entry.person.id) is some(member) and entry.email == member.name
+    }
+  }
+
+  // Nobody else gets any.
+  claim if user.role < Role.admin.rank() {
+    every entry in result { entry.email is none }
+  }
+
   people.filter_map(person => {
     member = try accounts.get(person.id)
     Entry { person, email: access.email_of(user, member) }
