@@ -4,7 +4,7 @@ A company notice board that aims policies at departments and locations, and trac
 
 - **Employees** see what they owe and when it's due. When they're asked again, they see what changed. A newcomer gets a due date of their own, and a mail at 12:00 UTC tells people when something is new, nearly due or overdue.
 - **Publishers** draft, publish, revise and archive announcements. Each has a live report by department and by person, which counts who is overdue, with email reminders and a CSV download.
-- **Administrators** keep the departments and locations, invite people, and record transfers and departures. Any administrator can demote or disable another.
+- **Administrators** keep the departments and locations, invite people, and record transfers and departures. Only they see email addresses, so a CSV's "Email" column is empty unless one of them downloads it. Any administrator can demote or disable another.
 
 ## Starting it
 
@@ -18,7 +18,7 @@ To check a change, run `stet prove --thorough` and `stet test --thorough --scrip
 
 Drafts and announcements that were saved before own due dates get 14 days for newcomers. Everyone already in an audience counts as there since publishing, and as never yet mailed. So all who owe anything get a daily mail at the first noon after the upgrade. Once this build has saved anything, going back to an earlier one may take a backup.
 
-**Size.** Drafts and versions have no limit, but a reader is sent all the versions that they may read, so an announcement stops opening once those come to about 130 MB. At the greatest length, 20,000 characters of four bytes each, it opens with 1,600 versions and is refused with 1,650. With 20,000 plain letters, it opens with 6,000 and is refused with 6,600. Short versions get slow first: 3,000 took 0.7 s to open, and 10,000 took 9 s. With 2,000 people who each owe 100 announcements as newcomers, the overview took 0.25 s, other changes waited up to 0.5 s at noon, and a local relay had all the daily mails in 9 s.
+**Size.** Drafts and versions have no limit, but a reader is sent all the versions that they may read, so an announcement stops opening once those come to about 130 MB. At the greatest length, 20,000 characters of four bytes each, it opens with 1,600 versions and is refused with 1,650. With 20,000 plain letters, it opens with 6,000 and is refused with 6,600. Short versions get slow first: 3,000 took 0.7 s to open, and 10,000 took 9 s. With 2,000 people who each owe 100 announcements as newcomers, the overview took 0.25 s, other changes waited up to 0.5 s at noon, and a local relay had all the daily mails in 9 s. A CSV of 5,000 people took 0.07 s.
 
 ## What's proved
 These rest on Stet's store and sign-in working as documented. They stop at what the server saves and replies, and say nothing of a call that panics.
@@ -56,6 +56,7 @@ These rest on Stet's store and sign-in working as documented. They stop at what 
 - The overview has every announcement that isn't archived, with the same true figures.
 - A report and the overview give the newest version's number, title and date, and the saved due date and times of archiving and reminding. A person's record and the archive's list give the newest title. The audience's names are only tested.
 - Reports, the overview and records only go to publishers and administrators. Those are never refused the overview or a report, and nobody is refused their own board.
+- The list that a CSV is written from has each of the report's people who still has an account, in the report's order. For an administrator each has their own account's address, even among namesakes, and for anyone else none has an address. Writing that list into cells is only tested.
 - The page works out 100% just when there's an audience and nobody is outstanding.
 
 **Every change, including any that's added later**
@@ -79,12 +80,12 @@ Just before the relay has the whole of a daily mail, its list is made again. If 
 
 ## What's only tested
 - The rest of the page, including that it shows the wording that it's sent, sends the number of the version that it shows, marks what has changed, and sends the audience that was picked.
-- Who is reminded, who gets the daily mail and what it says, and the editor's count of an audience. These, the boards, the readable versions, people's histories and the reports are compared with a plain model, through random audiences, invitations, transfers, departures, revisions, archiving, due dates, passing days, restarts and late acknowledgments.
+- Who is reminded, who gets the daily mail and what it says, and the editor's count of an audience. These, the boards, the readable versions, people's histories, the reports and their CSVs are compared with a plain model, through random audiences, invitations, transfers, departures, revisions, archiving, due dates, passing days, restarts and late acknowledgments.
 - That no route gives away an email address, a draft, another audience's wording, a hidden version or a colleague's acknowledgment.
-- Accounts and roles, the board of someone with no placement, which due dates are refused, when something is marked overdue, marking a revision, unique names and the CSV.
+- Accounts and roles, the board of someone with no placement, which due dates are refused, when something is marked overdue, marking a revision, unique names, and the CSV's cells, including that none runs as a formula.
 - That no request panics. The search for one can't follow a mailed link, so only scenes test choosing a password.
 - The daily mail through restarts, outages, midnight and a slow relay. A crash, a disk that fails or a lost reply between sending one and recording it may repeat it.
-- Races, lost replies, crashes and restarts, and the built server with 2,000 people and 100 announcements, and on older data.
+- Races, lost replies, crashes and restarts, and the built server with 2,000 people and 100 announcements, with a CSV of 5,000, and on older data.
 
 ## Reading the code
 NOTES.md has the rules and the open questions. Start with src/versions.stet and src/audience.stet, which hold the two main ideas. src/state.stet is what's saved, src/rules.stet is how that may change, and src/access.stet is who may see it. src/due_dates.stet and src/newcomers.stet give people their own dates, and src/daily_mail.stet chases them. The screens are in site/src/.
