@@ -21,57 +21,74 @@ Drafts and announcements that were saved before own due dates get 14 days for ne
 **Size.** Drafts and versions have no limit, but a reader is sent all the versions that they may read, so an announcement stops opening once those come to about 130 MB. At the greatest length, 20,000 characters of four bytes each, it opens with 1,600 versions and is refused with 1,650. With 20,000 plain letters, it opens with 6,000 and is refused with 6,600. Short versions get slow first: 3,000 took 0.7 s to open, and 10,000 took 9 s. With 2,000 people who each owe 100 announcements as newcomers, the overview took 0.25 s, other changes waited up to 0.5 s at noon, and a local relay had all the daily mails in 9 s. A CSV of 5,000 people took 0.07 s.
 
 ## What's proved
-These rest on Stet's store and sign-in working as documented. They stop at what the server saves and replies, and say nothing of a call that panics.
+The proofs cover what the server saves and replies, and two figures that the page works out. They assume that Stet's store and sign-in work as documented, and say nothing of a call that panics or runs out of memory. What a screen shows or sends, and what happens to a mail, are only tested.
+
+Below, someone is *asked* if they're in the audience of an announcement that isn't archived. A version was *addressed to them* if, while it was the newest, its audience included the department and location where they work now. "Publishers" includes administrators.
 
 **Acknowledgments**
 - An acknowledgment survives a minor revision, and never satisfies a later substantial one.
-- The server refuses an acknowledgment of a version that a substantial revision has followed. If only minor ones have, it accepts it from anyone who is asked, so long as it was addressed to where they work or they're a publisher.
-- What's saved is the version that was sent and the time that it was accepted. A refusal or a second press saves nothing.
+- The server refuses an acknowledgment of a version that a substantial revision has followed. If only minor revisions have followed a version, anyone who is asked can acknowledge it. For an employee, it must also have been addressed to them.
+- The server saves the version that was sent, and the time. A refusal or a second press saves nothing.
 
 **Who reads which version**
-- Anyone who is asked gets the newest version, and a publisher gets them all. An employee who is no longer asked gets the last that they acknowledged, and none later.
-- Of the versions before that, an employee gets just those that they acknowledged, or that were addressed to their present department and location while they were the newest.
-- Each version is sent with its own title, text, note, marking and date. The title that's opened for a reminder is the newest.
+- Publishers get every version. An employee who is asked gets the newest. One who is no longer asked gets the last that they acknowledged, and none later.
+- Of the earlier versions, an employee gets just those that they acknowledged or that were addressed to them.
+- Each version comes with its own title, text, note, marking and date. The title that's looked up for a reminder is the newest.
 
 **Who owes what**
-- Someone owes an announcement just when it's on the board, they're a current employee in its departments and locations, and they haven't acknowledged it as it stands.
-- A board lists just what its employee owes, has acknowledged and is no longer asked for. The count beside it and their record agree on what they owe. A card has the title and the date of the version that it opens, and the employee's own due date. The order, and the rest of a card, are only tested.
-- An administrator's transfer is accepted just when its form is up to date and names a person, a department and a location that exist. It saves that placement, moves nobody else, and leaves them owing by the rule above. Someone who has left owes nothing, and renaming someone moves nobody. Inviting is only tested.
-- Publishing and revising save the title, text, audience, due date and days for newcomers that were sent, and a revision's note unless it's blank. Everyone who is asked then owes a new announcement or a substantial revision. Archiving and restoring change nobody's standing. That these are accepted when they should be is only tested.
+- Someone owes an announcement exactly when it isn't archived, they're a current employee in its departments and locations, and they have no acknowledgment that still counts.
+- A board lists exactly what its employee owes, what they've acknowledged, and what they acknowledged but are no longer asked for. The count beside it and their record agree with it on what they owe.
+- A card has the title and date of the version that it opens, and the employee's own due date. The rest of a card, and the cards' order, are only tested.
+- An administrator's transfer is accepted exactly when the form is up to date and the person, department and location exist. It moves that person alone, who then owes the announcements for their new place. Adding the move to their history is only tested, and so is inviting.
+- Someone who has left owes nothing, and renaming someone moves nobody.
+- Publishing and revising save the title, text, audience, due date and days for newcomers that were sent, and any note on a revision. Everyone who is asked then owes the new announcement or the substantial revision.
+- Archiving and restoring don't change whose acknowledgment counts.
+- That a valid request to publish, revise, archive or restore is accepted is only tested.
 
 **Own due dates**
-- Someone with a recorded entry has the later of the announcement's date and their entry day plus its days, so they aren't overdue until both have run out. Everyone else has the announcement's date, and if it has none, nobody has one.
-- The reading screen, a person's record and a report are sent that date. Who owes what depends on no date.
+- A newcomer's due date is the announcement's, or the day that they entered its audience plus its days for newcomers, whichever is later. So they aren't overdue until both have passed.
+- Everyone else has the announcement's date. If it has none, nobody has one.
+- The reading screen, a person's record and a report all get that date. No date changes who owes what.
 
 **The daily mail**
-- The test of whether someone needs one is true just when something that they owe wasn't in their last, has been substantially revised, restored or entered since, is due tomorrow, was due yesterday, or is overdue after seven days with no mail.
-- The list for a mail has all that its recipient owes and nothing else, with the newest titles and their own dates. It's empty once its day is over, or if a mail is recorded for them on that day.
-- Choosing the recipients and recording a mail change nobody's standing.
-- That these are used at the right times, and that what's sent and recorded is that list, is only tested. So is the rule of one mail a day.
+- Someone counts as needing a mail exactly when they owe something that:
+  - wasn't in their last daily mail,
+  - has been substantially revised or restored since that mail,
+  - has an audience that they've entered since that mail,
+  - is due tomorrow or was due yesterday, or
+  - is overdue, when they've had no daily mail for seven days.
+- The list for a mail has all that they owe and nothing else, with the newest titles and their own dates. It's empty once its day is over, or if that day's mail is already recorded.
+- Choosing the recipients and recording a mail don't change who owes what.
+- The rest is only tested: that those people are mailed at noon, that the mail has that list and is recorded correctly, and that nobody gets two in a day.
 
 **Reports**
-- A report names just the current audience, with each person's true department, location, standing and last acknowledgment.
-- Its acknowledged and outstanding figures are the true counts of those people, so they add up to the audience. So are each department's, under that department's name, and the departments add up to the whole.
-- Whatever the reader's day, the overdue figure that's worked out from a report is the true count of outstanding people whose own date is before it, overall and in each department.
-- The overview has every announcement that isn't archived, with the same true figures.
-- A report and the overview give the newest version's number, title and date, and the saved due date and times of archiving and reminding. A person's record and the archive's list give the newest title. The audience's names are only tested.
-- Reports, the overview and records only go to publishers and administrators. Those are never refused the overview or a report, and nobody is refused their own board.
-- The list that a CSV is written from has each of the report's people who still has an account, in the report's order. For an administrator each has their own account's address, even among namesakes, and for anyone else none has an address. Writing that list into cells is only tested.
-- The page works out 100% just when there's an audience and nobody is outstanding.
+- A report lists exactly the current audience, with each person's department, location and last acknowledgment, and whether that still counts.
+- Its acknowledged and outstanding figures are the true counts, so they add up to the audience. That holds for each department too, and the departments add up to the whole.
+- Given the reader's date, the page's overdue figure counts exactly the outstanding people whose own date has passed, overall and in each department.
+- The page works out 100% exactly when there's an audience and nobody is outstanding.
+- The overview has every announcement that isn't archived, with the same figures.
+- A report and the overview give the newest version's number, title and date, the due date, and the times of archiving and of the last reminder. The names that describe the audience are only tested.
+- A person's record and the archive's list give each announcement's newest title. That the record has all that they've acknowledged, and the list all that's archived, is only tested.
+- Only publishers get a report, the overview, or the list of what someone else owes. They're never refused a report or the overview, and nobody is refused their own board.
 
-**Every change, including any that's added later**
-- None records an acknowledgment for someone else, for someone who isn't asked or with another time, or alters or removes an acknowledgment or a published version.
-- Only publishers and administrators change announcements, only administrators change people's records, departments and locations, and only its author changes a draft.
-- None alters a recorded move, or removes one unless it removes that person's record too. No code removes an account except by withdrawing its unused invitation. That a record only goes with its account is checked on every change.
-- None places someone in, or addresses an announcement to, a department or a location that doesn't exist, or removes one that either names. Drafts aren't covered.
-- None gives an announcement an audience that names a department or a location twice.
-- None takes someone into the audience of a published announcement without recording an entry at that time, or records any other entry, or removes one without that person's record.
-- None restores an announcement without noting when, or removes the record of someone's last daily mail.
-- None revises an archived announcement, or records a round of reminders within 24 hours of its last, unless it has been substantially revised since. That mail only goes with a recorded round, and doesn't pile up in an outage, is only tested.
-- None gives a new version any date but that of the change.
-- None makes up, alters or forgets an audience that a version had.
-- None records an employee's acknowledgment of a version that wasn't addressed to where they work, or anyone's of a version that's no later than their last.
-- A version's wording is only opened for a publisher or an administrator, for someone who acknowledged it, or for someone whose present department and location it was addressed to. The last must also be asked, or have acknowledged a later version. A saved draft is only opened for its author. Where the text goes from there is only tested.
+**Addresses in the CSV**
+- The step that adds addresses keeps a report's people in order, and drops only those whose account has gone. For an administrator it gives each person their own address, even among namesakes. For anyone else it gives none.
+- The download itself is only tested: that it puts the right report through that step for whoever is signed in, and writes the result into the cells.
+
+**Rules for all code, including any that's added later**
+- People acknowledge only for themselves, only while they're asked, and only a later version than their last. An employee acknowledges only a version that was addressed to them.
+- An acknowledgment or a new version is dated when it's saved, and is never altered or removed.
+- Only publishers change announcements, and only its author changes a draft.
+- Only administrators change the departments and locations, or someone's name, placement, history or departure. Who may change a role or an account is only tested.
+- A recorded move is never altered, and is only removed along with that person's record. An account is only removed by withdrawing its unused invitation. That the record stays as long as the account is checked on every change.
+- People and published announcements name only departments and locations that exist, so one that's in use can't be removed. A draft can still name a removed one.
+- A published audience always passes the check for a repeated department or location. That the check finds every repeat is only tested.
+- Whenever someone enters a published announcement's audience, the time is recorded. No entry is made up, and one is only removed along with that person's record.
+- Every audience that a version has had is remembered, and none is made up or altered.
+- An archived announcement can't be revised, and restoring it records the time.
+- An announcement's recorded rounds of reminders are at least 24 hours apart, unless a substantial revision comes between them. That reminders only go out with a round, and don't pile up in an outage, is only tested.
+- The record of someone's last daily mail is never removed.
+- The server only looks up a version's wording for someone who may read it, by "Who reads which version" above, and a draft for its author. That the text then reaches nobody else is only tested.
 
 ## What's checked at run time
 The rules in src/rules.stet are also checked on every change. One is only checked, since a proof can't see the accounts: a change that removes the record of someone who still has an account is refused. No proof covers rows that another build saved, so the server checks those as it starts. It won't start if a person or an announcement names a department or a location that doesn't exist, if someone's last acknowledgment names a version that doesn't, or if a version has no wording.
