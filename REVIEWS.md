@@ -31,3 +31,44 @@ Each of these was seen, and is either a gap that README.md or NOTES.md names or 
 - **Callers:** a stranger and an employee on publishers' and administrators' routes, and two administrators recording each other's departure at once.
 - **Mail:** deferred and refused addresses among good ones, a relay that takes 75 seconds, a title with mail headers in it, a full disk at noon, and missed noons followed by two restarts. A reminder to 1,500 people reached each once. The daily mail was only tried in scenes.
 - **Size and restarts:** with 5,000 people, the CSV took 0.03 s, and the overview 1.4 s for 500 announcements and 3.3 s for 1,500. The CSV was the same after the server was killed. Sixty complete rewrites of a long text opened in 2.7 s. Data from before former audiences opened, and hid earlier versions from employees.
+
+## 2027-01-08, of e87d675
+This looked where the review above didn't. The code is the same, so that one's two bugs are still open.
+
+### Bugs, worst first
+All were seen on the built server, in Chromium.
+
+**1. After Back or Forward, a substantial revision can slip in unannounced, and be acknowledged unread.**
+- Input: "Forklift" begins "The limit is 10 mph." and runs to several screens. Ann opens it at a phone's width, and presses "Notice board". Her connection drops. She presses Back, which shows version 1, and reads down to the button. A publisher changes the first line to 5 mph, marked substantial. Her connection returns, and she presses "Acknowledge".
+- Right answer: the button is taken away until she's been shown what changed. NOTES.md promises that when a substantial revision arrives while someone is reading, and SPEC.md rules out satisfying one from a screen left open. Without the trip to the board and back, the same steps do say "This was substantially revised while you had it open."
+- What it did: the text was swapped, with the changed line 2,000 pixels above the screen. There was no warning and no comparison, and the button stayed. The line above it now said "version 2", and a History heading appeared below. Her press was saved for version 2, so the report counts her as having acknowledged a limit that she never saw. Forward does the same. So does a slow connection with no outage: with 3 seconds of delay, and the revision made just before Back, version 1 showed for 3 seconds and was then swapped.
+
+**2. An editor's unsaved text is erased if the session ends by itself.**
+- Input: a publisher types a title and a text in "New announcement", and closes the tab. They change their password on another device. Back on the first, they open the editor and sign in.
+- Right answer: the text is there. NOTES.md says that it "stays on the device until it's saved or canceled, or its author signs out", and they did none of those. Without the change of password, it does come back.
+- What it did: the editor was empty, and said only "Your last change may not have been saved before you left. Please check." Edits to a saved draft and to a revision were lost too. It takes no change of password: every session ends 30 days after signing in, and in a scene, text typed an hour before that was gone at a reload two hours later. If the editor is open when its session ends, signing in right there keeps the text. But a reload, "Start again" and "Forgot your password?" each erase it, and the two on the screen don't say so.
+
+**3. Hebrew or Arabic with a Latin word in it is shown in the wrong order.**
+- Input: publish "יש להפעיל VPN לפני Outlook" or "شغّل VPN قبل Outlook", which both mean "Start VPN before Outlook", and open it as an employee.
+- Right answer: read from the right, the words come in the order that they were written, since this is the wording that people acknowledge. The comparison of two versions gets these same lines right.
+- What it did: read from the right, each line goes "Outlook", "before", "VPN", "start", which turns the instruction round. A title and the editor's fields are out of order too.
+
+**4. With no mail settings, "Invite again" ends the working link and says that a new one is on its way.**
+- Input: invite Cy. Restart the server without SMTP, MAIL_FROM and SITE_URL. Open his record, and press "Invite again".
+- Right answer: "This site can't send email yet.", as inviting someone and sending a reminder both answer, and his link still works. README.md says that nobody can be invited without those settings.
+- What it did: it said "The invitation is on its way." Nothing was sent, and his link answered "This link has been used or has expired." The new one only went after a restart with the settings back.
+
+### For the owner to decide
+- **A revision that was left unsaved takes on a colleague's wider audience without asking.** Pat typed "Sales get 20%." into an announcement for Sales, and left the editor. A colleague widened it to everyone. When Pat came back and marked it, one press sent that text to everyone. The editor did show "Everyone", but not that this had changed. If the audience changes while the editor is open, the first press is stopped.
+- **Some addresses are accepted that can never be mailed,** such as a%b@example.com and a@-b.com. As with a refused invitation above, only the log says so.
+
+### What else was tried, with no bug found
+- **Acknowledging:** a substantial revision while the page's script was still loading, during a press made offline, and just after a restart. A double click or a double tap on a card that lies over the button. A press from Ann's tab after the browser's session had become Bo's.
+- **Editing:** two publishers changing one audience, an unsaved typo fix restored over a substantial revision, and two new drafts in two tabs over plain HTTP at a local name.
+- **Comparisons:** signs, decimals, swapped lines, spacing, tags and Chinese. An acknowledged version in the middle of a history can be opened whole.
+- **Accounts:** inviting an address that's active, invited or has left, in any capitals. Old links after a new invitation, a departure and a return. Thirty races between accepting and withdrawing. Restarts with ADMIN_EMAIL naming a demoted administrator or an employee. The invitation form after Cancel, Escape and a change to its lists. Back after signing out.
+- **Tables:** filters and searches with commas, accents and addresses, and a report on over 60 departments.
+- **Saved data:** a second server on one folder, and a log that's damaged or missing, each refuse to start. A log that's cut short loses its last change, and says so as it starts.
+- **Size:** 5,000 invitations were each mailed once. With those people, 150 departments, 400 locations and 300 announcements, an acknowledgment took at most 0.01 s while six overviews were open.
+
+Backups and the Dockerfile weren't tried, since `stet deploy` needs a tool that wasn't installed. Nor was the daily mail tried again.
