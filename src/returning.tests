@@ -74,3 +74,71 @@ test "after Back on a slow connection, only a substantial revision takes the but
     expect newcomer.texts(css(".wording")) == [limit(5)] and newcomer.is_visible("Acknowledge")
   })
 }
+
+type Trip = stay | by_link | by_back | by_forward
+type Delay = brief | outage | long_absence
+type Change = unchanged | minor | substantial
+type Presses = Int where 0 <= it <= 2
+
+// The reader may go to her board and return, a revision may come meanwhile, and she may then press
+// whichever button there is.
+data Round { trip: Trip, delay: Delay, change: Change, presses: Presses }
+
+// Each version's limit is its number, so what's struck out names a version.
+test "however a reader comes and goes, she's shown what replaced the text that she read" (
+  rounds: [Round; 8],
+) with test_tabs {
+  set_time_limit(5m)
+  play(() => {
+    (firm, ann) = (Company(), hired("ann"))
+    id = firm.publish(Content { ..policy("Forklift"), body: limit(1) })
+    tab = ann.open_tab("/")
+    tab.click("Forklift")
+    var newest = 1, last_substantial = 1, last_read = 1, acknowledged = 0
+    for round in rounds {
+      was_warned = last_read < last_substantial
+      match round.trip {
+        :stay => {}
+        :by_link | :by_back => tab.click(css("nav a"))
+        :by_forward => tab.back()
+      }
+
+      is_cut_off = round.delay == :outage and round.trip != :by_link
+      if is_cut_off { tab.set_network(:offline, optional: true) }
+      if round.delay == :long_absence { wait(6m) }
+      if round.change != :unchanged {
+        newest += 1
+        if round.change == :substantial { last_substantial = newest }
+        firm.revise(id, if round.change == :minor { :minor } else { :substantial }, limit(newest))
+      }
+
+      wait(1s)
+      match round.trip {
+        :stay => {}
+        :by_link => tab.click("Forklift")
+        :by_back => tab.back()
+        :by_forward => tab.forward()
+      }
+
+      if is_cut_off { tab.set_network(:ok) }
+      wait_for_text(tab, limit(newest))
+
+      // A link starts her at the top, so it's a new reading unless a change is waiting to be shown.
+      if round.trip == :by_link and not was_warned { last_read = newest }
+      for _ in 0..round.presses {
+        wait(1s)
+        if last_read < last_substantial {
+          tab.click("Show me what changed")
+          expect tab.texts(css(".changes del")).first() == "{max(last_read, acknowledged)}"
+          last_read = newest
+        } else if acknowledged < last_substantial {
+          tab.click("Acknowledge")
+          acknowledged = newest
+        }
+      }
+
+      expect tab.is_visible(warning) == (last_read < last_substantial)
+      expect tab.is_visible("Acknowledge") == (acknowledged < last_substantial <= last_read)
+    }
+  })
+}
