@@ -1,6 +1,7 @@
 # Notes
 
 ## Open questions
+- **Should a reload keep the button away too?** Someone who is told of a substantial revision, and reloads in place of pressing "Show me what changed", gets the new version with its button, as they would on another device. It counts as opening it afresh. Stopping that everywhere would take a record on the server of what each person has opened.
 - **Should a publisher's CSV have email addresses too?** The ticket that added the "Email" column doesn't say who sees it, and its cases are all an administrator's. Publishers download the CSV too, but only administrators may see an address (below). That rule is kept, so a publisher's file has the column with every cell empty, and matching against HR takes an administrator's download. Filling it would let any publisher get every employee's address.
 
 ## Rules that must always hold
@@ -18,6 +19,7 @@
 ### Acknowledgments
 - An acknowledgment survives a minor revision.
 - An acknowledgment never satisfies a later substantial revision, even when it's sent from a screen that was left open.
+- Nobody can acknowledge a substantial revision that replaced what they were reading until they've been shown the change.
 - Nobody acknowledges for someone else, or acknowledges what isn't addressed to them.
 - An acknowledgment is never changed or removed, and nor is a published version.
 
@@ -62,6 +64,7 @@
 - A revision has to be marked minor or substantial, and neither is the default. A substantial one needs a note that says why, and asks everyone again even if the wording is the same.
 - Changing only the audience, the due date or the days for newcomers needs no marking, makes no new version, and leaves acknowledgments as they are. With a note it's a revision like any other, so readers find the note in the history.
 - If a substantial revision arrives while someone is reading, they're shown what has changed since the version that they opened, and since the last that they acknowledged, before they can acknowledge it. That's so even if the substantial version is hidden from them.
+- Back and Forward go on with the same reading, even after a long absence. A link starts a new one, with the button at once, unless a change is still waiting to be shown in that tab. A reload or another tab always starts a new one.
 - A due date is optional. It can't be set to a day that has ended everywhere, and a substantial revision can't keep such a day.
 - Each draft and announcement has "Days for newcomers", a whole number from 1 to 90, and 14 by default.
 - A newcomer is anyone who enters the audience after publishing: by invitation, transfer, first placement, return to the company or a change of audience, even while it's archived. Their latest entry counts, by its day in UTC. Moving within the audience isn't an entry, and nor is restoring from the archive.

@@ -1,10 +1,29 @@
 // One announcement, and the button that acknowledges it.
 import icons { Icon }
 import locale
+import router
 import ../../src/board { Reading, Receipt, Revision }
 import ./history { ChangesSince, History }
 import ./labels { audience_label, DueBadge }
 import ./layout { Shell }
+
+// How far someone has got with an announcement. `opened` is the version that they began to read,
+// and `was_reading` is the one that it replaced, if they've asked to see that change.
+data Bookmark { opened: Int, was_reading: Int = 0, is_interrupted: Bool = false }
+
+// By the announcement's id. A screen's own vars can't keep this, since they're lost when it's left,
+// and again when Back or Forward has shown an old result and the new one arrives.
+var left_off = Map<Text, Bookmark>()
+
+// A link starts a new reading from the top, unless a change is still waiting to be shown. Back and
+// Forward go on with the last one, and may show an even earlier version.
+fn starting_point(id: Str, shown: Int) -> Bookmark {
+  if @left_off.get(id) is some(last) and (last.is_interrupted or router.arrival == :back_forward) {
+    return Bookmark { ..last, opened: min(last.opened, shown) }
+  }
+
+  Bookmark { opened: shown }
+}
 
 view ReadingScreen(id: Text) at "/announcements/{id}" in Shell {
   live reading = await Server.board.reading(id)
@@ -14,10 +33,17 @@ view ReadingScreen(id: Text) at "/announcements/{id}" in Shell {
 
   // The text follows the server, so it can change under someone who has just finished reading it.
   // Their button is then taken away until they've been shown the change.
-  var opened = @current.number
-  var was_reading = 0
-  live is_interrupted = @reading.last_substantial > @opened
+  var opened = starting_point(id, @current.number).opened
+  var was_reading = starting_point(id, @current.number).was_reading
+  live is_interrupted = @is_owed and @reading.last_substantial > @opened
   live last_acknowledged = @reading.receipts.last()?.version else 0
+
+  task remember {
+    restart on @opened, @is_interrupted
+
+    @left_off[id] =
+      Bookmark { opened: @opened, was_reading: @was_reading, is_interrupted: @is_interrupted }
+  }
 
   fn show_changes() {
     @was_reading = @opened
