@@ -1,0 +1,103 @@
+// Email addresses, as they're typed into the forms.
+import test_tabs { BrowserTab, css, open_tab }
+import server/scenarios { Checkpoint, anonymous, becomes_true, checkpoint, last_as_reply, wait }
+import ./company { Company, invitation, policy }
+import ./main { play }
+import ./people { Invitation }
+import ./reset
+
+with scenarios
+
+fn invite_by_form(firm: Company, typed: Str) -> BrowserTab {
+  office = firm.admin.open_tab("/people")
+  office.click("Invite someone")
+  office.type("Their name", "Newcomer")
+  office.type("Their email", typed)
+  office.type("Their department", "Warehouse")
+  office.type("Their location", "Leeds")
+  office.click("Send invitation")
+  office
+}
+
+fn colleagues_addresses(firm: Company) -> List<Text> {
+  firm.admin.send(Server.people.list()).filter(it => not it.is_me).map(it => it.email)
+}
+
+// Expects just one mail, which the relay was given for this mailbox, and returns its link's code.
+fn code_sent_to(mailbox: Str, since: Checkpoint) -> Text {
+  expect becomes_true(20s, () => not since.outgoing_calls("MAIL").is_empty())
+  sent = since.outgoing_calls("MAIL {mailbox}")
+  expect sent.size == 1 and since.outgoing_calls("MAIL").size == 1
+  line = copy last_as_reply(sent).body.lines()[0]
+  Text(line.cut('#').1 else line)
+}
+
+fn expect_to_sign_in(typed: Str, code: Str, password: Str) {
+  anonymous().send(Server.reset.set_password(code, password))
+  tab = open_tab("/")
+  tab.type("Email", typed)
+  tab.type("Password", password)
+  tab.click("Sign in")
+  expect tab.texts(css(".notice h2")) == ["Forklift"]
+  tab.click("Sign out")
+}
+
+// Someone is invited, signs in, forgets their password and signs in again, each time by typing the
+// same thing. `mailbox` is what a relay calls their address.
+fn expect_forms_to_keep(typed: Str, address: Str, mailbox: Str) {
+  firm = Company()
+  id = firm.publish(policy("Forklift", departments: [firm.warehouse]))
+  invited_at = checkpoint()
+  office = invite_by_form(firm, typed)
+  expect office.is_visible(address) and colleagues_addresses(firm) == [Text(address)]
+  expect firm.admin.get("/reports/{id}/people.csv").body.contains(",\"{address}\"")
+  expect_to_sign_in(typed, code_sent_to(mailbox, invited_at), "a-password")
+
+  wait(11m)
+  (tab, asked_at) = (open_tab("/forgot-password"), checkpoint())
+  tab.type("Email", typed)
+  tab.click("Send a link")
+  expect_to_sign_in(typed, code_sent_to(mailbox, asked_at), "another-password")
+}
+
+test "an address that isn't plain ASCII is kept, mailed, and signs in" with test_tabs {
+  set_time_limit(5m)
+  play(() => {
+    (address, mailbox) = each(
+      ("uwe@straße.example", "uwe@xn--strae-oqa.example"),
+      ("ute@bücher.example", "ute@xn--bcher-kva.example"),
+      ("zoë@example.com", "zoë@example.com"),
+    )
+
+    expect_forms_to_keep(address, address, mailbox)
+  })
+}
+
+test "the spaces around an address are ignored" with test_tabs {
+  set_time_limit(2m)
+  play(() => expect_forms_to_keep(" cy@example.com ", "cy@example.com", "cy@example.com"))
+}
+
+test "what isn't an address can't be invited" with test_tabs {
+  set_time_limit(5m)
+  play(() => {
+    firm = Company()
+    for typed in ["nope", " ", "a b@example.com", "a@b.example, c@d.example", "a@-b.example"] {
+      office = invite_by_form(firm, typed)
+      expect office.count(css("dialog .field-error")) == 1 and colleagues_addresses(firm).is_empty()
+      office.close()
+    }
+  })
+}
+
+test "someone who was saved with a converted address keeps it, and signs in with it"
+    with test_tabs {
+  play(() => {
+    (firm, address, since) = (Company(), "ute@xn--bcher-kva.example", checkpoint())
+    _ = firm.publish(policy("Forklift"))
+    ute = Invitation { ..invitation("Ute", firm.warehouse, firm.leeds), email: address }
+    _ = firm.admin.send(Server.people.invite(ute))
+    expect_to_sign_in(address, code_sent_to(address, since), "a-password")
+    expect colleagues_addresses(firm) == [address]
+  })
+}
