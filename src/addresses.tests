@@ -40,6 +40,7 @@ fn expect_to_sign_in(typed: Str, code: Str, password: Str) {
   tab.click("Sign in")
   expect tab.texts(css(".notice h2")) == ["Forklift"]
   tab.click("Sign out")
+  tab.close()
 }
 
 // Someone is invited, signs in, forgets their password and signs in again, each time by typing the
@@ -50,6 +51,7 @@ fn expect_forms_to_keep(typed: Str, address: Str, mailbox: Str) {
   invited_at = checkpoint()
   office = invite_by_form(firm, typed)
   expect office.is_visible(address) and colleagues_addresses(firm) == [Text(address)]
+  office.close()
   expect firm.admin.get("/reports/{id}/people.csv").body.contains(",\"{address}\"")
   expect_to_sign_in(typed, code_sent_to(mailbox, invited_at), "a-password")
 
@@ -99,5 +101,42 @@ test "someone who was saved with a converted address keeps it, and signs in with
     _ = firm.admin.send(Server.people.invite(ute))
     expect_to_sign_in(address, code_sent_to(address, since), "a-password")
     expect colleagues_addresses(firm) == [address]
+  })
+}
+
+table LocalPart | typed: Str {
+  plain         | "ann"
+  capitals      | "Ann.O'Neil+hr"
+  accented      | "zoë"
+  chinese       | "用户"
+}
+
+// Older rules for domains turn ß and ς into other letters, and so into someone else's domain.
+table Domain  | typed: Str       | in_ascii: Str {
+  plain       | "example.com"    | "example.com"
+  accented    | "bücher.example" | "xn--bcher-kva.example"
+  sharp_s     | "straße.example" | "xn--strae-oqa.example"
+  final_sigma | "βόλος.example"  | "xn--nxasmm1c.example"
+  hebrew      | "שלום.example"   | "xn--9dbne9b.example"
+}
+
+table Padding | typed: Str {
+  nothing     | ""
+  spaces      | "  "
+  no_break    | "\u{a0}"
+}
+
+test "every form takes any address as it's typed, and its mail goes to that mailbox alone" (
+  local: LocalPart,
+  domain: Domain,
+  padding: Padding,
+) with test_tabs {
+  set_time_limit(5m)
+  play(() => {
+    address = "{local.typed}@{domain.typed}"
+
+    // A relay that can take a name like zoë's is given the whole address as it is.
+    mailbox = if local is :plain | :capitals { "{local.typed}@{domain.in_ascii}" } else { address }
+    expect_forms_to_keep("{padding.typed}{address}{padding.typed}", address, mailbox)
   })
 }
