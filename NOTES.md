@@ -44,6 +44,7 @@
 ### People
 - Only withdrawing a person's unused invitation removes their record or any of their transfer history.
 - A recorded move is never altered.
+- An address is saved as it was typed, and its mail goes to that mailbox alone.
 
 ## Other rules
 - People join only by invitation. Inviting someone again sends a new link, and leaves their record as it is.

@@ -14,7 +14,11 @@ Sign in at http://127.0.0.1:8081, where the first screen lists what to set up. E
 
 To check a change, run `stet prove --thorough` and `stet test --thorough --scripts`. The page tests need Chromium.
 
-**Older data.** Announcements that were saved before former audiences were recorded have no record of them. Their newest version counts as addressed to their audience as saved, and earlier versions as addressed to nobody, so an employee reads one of those only if they acknowledged it.
+**Addresses.** Inviting, signing in and "Forgot your password?" take an address as it's typed, in any script, and ignore the spaces around it. One that isn't ASCII before its @, such as zoë@example.com, needs a mail relay that offers SMTPUTF8.
+
+**Older data.** Addresses that are already saved stay as they are, even one that an earlier form rewrote, such as ute@xn--bcher-kva.example for ute@bücher.example. Those people sign in with what the People screen shows.
+
+Announcements that were saved before former audiences were recorded have no record of them. Their newest version counts as addressed to their audience as saved, and earlier versions as addressed to nobody, so an employee reads one of those only if they acknowledged it.
 
 Drafts and announcements that were saved before own due dates get 14 days for newcomers. Everyone already in an audience counts as there since publishing, and as never yet mailed. So all who owe anything get a daily mail at the first noon after the upgrade. Once this build has saved anything, going back to an earlier one may take a backup.
 

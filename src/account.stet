@@ -1,4 +1,5 @@
 // Signing in, and a user's own account.
+import unicode
 import server/backend { Password, Session, User }
 import ./access
 import ./state { database, State }
@@ -30,7 +31,7 @@ export query me(user: User, db: State) -> Me {
 export mutation sign_in(edit session: Session, email: Text, password: Password) by anyone {
   safe to repeat
 
-  backend.sign_in(edit session, email, password, database)
+  backend.sign_in(edit session, unicode.trim(email), password, database)
 }
 
 export mutation change_password(

@@ -3,6 +3,7 @@ import calls
 import error
 import logging
 import smtp
+import server/account { is_email }
 import server/jobs
 import server/mail
 import server/members
@@ -12,6 +13,14 @@ import ./mail_settings { Mailer }
 // Keeps someone from waiting for a mail that can't come.
 pub fn check_can_send() {
   _ = read_settings() catch _ { fail calls.forbidden("This site can't send email yet.") }
+}
+
+// `is_email` alone would take a domain that can't exist, such as -b.example.
+pub fn check_address(address: Str) {
+  domain = address.cut('@').1 else ""
+  if not is_email(address) or smtp.Address.parse_international("postmaster@{domain}") is none {
+    fail calls.invalid("Enter an email address, such as ann@example.com.", field: "email")
+  }
 }
 
 pub fn read_settings() -> (Mailer, Href) { (mail_settings.mailer(), mail_settings.site_url()) }

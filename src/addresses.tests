@@ -5,6 +5,7 @@ import ./company { Company, invitation, policy }
 import ./main { play }
 import ./people { Invitation }
 import ./reset
+import ./reminders
 
 with scenarios
 
@@ -101,6 +102,25 @@ test "someone who was saved with a converted address keeps it, and signs in with
     _ = firm.admin.send(Server.people.invite(ute))
     expect_to_sign_in(address, code_sent_to(address, since), "a-password")
     expect colleagues_addresses(firm) == [address]
+  })
+}
+
+test "reminders and the daily mail go to the same mailbox as the invitation" {
+  play(() => {
+    (firm, invited_at, mailbox) = (Company(), checkpoint(), "uwe@xn--strae-oqa.example")
+    uwe = Invitation {
+      ..invitation("Uwe", firm.warehouse, firm.leeds),
+      email: "uwe@straße.example",
+    }
+
+    _ = firm.admin.send(Server.people.invite(uwe))
+    anonymous().send(Server.reset.set_password(code_sent_to(mailbox, invited_at), "a-password"))
+
+    since = checkpoint()
+    _ = firm.admin.send(Server.reminders.send(firm.publish(policy("Forklift"))))
+    wait(4h)
+    expect since.outgoing_calls("MAIL {mailbox}").size == 2
+    expect since.outgoing_calls("MAIL").size == 2
   })
 }
 

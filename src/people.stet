@@ -4,6 +4,7 @@
 // Nothing here sets a password or an address, since whoever can do that can sign in as anyone, and
 // acknowledge in their name. People choose their own passwords, by a link that's mailed to them.
 import calls { Edit }
+import unicode
 import server/backend { After, Staff, Tx }
 import server/members { Member }
 import server/password_reset
@@ -181,7 +182,9 @@ export mutation invite(_: Staff, invitation: Invitation) -> After<Invitation, Te
 
 Invitation is backend.Change {
   fn save(self, staff: Staff, edit db: State, edit tx: Tx) -> Text {
-    member = password_reset.invite(edit tx, @email, members.as_staff(staff), database)
+    address = unicode.trim(@email)
+    account_mail.check_address(address)
+    member = password_reset.invite(edit tx, address, members.as_staff(staff), database)
     if db.employees.has(member.id) {
       fail calls.invalid(
         "They've already been invited. Open their record to invite them again.",

@@ -77,3 +77,18 @@ pub view Shell(children: view()) in Layout {
 // An input and its label. If what's typed is refused, Stet puts the reason after the label, inside
 // the div.
 pub view Field(label: Str, ...input) {<div><label>{label} <input .../></label></div>}
+
+// This isn't `type="email"`, since a browser then refuses zoë@example.com, and rewrites
+// straße.example as another domain. The server trims the address and checks it.
+pub view EmailField(label: Str, ...input) {
+  <Field
+    label={label}
+    name="email"
+    inputmode="email"
+    autocapitalize="none"
+    autocorrect="off"
+    spellcheck="false"
+    required
+    ...
+  />
+}

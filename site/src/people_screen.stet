@@ -7,7 +7,7 @@ import widgets/dialog
 import widgets/toasts
 import ../../src/groups { Group, GroupKind }
 import ../../src/people { Person }
-import ./layout { Field, Shell }
+import ./layout { EmailField, Field, Shell }
 import ./person_fields { GroupOptions, role_label, RoleOptions, status_label }
 
 data Row {
@@ -101,7 +101,7 @@ view InviteDialog(all_groups: [Group], on.close) {
     >
       <h2>"Invite someone"</h2>
       <Field label="Their name" name="name" required autocomplete="off"/>
-      <Field label="Their email" name="email" type="email" required autocomplete="off"/>
+      <EmailField label="Their email" autocomplete="off" data-never-store=""/>
       <label>
         "Their department"
         <select name="department" required>

@@ -1,7 +1,7 @@
 // Signing in, which loads the page afresh at the same address.
 import icons { Icon }
 import ../../src/account
-import ./layout { Field }
+import ./layout { EmailField, Field }
 
 pub view SignInForm() {
   <div class="card stack sign-in">
@@ -11,7 +11,7 @@ pub view SignInForm() {
       <p>"Sign in to read and acknowledge your company's announcements."</p>
     </hgroup>
     <form on.submit={await Server.account.sign_in(form)}>
-      <Field label="Email" name="email" type="email" required autocomplete="username"/>
+      <EmailField label="Email" autocomplete="username"/>
       <Field
         label="Password"
         name="password"
