@@ -38,7 +38,9 @@ fn publish(tab: BrowserTab) {
   tab.click("Publish revision")
 }
 
-fn was_stopped(tab: BrowserTab) -> Bool { tab.has_text(css(".form-error"), "has changed since") }
+fn was_stopped(tab: BrowserTab) -> Bool {
+  tab.count(css(".form-error"), showing: "has changed since") == 1
+}
 
 test "a revision that was left unsaved doesn't take on a wider audience at one press"
     with test_tabs {
@@ -65,5 +67,140 @@ test "a revision that was left unsaved doesn't take on a wider audience at one p
 
     expect office.firm.current(office.id).body == "Sales get 20%."
     expect office.pat.versions_of(office.id) == [1, 2]
+  })
+}
+
+type Writing = text | only_a_note | text_and_location
+type Absence = stays | goes_back | follows_link | reloads | closes_tab | moves_tab
+type Change = nothing | days | departments | departments_and_text | locations
+type Timing = before_leaving | while_away | after_returning
+
+const secret = "Sales get 20%."
+
+fn Office.change(self, change: Change) {
+  was = @firm.current(@id)
+  match change {
+    :nothing => {}
+    :days => @firm.rewrite(@id, Content { ..was, newcomer_days: 7 })
+    :departments => @readdress(Audience {})
+    :departments_and_text =>
+      @firm.rewrite(@id, Content { ..was, body: "Soon.", audience: Audience {} }, kind: :minor)
+    :locations => @readdress(Audience { ..was.audience, locations: [@firm.leeds] })
+  }
+
+  wait(2s)
+}
+
+// Returns the tab that they end up in. `meanwhile` runs while they're away.
+fn Office.go_and_return(self, tab: BrowserTab, absence: Absence, meanwhile: fn()) -> BrowserTab {
+  if absence == :closes_tab { tab.close() }
+  if absence is :goes_back | :follows_link { tab.click(css("a.brand")) }
+  if absence == :moves_tab {
+    other = @pat.open_tab(@editor())
+    meanwhile()
+    other.click("Continue here")
+    return other
+  }
+
+  meanwhile()
+  match absence {
+    :closes_tab => return @pat.open_tab(@editor())
+    :goes_back => tab.back()
+    :follows_link => tab.visit(@editor())
+    :reloads => tab.reload()
+    else => {}
+  }
+
+  tab
+}
+
+test "a revision goes only to the audience that it was begun for, unless its author is told" (
+  writing: Writing,
+  absence: Absence,
+  change: Change,
+  timing: Timing,
+) with test_tabs {
+  set_time_limit(5m)
+
+  // Another tab isn't offered a note.
+  if writing == :only_a_note and absence == :moves_tab { return }
+  play(() => {
+    office = Office()
+    first = office.pat.open_tab(office.editor())
+    field = if writing == :only_a_note { "What changed" } else { "Text" }
+    first.type(field, secret)
+    if writing == :text_and_location {
+      first.type("Locations", "York")
+      first.press("enter")
+    }
+
+    if timing == :before_leaving { office.change(change) }
+    tab = office.go_and_return(first, absence, () => {
+      if timing == :while_away { office.change(change) }
+    })
+
+    wait(2s)
+    if writing == :only_a_note and tab.value(field).is_empty() { tab.type(field, secret) }
+    if timing == :after_returning { office.change(change) }
+
+    // A change to anything else stops a press only if it comes while the editor is open.
+    is_open = absence == :stays or timing == :after_returning
+    before = office.pat.versions_of(office.id)
+    publish(tab)
+    if change != :nothing and (change != :days or is_open) {
+      expect was_stopped(tab) and office.pat.versions_of(office.id) == before
+      expect tab.value(field) == secret
+      if tab.is_visible("Keep mine") { tab.click("Keep mine") }
+      publish(tab)
+    }
+
+    newest = office.pat.client.send(Server.board.reading(office.id)).current
+    expect newest.number == before.size + 1 and (newest.body == secret or newest.note == secret)
+    is_widened = change is :departments | :departments_and_text
+    expect office.firm.current(office.id).audience.departments.is_empty() == is_widened
+  })
+}
+
+test "a revision that's begun after a change of audience isn't stopped by an earlier one"
+    with test_tabs {
+  set_time_limit(2m)
+  play(() => {
+    office = Office()
+    tab = office.pat.open_tab(office.editor())
+    tab.type("Text", "An earlier thought.")
+    tab.type("What changed", "An earlier note.")
+    match each("Publish revision", "Cancel", "Discard") {
+      "Publish revision" => {
+        tab.type("Locations", "Leeds")
+        tab.press("enter")
+        publish(tab)
+      }
+      "Cancel" => tab.click("Cancel")
+      else => {
+        tab.reload()
+        tab.click("Discard")
+      }
+    }
+
+    tab.click(css("a.brand"))
+    office.readdress(Audience {})
+    tab.visit(office.editor())
+    tab.type("Text", "Everyone gets 5%.")
+    publish(tab)
+    expect office.what_ann_reads() == "Everyone gets 5%."
+  })
+}
+
+test "a press that a change of audience overtakes is stopped, and the next isn't" with test_tabs {
+  play(() => {
+    office = Office()
+    tab = office.pat.open_tab(office.editor())
+    tab.type("Text", secret)
+    tab.set_network(:late_request(1s))
+    publish(tab)
+    office.change(:departments)
+    expect was_stopped(tab) and office.what_ann_reads() == "To follow."
+    publish(tab)
+    expect office.what_ann_reads() == secret
   })
 }
