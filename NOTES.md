@@ -28,6 +28,7 @@
 - The people who have acknowledged and the people who are outstanding add up to the current audience, overall and in each department.
 - Nobody is placed in, and no announcement is addressed to, a department or a location that doesn't exist.
 - An audience names each department and location at most once.
+- A revision never goes to an audience that someone else changed after it was begun, unless its author was told.
 
 ### The CSV
 - It has one row for each person in the current audience, and agrees with the report.
@@ -61,6 +62,7 @@
 - Two departments can't share a name, whatever its capitals, and nor can two locations. Renaming one changes no audience.
 - A department or a location can't be removed while anyone's record or any published announcement names it, even an archived one. A former audience doesn't stop that. Nor does a draft, which then can't be published until its audience is changed.
 - What's in an editor stays on the device until it's saved or canceled, or its author signs out. A revision's marking and note may have to be entered again.
+- If an announcement's audience has changed since a revision or its note was begun, the first press saves nothing and says so, even after leaving, reloading or closing the tab. The text is kept, and a second press publishes to the audience that's shown. An unsaved revision whose audience the device has no record of is stopped once too.
 - The editor doesn't save while a department or a location is typed but not picked, and Enter in those fields only picks.
 - A revision has to be marked minor or substantial, and neither is the default. A substantial one needs a note that says why, and asks everyone again even if the wording is the same.
 - Changing only the audience, the due date or the days for newcomers needs no marking, makes no new version, and leaves acknowledgments as they are. With a note it's a revision like any other, so readers find the note in the history.

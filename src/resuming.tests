@@ -204,3 +204,36 @@ test "a press that a change of audience overtakes is stopped, and the next isn't
     expect office.what_ann_reads() == secret
   })
 }
+
+test "a draft whose audience wasn't recorded, as by an earlier build, is stopped once"
+    with test_tabs {
+  play(() => {
+    office = Office()
+    tab = office.pat.open_tab(office.editor())
+    tab.type("Text", secret)
+    tab.click(css("a.brand"))
+    tab.store(:local, "audience of revision {office.id}", "\"nothing\"")
+    office.readdress(Audience {})
+    tab.visit(office.editor())
+    publish(tab)
+    expect was_stopped(tab) and office.what_ann_reads() == "To follow."
+    publish(tab)
+    expect office.what_ann_reads() == secret
+  })
+}
+
+test "a double click doesn't get past the warning" with test_tabs {
+  play(() => {
+    office = Office()
+    tab = office.pat.open_tab(office.editor())
+    tab.type("Text", secret)
+    tab.click(css("a.brand"))
+    office.readdress(Audience {})
+    tab.visit(office.editor())
+    tab.click(css("input[value=minor]"))
+    wait(1s)
+    tab.double_click("Publish revision")
+    wait(2s)
+    expect office.what_ann_reads() == "To follow." and was_stopped(tab)
+  })
+}

@@ -41,8 +41,11 @@ view ReadingScreen(id: Text) at "/announcements/{id}" in Shell {
   task remember {
     restart on @opened, @is_interrupted
 
-    @left_off[id] =
-      Bookmark { opened: @opened, was_reading: @was_reading, is_interrupted: @is_interrupted }
+    @left_off[id] = Bookmark {
+      opened: @opened,
+      was_reading: @was_reading,
+      is_interrupted: @is_interrupted,
+    }
   }
 
   fn show_changes() {
