@@ -9,6 +9,7 @@ import ./content { Content }
 import ./drafts
 import ./main { play }
 import ./publishing
+import ./groups
 
 with scenarios
 
@@ -164,5 +165,34 @@ test "what's unsaved can still be read if its draft is deleted in another tab" w
     scenarios.wait(15s)
     expect tab.is_visible("That draft has been published or deleted.")
     expect tab.screen().contains("Cycling") and tab.screen().contains("Walk.")
+  })
+}
+
+fn picked(tab: BrowserTab) -> Text { Text(tab.texts(css(".reach"))[0].cut(':').0) }
+
+fn enter(tab: BrowserTab, picker: Str, typed: Str) {
+  tab.type(picker, typed)
+  tab.press("enter")
+}
+
+test "a whole name is listed first, and Enter picks nothing else for it" with test_tabs {
+  play(() => {
+    firm = Company()
+    _ = firm.admin.send(Server.groups.add(:location, "New York"))
+    _ = firm.admin.send(Server.groups.add(:department, "Inside Sales"))
+    tab = firm.admin.open_tab(Form(firm, :revision).address)
+    tab.type("Locations", "york")
+    expect tab.texts(css("[role=option]")) == ["York", "New York"]
+    tab.press("enter")
+    expect picked(tab) == "Everyone in York"
+    enter(tab, "Locations", "York")
+    expect picked(tab) == "Everyone in York"
+    tab.type("Locations", "")
+    enter(tab, "Locations", "New")
+    expect picked(tab) == "Everyone in York or New York"
+
+    tab.visit("/publishing/new")
+    enter(tab, "Departments", "Sales")
+    expect picked(tab) == "Sales"
   })
 }
