@@ -1,6 +1,7 @@
 // What has to hold in each of the three forms that write an announcement.
 import calls { Seen }
 import test_tabs { BrowserTab, css }
+import unicode
 import server/scenarios
 import ./account { sign_in_by_form }
 import ./audience { Audience }
@@ -194,5 +195,46 @@ test "a whole name is listed first, and Enter picks nothing else for it" with te
     tab.visit("/publishing/new")
     enter(tab, "Departments", "Sales")
     expect picked(tab) == "Sales"
+  })
+}
+
+// The search finds each of these for another, by a part of its name or by ignoring an accent.
+table Place  | spelled: Str    | shouted: Str {
+  york       | "York"          | "YORK"
+  new_york   | "New York"      | "NEW YORK"
+  york_north | "York North"    | "YORK NORTH"
+  east       | "East New York" | "EAST NEW YORK"
+  plain      | "Zurich"        | "ZURICH"
+  accented   | "Zürich"        | "ZÜRICH"
+}
+
+type Spelling = exact | lower | upper | padded
+
+test "whole names, however they're typed, pick those places and no others" (
+  entries: [(Place, Spelling); 6],
+) with test_tabs {
+  set_time_limit(5m)
+  play(() => {
+    firm = Company()
+    for place in Place.all {
+      if place != :york {
+        _ = firm.admin.send(Server.groups.add(:location, place.spelled))
+      }
+    }
+
+    tab = firm.admin.open_tab("/publishing/new")
+    var wanted = List<Text>()
+    for (place, spelling) in entries {
+      typed: Text = match spelling {
+        :exact => place.spelled
+        :lower => unicode.lower(place.spelled)
+        :upper => place.shouted
+        :padded => " {place.spelled} "
+      }
+
+      enter(tab, "Locations", typed)
+      if not wanted.has(place.spelled) { wanted.push(place.spelled) }
+      expect picked(tab).replace(" or ", ", ") == "Everyone in {wanted.join(", ")}"
+    }
   })
 }
