@@ -64,6 +64,7 @@
 - What's in an editor stays on the device until it's saved or canceled, or its author signs out. A revision's marking and note may have to be entered again.
 - If an announcement's audience has changed since a revision or its note was begun, the first press saves nothing and says so, even after leaving, reloading or closing the tab. The text is kept, and a second press publishes to the audience that's shown. An unsaved revision whose audience the device has no record of is stopped once too.
 - The editor doesn't save while a department or a location is typed but not picked, and Enter in those fields only picks.
+- A whole name that's typed there, whatever its capitals, comes first in the list, and Enter picks it. If it's already picked, the list says so and Enter only clears the field.
 - A revision has to be marked minor or substantial, and neither is the default. A substantial one needs a note that says why, and asks everyone again even if the wording is the same.
 - Changing only the audience, the due date or the days for newcomers needs no marking, makes no new version, and leaves acknowledgments as they are. With a note it's a revision like any other, so readers find the note in the history.
 - If a substantial revision arrives while someone is reading, they're shown what has changed since the version that they opened, and since the last that they acknowledged, before they can acknowledge it. That's so even if the substantial version is hidden from them.

@@ -186,8 +186,10 @@ test "a whole name is listed first, and Enter picks nothing else for it" with te
     expect tab.texts(css("[role=option]")) == ["York", "New York"]
     tab.press("enter")
     expect picked(tab) == "Everyone in York"
-    enter(tab, "Locations", "York")
-    expect picked(tab) == "Everyone in York"
+    tab.type("Locations", "York")
+    expect tab.texts(css("[role=option]")) == ["York (already picked)", "New York"]
+    tab.press("enter")
+    expect picked(tab) == "Everyone in York" and tab.value("Locations").is_empty()
     tab.type("Locations", "")
     enter(tab, "Locations", "New")
     expect picked(tab) == "Everyone in York or New York"

@@ -2,6 +2,7 @@
 import editing { Draft }
 import icons { Icon }
 import text_search
+import unicode
 import widgets/combobox { MultiSelect, Option }
 import ../../src/audience { Audience }
 import ../../src/content { Content }
@@ -62,8 +63,7 @@ pub view AudienceFields(edit draft: Draft<Content>, all_groups: [Group]) {
 view GroupPicker(label: Str, kind: GroupKind, all_groups: [Group], edit picked: Draft<List<Text>>) {
   var search = ""
   live ids = @picked.value() else []
-  live matching =
-    all_groups.filter(group => group.kind == kind and text_search.contains(group.name, @search))
+  live options = options_for(@search, all_groups.filter(group => group.kind == kind), @ids)
 
   <div
     class="picker"
@@ -74,15 +74,36 @@ view GroupPicker(label: Str, kind: GroupKind, all_groups: [Group], edit picked: 
       id="pick-{kind.name}"
       placeholder={if @ids.is_empty() { "Every {kind.name}" }}
       chosen={@ids.map(id => Option { value: id, label: name_of(all_groups, id) })}
-      options={@matching.map(group => Option { value: group.id, label: group.name })}
+      options={@options}
       form-part={edit @picked}
       form-problem={
         if not @search.is_blank() { "Pick a {kind.name} from the list, or clear this." }
       }
       on.search={@search = value}
-      on.change={@picked.set(value.map(option => option.value))}
+      on.change={@picked.set(value.map(option => option.value).filter(id => id != no_group))}
     />
   </div>
+}
+
+const no_group = ""
+
+// Enter picks the first option, so a whole name goes before those that only contain it. The list
+// leaves out what's already picked, so that name's place is then held by an option for no group.
+fn options_for(typed: Str, groups: [Group], picked_ids: [Text]) -> List<Option> {
+  wanted = unicode.name_key(typed)
+  var options = List<Option>()
+  for group in groups {
+    option = Option { value: group.id, label: group.name }
+    if unicode.name_key(group.name) != wanted {
+      if text_search.contains(group.name, typed) { options.push(option) }
+    } else if picked_ids.has(group.id) {
+      options.insert(0, Option { value: no_group, label: "{group.name} (already picked)" })
+    } else {
+      options.insert(0, option)
+    }
+  }
+
+  options
 }
 
 fn name_of(all_groups: [Group], id: Str) -> Text {
