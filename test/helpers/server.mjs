@@ -6,7 +6,7 @@ import { once } from "node:events"
 import { setTimeout as sleep } from "node:timers/promises"
 
 const { PROGRAM, PORT, URL: base } = process.env
-const password = "a-long-test-password"
+export const password = "a-long-test-password"
 
 // Returns a function that makes calls as this person. Its `download` fetches a file's text.
 export async function signedIn(name) {
