@@ -7,7 +7,10 @@ import { password, signedIn, withServer } from "./helpers/server.mjs"
 
 const title = "יש להפעיל VPN לפני Outlook"
 const lines = [title, "شغّل VPN قبل Outlook", "Start VPN before Outlook."]
-const samples = lines
+const note = "הערה: VPN ואז Outlook"
+const laterTitle = "Use VPN עם Outlook"
+const laterLines = ["VPN קודם, ורק אז Outlook", "2. פתח VPN ואחריו Outlook", "(ثم VPN وبعده Outlook)"]
+const samples = [...lines, note, laterTitle, ...laterLines]
 const startsOnTheRight = sample => !/^\P{L}*\p{Script=Latin}/u.test(sample)
 
 // This runs in the page. It finds each sample wherever it's shown, in text or in a field.
@@ -96,9 +99,50 @@ async function check(openTab) {
   const [{ id }] = await admin("reports/overview")
   const was = await admin("publishing/current", { id })
   assert.deepEqual([was.title, was.body], [title, lines.join("\n")])
+
+  async function revise(changes, kind) {
+    const was = await admin("publishing/current", { id })
+    await admin("publishing/revise", { id, change: { was, now: { ...was, ...changes } }, kind, note })
+  }
+
+  await checkAt("/", lines)
+  await checkAt("/publishing", [title])
+  await checkAt(`/people/${me.id}`, [title])
+  await admin("board/acknowledge", { id, version: 1 })
   await checkAt("/", [title])
-  await admin("publishing/revise", { id, change: { was, now: was }, kind: "minor", note: "Yearly" })
-  await checkAt(`/announcements/${id}`, lines)
+
+  const draft = await admin("drafts/add", { written: was })
+  await checkAt("/publishing?shelf=drafts", [title])
+  await checkAt(`/publishing/${draft}/edit`, lines)
+
+  // Another tab quotes an unsaved revision, and so does a clash with a colleague's.
+  await checkAt(`/publishing/${id}/revise`, lines)
+  await tab.type("textarea", laterLines.join("\n"))
+  await tab.type("[name=note]", note)
+  await checkScreen("a revision", tab, [note, ...laterLines])
+  const other = await openTab()
+  await other.visit(`/publishing/${id}/revise`)
+  await other.waitFor("form dd")
+  await checkScreen("another tab", other, laterLines)
+
+  // The title now runs the other way from most of the lines.
+  await revise({ title: laterTitle, body: laterLines.toReversed().join("\n") }, "substantial")
+  await tab.click(".editor .primary")
+  await tab.waitFor(".form-error")
+  await checkScreen("a clash", tab, [laterTitle, ...laterLines])
+
+  // A note that can't be put back in its field is quoted in a notice.
+  await tab.click("nav a")
+  await tab.waitFor(".notice")
+  await tab.visit(`/publishing/${id}/revise`)
+  await tab.waitFor("#notices > *")
+  await checkScreen("a quoted note", tab, [note])
+  await checkAt(`/announcements/${id}`, samples)
+  await checkAt("/", [laterTitle, ...laterLines])
+
+  await revise({ title }, "minor")
+  await admin("archive/set_archived", { seen: { id, version: 3, archived_at: null }, is_archived: true })
+  await checkAt("/publishing?shelf=archived", [title])
 
   assert.deepEqual(mistakes, [])
 }

@@ -74,7 +74,7 @@ export async function withBrowser(check) {
   // It only opens this project's own pages, and its sandbox can't start in a container.
   const flags = ["--headless", "--no-sandbox", "--remote-debugging-pipe", `--user-data-dir=${profile}`]
   const stdio = ["ignore", "ignore", "ignore", "pipe", "pipe"]
-  const browser = spawn(CHROME_PATH, [...flags, "--disable-background-networking"], { stdio, timeout: 300_000 })
+  const browser = spawn(CHROME_PATH, [...flags, "--disable-background-networking"], { stdio, detached: true, timeout: 300_000 })
   try {
     await once(browser, "spawn")
   } catch (error) {
@@ -86,7 +86,7 @@ export async function withBrowser(check) {
   try {
     await check(() => openTab(send))
   } finally {
-    browser.kill()
+    process.kill(-browser.pid, "SIGKILL")  // Its helpers would go on writing to the profile.
     await stopped
     rmSync(profile, { recursive: true, maxRetries: 10 })
   }
