@@ -80,6 +80,7 @@
 - Every row of the CSV has the announcement's newest title, its current version, and the time that it was archived, if it is. "Due" is the person's own date, like 2027-03-24, and is empty if they've acknowledged or have none.
 - The CSV's last column, "Email", has each person's address as the People screen shows it, even if they're only invited or the announcement is archived. One that a spreadsheet could run as a formula gets an apostrophe in front. For a publisher who isn't an administrator, every cell under that heading is empty, even their own.
 - A row of the CSV that has an address has every cell in double quotes, which a spreadsheet doesn't show.
+- Each title, note and line of text runs in the direction of its own first letter, wherever it's shown or edited. So a card keeps its text's lines apart, and a comparison shows a line whose direction has changed as removed and added. In a mail or a tab's name, a title with Hebrew or Arabic in it has an invisible mark at each end.
 - A percentage is rounded down, so 100% means everyone.
 - A reminder goes by email to those who have accepted their invitation and still owe the announcement when it's sent. Each announcement gets at most one round of reminders in 24 hours, but a substantial revision ends that wait. Mail that can't be sent is tried for three days, or until that announcement's next round replaces it.
 - Each day at 12:00 UTC, a current employee who has accepted their invitation gets the daily mail if any of these is true of something that they owe. Reminders have no effect on it.

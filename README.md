@@ -16,6 +16,8 @@ To check a change, run `stet prove --thorough` and `stet test --thorough --scrip
 
 **Addresses.** Inviting, signing in and "Forgot your password?" take an address as it's typed, in any script, and ignore the spaces around it. One that isn't ASCII before its @, such as zoë@example.com, needs a mail relay that offers SMTPUTF8.
 
+**Hebrew and Arabic.** Each title, note and line of text runs in the direction of its own first letter. So a Hebrew line that begins with a Latin word runs left to right, and an English one that begins with a Hebrew word runs right to left. Begin a line with a word of its own language.
+
 **Older data.** Addresses that are already saved stay as they are, even one that an earlier form rewrote, such as ute@xn--bcher-kva.example for ute@bücher.example. Those people sign in with what the People screen shows.
 
 Announcements that were saved before former audiences were recorded have no record of them. Their newest version counts as addressed to their audience as saved, and earlier versions as addressed to nobody, so an employee reads one of those only if they acknowledged it.

@@ -39,7 +39,12 @@ main > hgroup { margin-block-end: 1.25rem }
 .audience { display: flex; align-items: center; gap: 0.5rem }
 
 .reading { --gap: 1.25rem; width: 100%; max-width: 44rem; margin-inline: auto; outline: none; overflow-wrap: anywhere }
-.wording { font-family: var(--font-reading); font-size: 1.125rem; line-height: 1.65; white-space: pre-wrap }
+.wording { font-family: var(--font-reading); font-size: 1.125rem; line-height: 1.65 }
+
+/* Each line runs in the direction of its own first letter. A draft's dd is a line of unsaved text. */
+.lines, .draft dd { white-space: pre-wrap; unicode-bidi: plaintext }
+
+.at-foot { position: fixed; inset: auto 1rem 1rem; z-index: 100; max-width: 36rem; max-height: 60vh; margin-inline: auto; overflow: auto }
 
 /* Otherwise a comparison's 8 changed to 5 reads as 85. */
 .reading del + ins { margin-inline-start: 0.5em }

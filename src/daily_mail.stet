@@ -10,6 +10,7 @@ import ./due_dates
 import ./mail_settings { Mailer }
 import ./state { DailyMail, database, Occasion, State }
 import ./versions
+import ../share/direction
 import ../share/overdue
 
 const hour = 12
@@ -147,7 +148,7 @@ fn paragraph(item: Item, today: time.Date, site_url: Href) -> Text {
   }
 
   link: Href = "{site_url}/announcements/{item.id}"
-  "{item.title}\n{when}\n{link}\n"
+  "{direction.isolated(item.title)}\n{when}\n{link}\n"
 }
 
 // ## Sending it

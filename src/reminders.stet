@@ -4,6 +4,7 @@ import json { Json }
 import server/backend { After, Tx, User }
 import server/jobs
 import server/mail
+import ../share/direction
 import ./access
 import ./account_mail
 import ./mail_settings { Mailer }
@@ -75,7 +76,7 @@ fn deliver(mailer: Mailer, site_url: Href, reminder: Reminder) {
   title = access.owed_title(database.state(), announcement_id, employee_id) else return
   member = database.members().get(employee_id) else return
   link: Href = "{site_url}/announcements/{announcement_id}"
-  text = "Please read and acknowledge \"{title}\".\n\n{link}\n"
+  text = "Please read and acknowledge \"{direction.isolated(title)}\".\n\n{link}\n"
   message =
     account_mail.message(mailer, member.name, "An announcement needs your acknowledgment", text)
   with mail.Transport = mailer.relay { jobs.require_sent(mail.try_send("", message)) }

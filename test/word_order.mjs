@@ -128,14 +128,14 @@ async function check(openTab) {
   // The title now runs the other way from most of the lines.
   await revise({ title: laterTitle, body: laterLines.toReversed().join("\n") }, "substantial")
   await tab.click(".editor .primary")
-  await tab.waitFor(".form-error")
+  await tab.waitFor("form blockquote")
   await checkScreen("a clash", tab, [laterTitle, ...laterLines])
 
   // A note that can't be put back in its field is quoted in a notice.
   await tab.click("nav a")
   await tab.waitFor(".notice")
   await tab.visit(`/publishing/${id}/revise`)
-  await tab.waitFor("#notices > *")
+  await tab.waitFor(".at-foot blockquote")
   await checkScreen("a quoted note", tab, [note])
   await checkAt(`/announcements/${id}`, samples)
   await checkAt("/", [laterTitle, ...laterLines])

@@ -71,11 +71,13 @@ view NoticeCard(notice: Notice) {
   duty = notice.duty else return
 
   <li class="card notice" class.overdue={has_passed(duty.due)}>
-    <h2><a href="/announcements/{notice.id}">{notice.title}</a></h2>
+    <h2 dir="auto"><a href="/announcements/{notice.id}">{notice.title}</a></h2>
     <small class="muted">
       "{audience_label(duty.audience)} · {locale.moment_date(notice.updated_at)}"
     </small>
-    <p class="excerpt">{notice.excerpt}</p>
+    <p class="excerpt lines">
+      {notice.excerpt.lines().filter(line => not line.is_blank()).join("\n")}
+    </p>
     <div class="row">
       if duty.standing == :outdated { <span class="badge primary">"Revised"</span> }
       <DueBadge due={duty.due}/>
@@ -93,7 +95,7 @@ view Filed(heading: Str, notices: [Notice], ...section) {
         <li>
           <Icon name={icons.circle_check} class="success"/>
           <div class="titled">
-            <a href="/announcements/{notice.id}">{notice.title}</a>
+            <a href="/announcements/{notice.id}"><bdi>{notice.title}</bdi></a>
             if notice.acknowledged_at is some(at) {
               <small>"You acknowledged it on {locale.moment_date(at)}"</small>
             }

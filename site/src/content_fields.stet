@@ -10,10 +10,14 @@ import ../../src/groups { AudienceNames, Group, GroupKind }
 import ../../src/reports
 import ./labels { audience_label }
 import ./layout { Field }
+import ./quoting_notices { QuotingNotices }
 
 pub view WordingFields(edit draft: Draft<Content>) {
-  <Field label="Title" value={edit @draft.title} required autocomplete="off"/>
-  <div><label>"Text" <textarea value={edit @draft.body} required></textarea></label></div>
+  <Field label="Title" value={edit @draft.title} required autocomplete="off" dir="auto"/>
+  <div>
+    <label>"Text" <textarea value={edit @draft.body} required dir="auto"></textarea></label>
+  </div>
+  <QuotingNotices class="stack"/>
 }
 
 pub view AudienceFields(edit draft: Draft<Content>, all_groups: [Group]) {

@@ -6,6 +6,7 @@ import icons { Icon }
 import router
 import widgets/dialog
 import widgets/toasts
+import ../../share/direction
 import ../../src/content { Content }
 import ../../src/drafts
 import ../../src/groups { Group }
@@ -96,9 +97,11 @@ view PreviewScreen(id: Text) at "/publishing/{id}/preview" in Shell {
     }
   }
 
-  <title>"Draft: {@written.title}"</title>
+  <title>"Draft: {direction.isolated(@written.title)}"</title>
   <article class="stack reading">
-    <hgroup><h1>{@written.title}</h1><p>"This is a draft, which only you can see."</p></hgroup>
+    <hgroup>
+      <h1 dir="auto">{@written.title}</h1><p>"This is a draft, which only you can see."</p>
+    </hgroup>
     <div class="row">
       <span class="audience"><Icon name={icons.users}/>{audience_label(@preview.audience)}</span>
       <DueBadge due={@written.due}/>
@@ -106,7 +109,7 @@ view PreviewScreen(id: Text) at "/publishing/{id}/preview" in Shell {
         <span class="badge">"{@written.newcomer_days.with_noun("day", "days")} for newcomers"</span>
       }
     </div>
-    <div class="wording">{@written.body}</div>
+    <div class="wording lines">{@written.body}</div>
     <div class="card row">
       <button class="primary" on.click={await publish()}>
         "Publish to {@preview.reach.with_noun("person", "people")}"

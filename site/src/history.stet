@@ -1,7 +1,8 @@
 // What has changed between an announcement's versions.
 import locale
 import extra/diff_view
-import extra/prose_diff
+import extra/prose_diff { Piece, Row }
+import ../../share/direction
 import ../../src/board { Receipt, Revision }
 
 // Draws nothing if none of these versions has that number, as for someone who hasn't read one.
@@ -13,7 +14,7 @@ pub view ChangesSince(number: Int, revisions: [Revision]) {
     <h2>"What has changed since version {number}, which you read"</h2>
     <ul>
       for later in revisions if later.number > number and not later.note.is_blank() {
-        <li>{later.note}</li>
+        <li><bdi>{later.note}</bdi></li>
       }
     </ul>
     <Difference was={was} now={now}/>
@@ -50,18 +51,40 @@ view Entry(revision: Revision, previous: Revision?, is_acknowledged: Bool) {
       </span>
     </summary>
     <div class="stack">
-      if not revision.note.is_blank() { <p><em>{revision.note}</em></p> }
+      if not revision.note.is_blank() { <p dir="auto"><em>{revision.note}</em></p> }
       if previous is some(was) {
         <Difference was={was} now={revision}/>
       } else {
-        <p class="original">{revision.body}</p>
+        <p class="lines">{revision.body}</p>
       }
     </div>
   </details>
 }
 
 view Difference(was: Revision, now: Revision) {
-  <diff_view.Prose before={paragraphs(was)} after={paragraphs(now)}/>
+  live rows =
+    prose_diff.compare(paragraphs(was), paragraphs(now)).flat_map(row => by_direction(row))
+
+  <diff_view.ProseRows rows={@rows}/>
+}
+
+// A row runs in one direction, so a line that has changed its own is shown as removed and added.
+fn by_direction(row: Row) -> List<Row> {
+  before =
+    row.pieces.filter(it => it.change is not :added | :break_added).map(it => it.text).join("")
+  after =
+    row.pieces.filter(it => it.change is not :removed | :break_removed).map(it => it.text).join("")
+  is_turned = direction.starts_right_to_left(before) != direction.starts_right_to_left(after)
+  if not is_turned or before.is_empty() or after.is_empty() { return [row] }
+  [
+    Row {
+      ..row,
+      change: :removed,
+      pieces: [Piece { change: :removed, text: before }],
+      new_index: none,
+    },
+    Row { ..row, change: :added, pieces: [Piece { change: :added, text: after }], old_index: none },
+  ]
 }
 
 fn paragraphs(revision: Revision) -> List<prose_diff.Paragraph> {

@@ -94,7 +94,9 @@ view DraftList(previews: [Preview]) {
     for preview in previews key preview.draft.id {
       <li>
         <div class="titled">
-          <a href="/publishing/{preview.draft.id}/preview">{preview.draft.content.title}</a>
+          <a href="/publishing/{preview.draft.id}/preview">
+            <bdi>{preview.draft.content.title}</bdi>
+          </a>
           <small>
             "{audience_label(preview.audience)} · Saved "
             <RelativeTime at={preview.saved_at} is_past={true}/>
@@ -111,7 +113,7 @@ view ArchiveList(archived: [Archived]) {
     for entry in archived {
       <li>
         <div class="titled">
-          <a href="/publishing/{entry.id}/report">{entry.title}</a>
+          <a href="/publishing/{entry.id}/report"><bdi>{entry.title}</bdi></a>
           <small>"Archived on {locale.moment_date(entry.archived_at)}"</small>
         </div>
       </li>
@@ -135,7 +137,7 @@ view PublishedTable(published: [Summary]) {
     view cell(row, field) {
       match field {
         "title" => <div class="titled">
-          <a class="row-link" href="/publishing/{row.id}/report">{row.title}</a>
+          <a class="row-link" href="/publishing/{row.id}/report"><bdi>{row.title}</bdi></a>
           <small>{row.audience}</small>
         </div>
         "due" if row.share == 100 => <span class="badge success">"Complete"</span>

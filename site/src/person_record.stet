@@ -11,7 +11,7 @@ pub view PersonRecord(lines: [RecordLine]) {
       for line in lines {
         <li>
           <div class="titled">
-            <a href="/publishing/{line.id}/report">{line.title}</a>
+            <a href="/publishing/{line.id}/report"><bdi>{line.title}</bdi></a>
             if line.version is some(version) and line.acknowledged_at is some(at) {
               <small>
                 "Acknowledged version {version} on {locale.moment_date(at)}"

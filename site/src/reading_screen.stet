@@ -2,6 +2,7 @@
 import icons { Icon }
 import locale
 import router
+import ../../share/direction
 import ../../src/board { Reading, Receipt, Revision }
 import ./history { ChangesSince, History }
 import ./labels { audience_label, DueBadge }
@@ -55,7 +56,7 @@ view ReadingScreen(id: Text) at "/announcements/{id}" in Shell {
     Window.scroll_to("announcement")
   }
 
-  <title>{@current.title}</title>
+  <title>{direction.isolated(@current.title)}</title>
   <article id="announcement" class="stack reading" tabindex="-1">
     <Heading reading={@reading} is_owed={@is_owed}/>
     if @is_owed {
@@ -65,7 +66,7 @@ view ReadingScreen(id: Text) at "/announcements/{id}" in Shell {
       }
       <ChangesSince number={@last_acknowledged} revisions={@revisions}/>
     }
-    <div class="wording">{@current.body}</div>
+    <div class="wording lines">{@current.body}</div>
     <div class="card sign-off" class.is-owed={@is_owed} aria-live="polite">
       if not @is_owed {
         <Settled receipt={@reading.receipts.last()} reading={@reading}/>
@@ -89,7 +90,7 @@ view Heading(reading: Reading, is_owed: Bool) {
   current = reading.current
 
   <hgroup>
-    <h1>{current.title}</h1>
+    <h1 dir="auto">{current.title}</h1>
     <p>"Version {current.number} · {current.author} · {locale.moment_date(current.at)}"</p>
   </hgroup>
   <div class="row">

@@ -1,5 +1,6 @@
 // Who has acknowledged one announcement, and who hasn't.
 import locale
+import ../../share/direction
 import ../../src/reports
 import ./labels { AnnouncementDueBadge, audience_label, overdue_count }
 import ./layout { Shell }
@@ -12,10 +13,10 @@ view ReportScreen(id: Text) at "/publishing/{id}/report" in Shell {
   live summary = @report.summary
   live total = @summary.total
 
-  <title>{@summary.title}</title>
+  <title>{direction.isolated(@summary.title)}</title>
   <header>
     <hgroup>
-      <h1>{@summary.title}</h1>
+      <h1><bdi>{@summary.title}</bdi></h1>
       <p>
         "{audience_label(@summary.audience)} · Version {@summary.version}, {locale.moment_date(@summary.updated_at)} "
         if @total.outstanding > 0 and @summary.archived_at is none {

@@ -4,6 +4,7 @@ import drafts { Autosave }
 import editing { Draft }
 import router
 import widgets/toasts
+import ../../share/direction
 import ../../src/content { ChangeNote, Content }
 import ../../src/groups
 import ../../src/publishing
@@ -44,8 +45,8 @@ view ReviseScreen(id: Text) at "/publishing/{id}/revise" in Shell {
     router.push("/publishing/{id}/report")
   }
 
-  <title>"Revise {@current.title}"</title>
-  <h1>"Revise “{@current.title}”"</h1>
+  <title>"Revise {direction.isolated(@current.title)}"</title>
+  <h1>"Revise “" <bdi>{@current.title}</bdi> "”"</h1>
   <form
     class="editor"
     edits={edit @draft}
@@ -81,6 +82,7 @@ view ReviseScreen(id: Text) at "/publishing/{id}/revise" in Shell {
         name="note"
         placeholder="One sentence, which readers will see"
         autocomplete="off"
+        dir="auto"
         on.input={@has_note = not value.is_blank()}
       />
     </div>

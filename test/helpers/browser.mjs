@@ -52,6 +52,7 @@ async function openTab(send) {
       await tab.run(() => document.documentElement.replaceChildren())
       await tab.send("Page.navigate", { url: `${base}${path}` })
       await tab.waitFor("h1")
+      await tab.run(() => document.readyState === "complete" || new Promise(done => addEventListener("load", () => done())))
     },
 
     // Replaces what's in a field.
