@@ -2,7 +2,6 @@
 
 ## Open questions
 - **Should a reload keep the button away too?** Someone who is told of a substantial revision, and reloads in place of pressing "Show me what changed", gets the new version with its button, as they would on another device. It counts as opening it afresh. Stopping that everywhere would take a record on the server of what each person has opened.
-- **Should a publisher's CSV have email addresses too?** The ticket that added the "Email" column doesn't say who sees it, and its cases are all an administrator's. Publishers download the CSV too, but only administrators may see an address (below). That rule is kept, so a publisher's file has the column with every cell empty, and matching against HR takes an administrator's download. Filling it would let any publisher get every employee's address.
 
 ## Rules that must always hold
 
@@ -61,7 +60,7 @@
 - Drafts and versions have no limit.
 - Two departments can't share a name, whatever its capitals, and nor can two locations. Renaming one changes no audience.
 - A department or a location can't be removed while anyone's record or any published announcement names it, even an archived one. A former audience doesn't stop that. Nor does a draft, which then can't be published until its audience is changed.
-- What's in an editor stays on the device until it's saved or canceled, or its author signs out. A revision's marking and note may have to be entered again.
+- What's in an editor stays on the device until it's saved or canceled, or its author signs out. Since devices are shared, it may also be erased if their session has ended and the page is then loaded afresh. A revision's marking and note may have to be entered again.
 - If an announcement's audience has changed since a revision or its note was begun, the first press saves nothing and says so, even after leaving, reloading or closing the tab. The text is kept, and a second press publishes to the audience that's shown. An unsaved revision whose audience the device has no record of is stopped once too.
 - The editor doesn't save while a department or a location is typed but not picked, and Enter in those fields only picks.
 - A whole name that's typed there, whatever its capitals, comes first in the list, and Enter picks it. If it's already picked, the list says so and Enter only clears the field.
@@ -78,7 +77,7 @@
 - Reports count overdue people overall and by department, and the overview does for each announcement. An announcement is marked overdue only while someone is. If its date has passed and only newcomers with time left are outstanding, it just says when it was due.
 - Nobody owes an archived announcement, and it can't be acknowledged or revised until it's restored. Its report and its CSV show how it would stand if it were, with own dates and overdue people.
 - Every row of the CSV has the announcement's newest title, its current version, and the time that it was archived, if it is. "Due" is the person's own date, like 2027-03-24, and is empty if they've acknowledged or have none.
-- The CSV's last column, "Email", has each person's address as the People screen shows it, even if they're only invited or the announcement is archived. One that a spreadsheet could run as a formula gets an apostrophe in front. For a publisher who isn't an administrator, every cell under that heading is empty, even their own.
+- The CSV's last column, "Email", has each person's address as the People screen shows it, even if they're only invited or the announcement is archived. One that a spreadsheet could run as a formula gets an apostrophe in front. For a publisher who isn't an administrator, every cell under that heading is empty, even their own, so matching against HR takes an administrator's download.
 - A row of the CSV that has an address has every cell in double quotes, which a spreadsheet doesn't show.
 - Each title, note and line of text runs in the direction of its own first letter, wherever it's shown or edited. So a card keeps its text's lines apart, and a comparison shows a line whose direction has changed as removed and added. In a mail or a tab's name, a title with Hebrew or Arabic in it has an invisible mark at each end.
 - A percentage is rounded down, so 100% means everyone.

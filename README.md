@@ -103,6 +103,10 @@ Just before the relay has the whole of a daily mail, its list is made again. If 
 
 ## What's only tested
 - The rest of the page, including that it shows the wording that it's sent, sends the number of the version that it shows, marks what has changed, and sends the audience that was picked.
+- That a substantial revision takes the button until its change has been shown, through random links, Back, Forward and outages. The server can't tell what was read, so the page alone keeps this rule.
+- That a revision is stopped once if its audience has changed since it was begun, however its editor was left. The page alone keeps this one too.
+- That the forms keep an address as it's typed and its mail goes to that mailbox, and that a whole name is picked first.
+- The direction of titles, notes and lines, which is measured in Chromium. For a mail, the tests only see that a title is marked.
 - Who is reminded, who gets the daily mail and what it says, and the editor's count of an audience. These, the boards, the readable versions, people's histories, the reports and their CSVs are compared with a plain model, through random audiences, invitations, transfers, departures, revisions, archiving, due dates, passing days, restarts and late acknowledgments.
 - That no route gives away an email address, a draft, another audience's wording, a hidden version or a colleague's acknowledgment.
 - Accounts and roles, the board of someone with no placement, which due dates are refused, when something is marked overdue, marking a revision, unique names, and the CSV's cells, including that none runs as a formula.
