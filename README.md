@@ -115,7 +115,7 @@ Just before the relay has the whole of a daily mail, its list is made again. If 
 - Races, lost replies, crashes and restarts, and the built server with 2,000 people and 100 announcements, with a CSV of 5,000, and on older data.
 
 ## Reading the code
-NOTES.md has the rules and the open questions. Start with src/versions.stet and src/audience.stet, which hold the two main ideas. src/state.stet is what's saved, src/rules.stet is how that may change, and src/access.stet is who may see it. src/due_dates.stet and src/newcomers.stet give people their own dates, and src/daily_mail.stet chases them. The screens are in site/src/.
+NOTES.md has the rules. Start with src/versions.stet and src/audience.stet, which hold the two main ideas. src/state.stet is what's saved, src/rules.stet is how that may change, and src/access.stet is who may see it. src/due_dates.stet and src/newcomers.stet give people their own dates, and src/daily_mail.stet chases them. The screens are in site/src/.
 
 The page uses Stet's look, drafts, data_table, diff_view, icons and avatar, and its dialog, toasts, tabs, menus, tooltips and combobox widgets. It leaves out panes, since no screen has two areas worth resizing, and shortcuts, since acknowledging should take a deliberate press.
 
