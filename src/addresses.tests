@@ -1,7 +1,8 @@
 // Email addresses, as they're typed into the forms.
 import test_tabs { BrowserTab, css, open_tab }
-import server/scenarios { Checkpoint, anonymous, becomes_true, checkpoint, last_as_reply, wait }
+import server/scenarios { Checkpoint, anonymous, checkpoint, wait }
 import ./company { Company, invitation, policy }
+import ./mail_helpers { mailed_code }
 import ./main { play }
 import ./people { Invitation }
 import ./reset
@@ -24,17 +25,14 @@ fn colleagues_addresses(firm: Company) -> List<Text> {
   firm.admin.send(Server.people.list()).filter(it => not it.is_me).map(it => it.email)
 }
 
-// Expects just one mail, which the relay was given for this mailbox, and returns its link's code.
-fn code_sent_to(mailbox: Str, since: Checkpoint) -> Text {
-  expect becomes_true(20s, () => not since.outgoing_calls("MAIL").is_empty())
-  sent = since.outgoing_calls("MAIL {mailbox}")
-  expect sent.size == 1 and since.outgoing_calls("MAIL").size == 1
-  line = copy last_as_reply(sent).body.lines()[0]
-  Text(line.cut('#').1 else line)
+// Expects just one mail, which the relay was given for this mailbox, and follows its link.
+fn choose_password(mailbox: Str, since: Checkpoint, password: Str) {
+  code = mailed_code(mailbox, since)
+  expect since.outgoing_calls("MAIL").size == 1
+  anonymous().send(Server.reset.set_password(code, password))
 }
 
-fn expect_to_sign_in(typed: Str, code: Str, password: Str) {
-  anonymous().send(Server.reset.set_password(code, password))
+fn expect_to_sign_in(typed: Str, password: Str) {
   tab = open_tab("/")
   tab.type("Email", typed)
   tab.type("Password", password)
@@ -54,13 +52,15 @@ fn expect_forms_to_keep(typed: Str, address: Str, mailbox: Str) {
   expect office.is_visible(address) and colleagues_addresses(firm) == [Text(address)]
   office.close()
   expect firm.admin.get("/reports/{id}/people.csv").body.contains(",\"{address}\"")
-  expect_to_sign_in(typed, code_sent_to(mailbox, invited_at), "a-password")
+  choose_password(mailbox, invited_at, "a-password")
+  expect_to_sign_in(typed, "a-password")
 
   wait(11m)
   (tab, asked_at) = (open_tab("/forgot-password"), checkpoint())
   tab.type("Email", typed)
   tab.click("Send a link")
-  expect_to_sign_in(typed, code_sent_to(mailbox, asked_at), "another-password")
+  choose_password(mailbox, asked_at, "another-password")
+  expect_to_sign_in(typed, "another-password")
 }
 
 test "an address that isn't plain ASCII is kept, mailed, and signs in" with test_tabs {
@@ -100,7 +100,8 @@ test "someone who was saved with a converted address keeps it, and signs in with
     _ = firm.publish(policy("Forklift"))
     ute = Invitation { ..invitation("Ute", firm.warehouse, firm.leeds), email: address }
     _ = firm.admin.send(Server.people.invite(ute))
-    expect_to_sign_in(address, code_sent_to(address, since), "a-password")
+    choose_password(address, since, "a-password")
+    expect_to_sign_in(address, "a-password")
     expect colleagues_addresses(firm) == [address]
   })
 }
@@ -114,7 +115,7 @@ test "reminders and the daily mail go to the same mailbox as the invitation" {
     }
 
     _ = firm.admin.send(Server.people.invite(uwe))
-    anonymous().send(Server.reset.set_password(code_sent_to(mailbox, invited_at), "a-password"))
+    choose_password(mailbox, invited_at, "a-password")
 
     since = checkpoint()
     _ = firm.admin.send(Server.reminders.send(firm.publish(policy("Forklift"))))

@@ -3,13 +3,14 @@ import calls { Edit, Seen }
 import test_tabs { BrowserTab }
 import time
 import server/scenarios { TestClient, anonymous, checkpoint, wait }
-import ./account { mailed_code, signed_in }
+import ./account { signed_in }
 import ./archive { Filing }
 import ./audience { Audience, Placement }
 import ./board
 import ./content { Content }
 import ./drafts { Unpublished }
 import ./groups
+import ./mail_helpers { mailed_code }
 import ./people { Invitation }
 import ./publishing
 import ./reports
@@ -42,17 +43,20 @@ pub fn invitation(name: Str, department: Str, location: Str, role: Role = :emplo
   Invitation { name, email: "{name}@example.com", role, department, location }
 }
 
-// Invites someone, has them accept, and signs them in.
+// Invites someone, has them accept, and signs them in. `name` begins their address, and is also
+// their name unless they have a `full_name`.
 pub fn Company.hire(
   self,
   name: Str,
   department: Str,
   location: Str,
   role: Role = :employee,
+  full_name: Str? = none,
 ) -> Colleague {
   since = checkpoint()
-  id = @admin.send(Server.people.invite(invitation(name, department, location, role)))
-  anonymous().send(Server.reset.set_password(mailed_code(name, since), "a-password"))
+  invited = Invitation { ..invitation(name, department, location, role), name: full_name else name }
+  id = @admin.send(Server.people.invite(invited))
+  anonymous().send(Server.reset.set_password(mailed_code(invited.email, since), "a-password"))
   Colleague { id, client: signed_in(name) }
 }
 
@@ -81,6 +85,14 @@ pub fn day(text: Str) -> time.Date { time.Date.parse(text) else panic("not a dat
 pub fn wait_until(when: Str) {
   moment = time.parse("2027-{when.replace(" ", "T")}:00Z") else panic("not a time")
   wait(Duration.from_ms(moment.ms() - checkpoint().at))
+}
+
+// A long wait moves the clock in jumps, so this stops just short of each noon in March on the way.
+pub fn live_through(first_day: Int, last_day: Int) {
+  for day in first_day..=last_day {
+    wait_until("03-{day.zero_pad(2)} 11:59")
+    wait_until("03-{day.zero_pad(2)} 12:01")
+  }
 }
 
 pub fn policy(title: Str, departments: List<Text> = [], locations: List<Text> = []) -> Content {

@@ -1,42 +1,13 @@
 // Who gets the daily mail, on which days, and what it says.
-import server/scenarios { Checkpoint, OutgoingCall, anonymous, checkpoint, last_as_reply }
-import ./account { mailed_code }
-import ./company { Depot, invitation, policy, wait_until }
+import server/scenarios { anonymous, checkpoint, last_as_reply }
+import ./company { Depot, invitation, live_through, policy, wait_until }
 import ./content { Content }
+import ./mail_helpers { daily_mails_to, listings, mailed_code, times_mailed }
 import ./main { play }
 import ./people
 import ./reset
 
 with scenarios
-
-// No other mail's subject begins with a count.
-pub fn is_daily(sent: OutgoingCall) -> Bool { sent.header("subject")[0].is_digit() }
-
-pub fn mails_to(name: Str, since: Checkpoint) -> List<OutgoingCall> {
-  since.outgoing_calls("MAIL {name}@example.com").filter(is_daily)
-}
-
-// Returns times such as "03-01 12:00".
-pub fn times_mailed(name: Str, since: Checkpoint) -> List<Text> {
-  began = time.parse("2027-03-01T09:00:00Z") else panic("not a time")
-  mails_to(name, since).map(it => "{began + Duration.from_ms(it.at)}"[5..16].replace("T", " "))
-}
-
-// Returns each mail's titles and dates, as in "Forklift: Due 2027-03-05; Conduct: No due date".
-pub fn listings(name: Str, since: Checkpoint) -> List<Text> {
-  mails_to(name, since).map(sent => {
-    text = copy last_as_reply([sent]).body
-    text.lines().chunks(4).map(lines => "{lines[0]}: {lines[1]}").join("; ")
-  })
-}
-
-// A long wait moves the clock in jumps, so this stops just short of each noon in March on the way.
-pub fn live_through(first_day: Int, last_day: Int) {
-  for day in first_day..=last_day {
-    wait_until("03-{day.zero_pad(2)} 11:59")
-    wait_until("03-{day.zero_pad(2)} 12:01")
-  }
-}
 
 test "someone who does nothing is mailed at first, on each side of their date, and then weekly" {
   set_time_limit(2m)
@@ -59,11 +30,11 @@ test "one mail lists all that's owed, and only a substantial revision is news" {
     (Depot { firm, id, .. }, since) = (Depot(), checkpoint())
     conduct = firm.publish(policy("Conduct"))
     _ = firm.admin.send(Server.people.invite(invitation("cy", firm.sales, firm.leeds)))
-    code = mailed_code("cy", since)
+    code = mailed_code("cy@example.com", since)
     live_through(1, 1)
-    expect mails_to("bo", since).map(it => it.header("subject"))
+    expect daily_mails_to("bo", since).map(it => it.header("subject"))
       == ["2 announcements need your acknowledgment"]
-    expect last_as_reply(mails_to("bo", since)).body.lines().join("\n") == """
+    expect last_as_reply(daily_mails_to("bo", since)).body.lines().join("\n") == """
       Forklift
       Due 2027-03-05
       https://app.example/announcements/{id}
@@ -72,7 +43,7 @@ test "one mail lists all that's owed, and only a substantial revision is news" {
       No due date
       https://app.example/announcements/{conduct}
       """
-    expect mails_to("ann", since).map(it => it.header("subject"))
+    expect daily_mails_to("ann", since).map(it => it.header("subject"))
       == ["1 announcement needs your acknowledgment"]
 
     wait_until("03-02 09:00")

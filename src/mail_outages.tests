@@ -1,9 +1,9 @@
 // The daily mail through restarts, outages and a slow relay.
 import tasks
 import server/scenarios { checkpoint, kill, set_peer, start, wait }
-import ./company { Company, Depot, hired, policy, wait_until }
+import ./company { Company, Depot, hired, live_through, policy, wait_until }
 import ./content { Content }
-import ./daily_mail { listings, live_through, mails_to, times_mailed }
+import ./mail_helpers { daily_mails_to, listings, times_mailed }
 import ./main { play }
 import ./people
 import ./board
@@ -19,7 +19,7 @@ test "a restart after noon sends no second mail, and no first for what has happe
     if each(true, false) { kill() }
     start([])
     wait_until("03-01 23:59")
-    expect times_mailed("bo", since) == ["03-01 12:00"] and mails_to("ann", since).is_empty()
+    expect times_mailed("bo", since) == ["03-01 12:00"] and daily_mails_to("ann", since).is_empty()
   })
 }
 
@@ -53,9 +53,9 @@ test "a mail is tried until midnight, and then counts as never sent" {
     since = checkpoint()
     set_peer("smtp", :ok)
     wait(3m)
-    expect mails_to("bo", since).size == Int(is_back_in_time)
+    expect daily_mails_to("bo", since).size == Int(is_back_in_time)
     live_through(2, 3)
-    expect mails_to("bo", since).size == 1
+    expect daily_mails_to("bo", since).size == 1
     expect (times_mailed("bo", since) == ["03-02 12:00"]) != is_back_in_time
   })
 }
@@ -123,7 +123,7 @@ test "a shutdown in the middle of sending doesn't repeat a mail" {
     wait(1m + each(0s, 100ms, 1s, 5s, 10s))
     start([])
     wait(1h)
-    expect mails_to("bo", since).size == 1
+    expect daily_mails_to("bo", since).size == 1
   })
 }
 
@@ -134,7 +134,7 @@ test "a clock that's set back past noon sends no second mail" {
     firm.revise(firm.publish(policy("Conduct")), :substantial, "Be kind.")
     scenarios.move_clock(-1h)
     wait(3h)
-    expect mails_to("bo", since).size == 1
+    expect daily_mails_to("bo", since).size == 1
   })
 }
 
@@ -171,7 +171,7 @@ test "whatever fails at noon, each mail arrives, and only a crash or a lost repl
     })
 
     for name in ["ann", "bo"] {
-      expect 1 <= mails_to(name, since).size <= 1 + crashes + lost_replies
+      expect 1 <= daily_mails_to(name, since).size <= 1 + crashes + lost_replies
     }
 
     later = checkpoint()
@@ -194,7 +194,7 @@ test "people who acknowledge just as the mails go get at most one, and the other
     })
 
     live_through(2, 2)
-    expect mails_to("ann", since).size <= 1 and mails_to("bo", since).size <= 1
+    expect daily_mails_to("ann", since).size <= 1 and daily_mails_to("bo", since).size <= 1
     expect times_mailed("cy", since) == ["03-01 12:00"]
     expect readers.map(it => it.owed().size) == [0, 0, 1]
   })

@@ -2,8 +2,9 @@ import calls { Seen }
 import tasks
 import test_tabs { BrowserTab, css }
 import server/scenarios { anonymous, checkpoint, wait }
-import ./account { mailed_code, signed_in }
+import ./account { signed_in }
 import ./company { Company, hired, invitation }
+import ./mail_helpers { mailed_code }
 import ./main { play }
 import ./reports
 import ./reset
@@ -23,7 +24,7 @@ test "an administrator invites a publisher, demotes them, and records their depa
     office.click("Send invitation")
     expect office.texts(css("tbody tr:last-child td"))[1..]
       == ["Warehouse", "York", "Publisher", "Invited"]
-    anonymous().send(Server.reset.set_password(mailed_code("ann", since), "a-password"))
+    anonymous().send(Server.reset.set_password(mailed_code("ann@example.com", since), "a-password"))
 
     ann = signed_in("ann")
     expect ann.send(Server.account.me()).is_publisher
@@ -101,7 +102,7 @@ test "an invitation can be sent again, or withdrawn" with test_tabs {
     wait(1h)
     (office, since) = (firm.admin.open_tab("/people/{firm.id_of("ann")}"), checkpoint())
     office.click("Invite again")
-    _ = mailed_code("ann", since)
+    _ = mailed_code("ann@example.com", since)
     office.click("Withdraw invitation")
     expect office.texts(css("a.row-link")) == ["Admin"]
     expect firm.admin.send(Server.reports.reach(audience.Audience {})) == 0

@@ -1,18 +1,12 @@
 import tasks
 import test_tabs
-import server/scenarios { Checkpoint, OutgoingCall, checkpoint, last_as_reply, wait }
-import ./company { Company, Depot, hired, invitation, policy, wait_until }
-import ./daily_mail
+import server/scenarios { checkpoint, last_as_reply, wait }
+import ./company { Company, Depot, hired, invitation, live_through, policy, wait_until }
+import ./mail_helpers { reminders_to, times_mailed }
 import ./main { play }
 import ./people
 
 with scenarios
-
-fn reminders_to(name: Str, since: Checkpoint) -> List<OutgoingCall> {
-  since.outgoing_calls("MAIL {name}@example.com").filter(it => not daily_mail.is_daily(it))
-}
-
-fn mails_to(name: Str, since: Checkpoint) -> Int { reminders_to(name, since).size }
 
 test "a reminder goes only to those who owe it, and at most once a day" with test_tabs {
   play(() => {
@@ -29,7 +23,8 @@ test "a reminder goes only to those who owe it, and at most once a day" with tes
     expect tab.is_visible("A reminder is on its way to 1 person.")
     tab.close()
     wait(23h)
-    expect ["ann", "bo", "outsider", "invitee"].map(name => mails_to(name, since)) == [0, 1, 0, 0]
+    expect ["ann", "bo", "outsider", "invitee"].map(name => reminders_to(name, since).size)
+      == [0, 1, 0, 0]
     sent = last_as_reply(reminders_to("bo", since))
     expect sent.contains("Parking") and sent.contains("https://app.example/announcements/{id}")
     expect firm.admin.send(Server.reminders.send(id)) fails e and e.message.contains("24 hours")
@@ -50,7 +45,7 @@ test "a reminder that's held up doesn't go to someone who has stopped owing it s
     since = checkpoint()
     scenarios.set_peer("smtp", :ok)
     wait(1h)
-    expect ["ann", "bo", "cy"].map(name => mails_to(name, since)) == [0, 0, 1]
+    expect ["ann", "bo", "cy"].map(name => reminders_to(name, since).size) == [0, 0, 1]
   })
 }
 
@@ -62,7 +57,7 @@ test "two publishers who remind at once send one mail, and an employee can't sen
     expect ann.client.send(call) fails e and e.kind is :forbidden
     _ = simulate(only: [], () => tasks.map_index(2, i => publishers[i].post_call(call)))
     wait(1m)
-    expect mails_to("ann", since) == 1
+    expect reminders_to("ann", since).size == 1
   })
 }
 
@@ -78,7 +73,7 @@ test "two rounds that were held up don't arrive together" {
     since = checkpoint()
     scenarios.set_peer("smtp", :ok)
     wait(1h)
-    expect mails_to("ann", since) == 1
+    expect reminders_to("ann", since).size == 1
   })
 }
 
@@ -117,7 +112,7 @@ test "a substantial revision ends the wait between rounds, and a minor one doesn
     (call, since) = (Server.reminders.send(id), checkpoint())
     expect firm.admin.send(call) == 1
     wait_until("03-01 10:00")
-    expect mails_to("bo", since) == 1
+    expect reminders_to("bo", since).size == 1
     expect firm.admin.send(call) fails e and e.message.contains("24 hours")
     firm.revise(id, :minor, "Sound the horn.")
     expect firm.admin.send(call) fails e and e.message.contains("24 hours")
@@ -127,9 +122,9 @@ test "a substantial revision ends the wait between rounds, and a minor one doesn
     if each(false, true) { firm.revise(id, :minor, "Wear a yellow vest.") }
     expect firm.admin.send(call) == 1
     expect firm.admin.send(call) fails e and e.message.contains("24 hours")
-    daily_mail.live_through(1, 1)
+    live_through(1, 1)
     wait_until("03-02 10:29")
-    expect mails_to("bo", since) == 2 and daily_mail.times_mailed("bo", since) == ["03-01 12:00"]
+    expect reminders_to("bo", since).size == 2 and times_mailed("bo", since) == ["03-01 12:00"]
     expect firm.admin.send(call) fails e and e.message.contains("24 hours")
     wait_until("03-02 10:31")
     expect firm.admin.send(call) == 1

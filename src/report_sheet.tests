@@ -1,14 +1,13 @@
 import calls { Edit }
 import tasks
 import test_tabs
-import server/scenarios { TestClient, anonymous, checkpoint, kill, start, wait }
-import ./account { mailed_code, signed_in }
+import server/scenarios { TestClient, anonymous, kill, start, wait }
+import ./account { signed_in }
 import ./archive
 import ./company { Colleague, Company, Depot, hired, invitation, policy, wait_until }
 import ./content { Title }
 import ./main { play }
 import ./people { Invitation }
-import ./reset
 import ./roles { Role }
 
 test "a publisher downloads a report, and nobody else can" with scenarios, test_tabs {
@@ -135,17 +134,11 @@ data Namesakes { firm: Company, sam: Colleague, slee: Colleague, ann: Colleague,
 
 fn Namesakes.new() -> Namesakes {
   firm = Company()
-  (sam, slee) = (hire_sam_lee(firm, "sam.lee"), hire_sam_lee(firm, "slee"))
+  sam = firm.hire("sam.lee", firm.warehouse, firm.leeds, full_name: "Sam Lee")
+  slee = firm.hire("slee", firm.warehouse, firm.leeds, full_name: "Sam Lee")
   ann = hired("ann")
   id = firm.publish(policy("Forklift", departments: [firm.warehouse]))
   Namesakes { firm, sam, slee, ann, id }
-}
-
-fn hire_sam_lee(firm: Company, mailbox: Str) -> Colleague {
-  since = checkpoint()
-  id = invite_to_warehouse(firm, "Sam Lee", "{mailbox}@example.com")
-  anonymous().send(Server.reset.set_password(mailed_code(mailbox, since), "a-password"))
-  Colleague { id, client: signed_in(mailbox) }
 }
 
 fn invite_to_warehouse(firm: Company, name: Str, email: Str) -> Text {

@@ -9,7 +9,7 @@ import ./archive
 import ./board { Receipt }
 import ./company { Colleague, Company, day, hired, invitation, policy, wait_until }
 import ./content { Content }
-import ./daily_mail
+import ./mail_helpers { daily_mails_to, mailed_code }
 import ./main { play }
 import ./people { Move }
 import ./publishing
@@ -307,7 +307,7 @@ fn World.invite(self, who: Int, desk: Desk) -> Person {
   Person {
     colleague,
     desk,
-    code: account.mailed_code("person{who}", since),
+    code: mailed_code("person{who}@example.com", since),
     invited_on: @today,
     moves,
   }
@@ -325,7 +325,7 @@ fn World.accept_invitation(edit self, who: Int) {
   if @staff[who].code is not none and not @staff[who].has_left and @staff[who].invited_on < @today {
     since = checkpoint()  // Their link may have expired.
     @firm.admin.send(Server.people.invite_again(@staff[who].colleague.id))
-    @staff[who].code = account.mailed_code("person{who}", since)
+    @staff[who].code = mailed_code("person{who}@example.com", since)
   }
 
   code = @staff[who].code else return
@@ -365,7 +365,7 @@ fn World.pass(edit self, days: Int) {
     (since, date) = (checkpoint(), "{date_of(@today)}")
     for clock in ["11:59", "12:01"] { wait_until("{date[5..]} {clock}") }
     for who in everyone() {
-      @expect_daily_mail(who, daily_mail.mails_to("person{who}", since))
+      @expect_daily_mail(who, daily_mails_to("person{who}", since))
     }
   }
 

@@ -1,9 +1,9 @@
 // Opens data that was saved before there were own dates, in a scene on the build of commit 23755b3.
 // It has the `Depot`, a draft, and Ann's transfer to Warehouse on March 10.
 import server/scenarios { checkpoint, kill, start }
-import ./company { Company, day, invitation, wait_until }
-import ./daily_mail { listings, live_through, times_mailed }
+import ./company { Company, day, invitation, live_through, wait_until }
 import ./drafts
+import ./mail_helpers { listings, times_mailed }
 import ./main { play }
 import ./people
 import ./reports
