@@ -1,25 +1,15 @@
 // Email addresses, as they're typed into the forms.
-import test_tabs { BrowserTab, css, open_tab }
+import test_tabs { css, open_tab }
 import server/scenarios { Checkpoint, anonymous, checkpoint, wait }
 import ./company { Company, invitation, policy }
 import ./mail_helpers { mailed_code }
 import ./main { play }
+import ./page_helpers { invite_by_form, sign_in_by_form }
 import ./people { Invitation }
 import ./reset
 import ./reminders
 
 with scenarios
-
-fn invite_by_form(firm: Company, typed: Str) -> BrowserTab {
-  office = firm.admin.open_tab("/people")
-  office.click("Invite someone")
-  office.type("Their name", "Newcomer")
-  office.type("Their email", typed)
-  office.type("Their department", "Warehouse")
-  office.type("Their location", "Leeds")
-  office.click("Send invitation")
-  office
-}
 
 fn colleagues_addresses(firm: Company) -> List<Text> {
   firm.admin.send(Server.people.list()).filter(it => not it.is_me).map(it => it.email)
@@ -34,9 +24,7 @@ fn choose_password(mailbox: Str, since: Checkpoint, password: Str) {
 
 fn expect_to_sign_in(typed: Str, password: Str) {
   tab = open_tab("/")
-  tab.type("Email", typed)
-  tab.type("Password", password)
-  tab.click("Sign in")
+  sign_in_by_form(tab, typed, password: password)
   expect tab.texts(css(".notice h2")) == ["Forklift"]
   tab.click("Sign out")
   tab.close()
@@ -48,7 +36,8 @@ fn expect_forms_to_keep(typed: Str, address: Str, mailbox: Str) {
   firm = Company()
   id = firm.publish(policy("Forklift", departments: [firm.warehouse]))
   invited_at = checkpoint()
-  office = invite_by_form(firm, typed)
+  office = firm.admin.open_tab("/people")
+  invite_by_form(office, "Newcomer", typed, "Leeds")
   expect office.is_visible(address) and colleagues_addresses(firm) == [Text(address)]
   office.close()
   expect firm.admin.get("/reports/{id}/people.csv").body.contains(",\"{address}\"")
@@ -86,7 +75,8 @@ test "what isn't an address can't be invited" with test_tabs {
   play(() => {
     firm = Company()
     for typed in ["nope", " ", "a b@example.com", "a@b.example, c@d.example", "a@-b.example"] {
-      office = invite_by_form(firm, typed)
+      office = firm.admin.open_tab("/people")
+      invite_by_form(office, "Newcomer", typed, "Leeds")
       expect office.count(css("dialog .field-error")) == 1 and colleagues_addresses(firm).is_empty()
       office.close()
     }

@@ -3,12 +3,12 @@ import calls { Seen }
 import test_tabs { BrowserTab, css }
 import unicode
 import server/scenarios
-import ./account { sign_in_by_form }
 import ./audience { Audience }
 import ./company { Company, day, policy }
 import ./content { Content }
 import ./drafts
 import ./main { play }
+import ./page_helpers { mark_revision, pick_by_enter, sign_in_by_form }
 import ./publishing
 import ./groups
 
@@ -40,7 +40,7 @@ fn Form.new(firm: Company, editor: Editor) -> Form {
 fn Form.write(self, tab: BrowserTab, title: Str) {
   tab.type("Title", title)
   tab.type("Text", "Walk.")
-  if @editor == :revision { tab.click(css("input[value=minor]")) }
+  if @editor == :revision { mark_revision(tab, :minor) }
 }
 
 // Returns what the form has saved under this title.
@@ -103,8 +103,7 @@ test "an editor saves all that was entered before an interruption" with test_tab
     var tab = firm.admin.open_tab(form.address)
     form.write(tab, "Cycling")
     for (picker, name) in [("Departments", "Sales"), ("Locations", "York")] {
-      tab.type(picker, name)
-      tab.press("enter")
+      pick_by_enter(tab, picker, name)
     }
 
     tab.type("Due date (optional)", "2027-04-01")
@@ -124,7 +123,7 @@ test "an editor saves all that was entered before an interruption" with test_tab
       }
     }
 
-    if form.editor == :revision { tab.click(css("input[value=minor]")) }
+    if form.editor == :revision { mark_revision(tab, :minor) }
     tab.click(form.editor.button)
     audience = Audience { departments: [firm.sales], locations: [firm.york] }
     expect form.saved(firm, "Cycling")
@@ -147,7 +146,7 @@ test "what's unsaved doesn't outlast Cancel or signing out" with test_tabs {
       tab.click("Cancel")
     } else {
       tab.click("Sign out")
-      sign_in_by_form(tab, "admin", "a-password")
+      sign_in_by_form(tab, "admin@example.com")
     }
 
     tab.visit(form.address)
@@ -171,11 +170,6 @@ test "what's unsaved can still be read if its draft is deleted in another tab" w
 
 fn picked(tab: BrowserTab) -> Text { Text(tab.texts(css(".reach"))[0].cut(':').0) }
 
-fn enter(tab: BrowserTab, picker: Str, typed: Str) {
-  tab.type(picker, typed)
-  tab.press("enter")
-}
-
 test "a whole name is listed first, and Enter picks nothing else for it" with test_tabs {
   play(() => {
     firm = Company()
@@ -191,11 +185,11 @@ test "a whole name is listed first, and Enter picks nothing else for it" with te
     tab.press("enter")
     expect picked(tab) == "Everyone in York" and tab.value("Locations").is_empty()
     tab.type("Locations", "")
-    enter(tab, "Locations", "New")
+    pick_by_enter(tab, "Locations", "New")
     expect picked(tab) == "Everyone in York or New York"
 
     tab.visit("/publishing/new")
-    enter(tab, "Departments", "Sales")
+    pick_by_enter(tab, "Departments", "Sales")
     expect picked(tab) == "Sales"
   })
 }
@@ -234,7 +228,7 @@ test "whole names, however they're typed, pick those places and no others" (
         :padded => " {place.spelled} "
       }
 
-      enter(tab, "Locations", typed)
+      pick_by_enter(tab, "Locations", typed)
       if not wanted.has(place.spelled) { wanted.push(place.spelled) }
       expect picked(tab).replace(" or ", ", ") == "Everyone in {wanted.join(", ")}"
     }

@@ -6,6 +6,7 @@ import ./account { signed_in }
 import ./company { Company, hired, invitation }
 import ./mail_helpers { mailed_code }
 import ./main { play }
+import ./page_helpers { invite_by_form }
 import ./reports
 import ./reset
 
@@ -15,13 +16,7 @@ test "an administrator invites a publisher, demotes them, and records their depa
     with test_tabs {
   play(() => {
     (office, since) = (Company().admin.open_tab("/people"), checkpoint())
-    office.click("Invite someone")
-    office.type("Their name", "ann")
-    office.type("Their email", "ann@example.com")
-    office.type("Their department", "Warehouse")
-    office.type("Their location", "York")
-    office.type("Their role", "Publisher")
-    office.click("Send invitation")
+    invite_by_form(office, "ann", "ann@example.com", "York", role: "Publisher")
     expect office.texts(css("tbody tr:last-child td"))[1..]
       == ["Warehouse", "York", "Publisher", "Invited"]
     anonymous().send(Server.reset.set_password(mailed_code("ann@example.com", since), "a-password"))

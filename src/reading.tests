@@ -1,10 +1,10 @@
 // What an employee sees and does through the page.
 import test_tabs { css, open_tab }
 import server/scenarios { becomes_true, wait }
-import ./account { sign_in_by_form }
 import ./company { Company, day, hired, policy }
 import ./content { Content }
 import ./main { play }
+import ./page_helpers { sign_in_by_form }
 
 with scenarios
 
@@ -196,7 +196,7 @@ test "an announcement is overdue by the reader's own calendar" with test_tabs {
     abroad = test_tabs.open_blank_tab()
     abroad.set_time_zone("Pacific/Honolulu")  // It's 23:00 on February 28 there.
     abroad.visit("/")
-    sign_in_by_form(abroad, "ann", "a-password")
+    sign_in_by_form(abroad, "ann@example.com")
     expect abroad.texts(css(".notice .badge")) == ["Due today"]
   })
 }
@@ -205,7 +205,7 @@ test "signing out clears every tab" with test_tabs {
   play(() => {
     _ = (hired("ann"), Company().publish(policy("Parking")))
     tab = open_tab("/")
-    sign_in_by_form(tab, "ann", "a-password")
+    sign_in_by_form(tab, "ann@example.com")
     expect tab.is_visible("Parking")
     open_tab("/").click("Sign out")
     expect tab.is_visible("Sign in") and not tab.is_visible("Parking")

@@ -6,6 +6,7 @@ import ./board
 import ./company { Colleague, Company, hired, policy }
 import ./content { Content }
 import ./main { play }
+import ./page_helpers { mark_revision, pick_by_enter }
 
 with scenarios
 
@@ -34,7 +35,7 @@ fn Office.what_ann_reads(self) -> Text { @ann.client.send(Server.board.reading(@
 
 fn publish(tab: BrowserTab) {
   wait(1s)
-  tab.click(css("input[value=minor]"))
+  mark_revision(tab, :minor)
   tab.click("Publish revision")
 }
 
@@ -129,10 +130,7 @@ test "a revision goes only to the audience that it was begun for, unless its aut
     first = office.pat.open_tab(office.editor())
     field = if writing == :only_a_note { "What changed" } else { "Text" }
     first.type(field, secret)
-    if writing == :text_and_location {
-      first.type("Locations", "York")
-      first.press("enter")
-    }
+    if writing == :text_and_location { pick_by_enter(first, "Locations", "York") }
 
     if timing == :before_leaving { office.change(change) }
     tab = office.go_and_return(first, absence, () => {
@@ -171,8 +169,7 @@ test "a revision that's begun after a change of audience isn't stopped by an ear
     tab.type("What changed", "An earlier note.")
     match each("Publish revision", "Cancel", "Discard") {
       "Publish revision" => {
-        tab.type("Locations", "Leeds")
-        tab.press("enter")
+        pick_by_enter(tab, "Locations", "Leeds")
         publish(tab)
       }
       "Cancel" => tab.click("Cancel")
@@ -230,7 +227,7 @@ test "a double click doesn't get past the warning" with test_tabs {
     tab.click(css("a.brand"))
     office.readdress(Audience {})
     tab.visit(office.editor())
-    tab.click(css("input[value=minor]"))
+    mark_revision(tab, :minor)
     wait(1s)
     tab.double_click("Publish revision")
     wait(2s)

@@ -1,10 +1,10 @@
 // What a publisher's screens show, against figures that were worked out by hand.
 import test_tabs { css }
 import server/scenarios { wait }
-import ./account { sign_in_by_form }
 import ./company { Company, Depot, day, hired, policy, wait_until }
 import ./content { Content }
 import ./main { play }
+import ./page_helpers { sign_in_by_form }
 import ./audience { Audience }
 
 with scenarios
@@ -179,7 +179,7 @@ test "an announcement is marked overdue only while someone is" with test_tabs {
     abroad = test_tabs.open_blank_tab()
     abroad.set_time_zone("Pacific/Honolulu")  // It's still March 24 there.
     abroad.visit("/publishing")
-    sign_in_by_form(abroad, "admin", "a-password")
+    sign_in_by_form(abroad, "admin@example.com")
     expect abroad.texts(css("td .badge")) == ["Was due Mar 5, 2027"]
   })
 }

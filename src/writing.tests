@@ -1,19 +1,15 @@
 // What a publisher writes through the page.
-import test_tabs { BrowserTab, css }
+import test_tabs { css }
 import server/scenarios
 import ./board
 import ./company { Company, hired, policy }
 import ./main { play }
+import ./page_helpers { mark_revision, pick_by_click }
 import ./drafts
 import ./reports
 import ./publishing
 
 with scenarios
-
-fn pick(tab: BrowserTab, field: Str, name: Str) {
-  tab.type(field, name)
-  tab.click(css("[role=option]", text: name))
-}
 
 test "a publisher has to mark a revision, and that decides who owes it" with test_tabs {
   play(() => {
@@ -24,14 +20,14 @@ test "a publisher has to mark a revision, and that decides who owes it" with tes
     tab.type("Text", "Park in the North Lot.")
     tab.click("Publish revision")
     expect tab.is_visible("Mark this revision as minor or substantial.")
-    tab.click(css("input[value=minor]"))
+    mark_revision(tab, :minor)
     tab.click("Publish revision")
     expect tab.texts(css(".stats dd")) == ["2", "1", "1", "0", "50%"]
 
     tab.click("Revise")
     tab.type("Text", "Walk.")
     expect tab.count(css("input:checked")) == 0
-    tab.click(css("input[value=substantial]"))
+    mark_revision(tab, :substantial)
     tab.click("Publish revision")
     expect tab.is_visible("Tell people why they're being asked again.")
     tab.type("What changed", "The lot has closed.")
@@ -53,9 +49,9 @@ test "the editor spells out and counts the audience as it's chosen" with test_ta
     _ = firm.hire("cy", firm.warehouse, firm.york)
     tab = firm.admin.open_tab("/publishing/{firm.publish(policy("Parking"))}/revise")
     expect tab.texts(css(".reach")) == ["Everyone: 3 people today"]
-    pick(tab, "Departments", "Sales")
+    pick_by_click(tab, "Departments", "Sales")
     expect tab.texts(css(".reach")) == ["Sales: 2 people today"]
-    pick(tab, "Locations", "York")
+    pick_by_click(tab, "Locations", "York")
     expect tab.texts(css(".reach")) == ["Sales in York: 1 person today"]
     tab.click("Publish revision")
     expect ann.owed().is_empty() and bo.owed() == ["Parking"]
@@ -68,11 +64,11 @@ test "a minor revision doesn't quietly undo a colleague's substantial one" with 
     id = firm.publish(policy("Parking"))
     tab = hired("pat", :publisher).open_tab("/publishing/{id}/revise")
     tab.type("Text", "Park in the North Lot.")
-    tab.click(css("input[value=minor]"))
+    mark_revision(tab, :minor)
     firm.revise(id, :substantial, "Walk.")
     if each(false, true) {
       tab.reload()
-      tab.click(css("input[value=minor]"))
+      mark_revision(tab, :minor)
     }
 
     tab.click("Publish revision")
@@ -89,7 +85,7 @@ test "a publisher drafts, previews, corrects and publishes an announcement" with
     tab.click("New announcement")
     tab.type("Title", " ")
     tab.type("Text", "Sound the horn at corners.")
-    pick(tab, "Departments", "Warehouse")
+    pick_by_click(tab, "Departments", "Warehouse")
     tab.click("Save and preview")
     expect tab.is_visible("Enter a title of up to 120 characters.")
     tab.type("Title", "Froklifts")
@@ -125,7 +121,7 @@ test "a revision doesn't go to everyone because a location was mistyped" with te
     id = firm.publish(policy("Parking"))
     tab = firm.admin.open_tab("/publishing/{id}/revise")
     tab.type("Text", "The gate's code is 4711.")
-    tab.click(css("input[value=minor]"))
+    mark_revision(tab, :minor)
     tab.type("Locations", "Yrok")
     if each(true, false) { tab.press("enter") } else { tab.click("Publish revision") }
     expect ann.client.send(Server.board.reading(id)).current.body == "Park in the north lot."
@@ -136,7 +132,7 @@ test "a half-written announcement is still there after a reload" with test_tabs 
   play(() => {
     tab = Company().admin.open_tab("/publishing/new")
     tab.type("Text", "The warehouse is closing.")
-    pick(tab, "Departments", "Warehouse")
+    pick_by_click(tab, "Departments", "Warehouse")
     tab.reload()
     expect tab.value("Text") == "The warehouse is closing."
     expect tab.texts(css(".reach")) == ["Warehouse: 0 people today"]
