@@ -2,15 +2,14 @@
 // Runs the built server with 2,000 people and 100 announcements of the greatest length, and checks
 // that its reports add up. Everyone is a newcomer to half of those.
 import assert from "node:assert/strict"
+import { atOnce, publish } from "./helpers/company.mjs"
 import { signedIn, withServer } from "./helpers/server.mjs"
-
-const atOnce = (count, make) => Promise.all(Array.from({ length: count }, (_, i) => make(i)))
 
 const due = new Date().toISOString().slice(0, 10)
 
 async function fillCompany(call) {
   const location = await call("groups/add", { kind: "location", name: "Leeds" })
-  await publish(call, location, 0, 50)
+  await publishPolicies(call, location, 0, 50)
   await atOnce(20, async team => {
     const department = await call("groups/add", { kind: "department", name: `Team ${team}` })
     for (let i = 0; i < 100; i++) {
@@ -20,15 +19,13 @@ async function fillCompany(call) {
     }
   })
 
-  await publish(call, location, 50, 100)
+  await publishPolicies(call, location, 50, 100)
 }
 
-async function publish(call, location, from, to) {
+async function publishPolicies(call, location, from, to) {
   for (let i = from; i < to; i++) {
     const audience = { departments: [], locations: [location] }
-    const content = { title: `Policy ${i}`, body: "📌".repeat(20_000), audience, due }
-    const id = await call("drafts/add", { written: content })
-    await call("drafts/publish", { seen: { id, content } })
+    await publish(call, { title: `Policy ${i}`, body: "📌".repeat(20_000), audience, due })
   }
 }
 

@@ -2,9 +2,8 @@
 // Downloads the built server's CSV for 5,000 people who all have the same name, and then again
 // while some of their invitations are being withdrawn.
 import assert from "node:assert/strict"
+import { atOnce, publish } from "./helpers/company.mjs"
 import { signedIn, withServer } from "./helpers/server.mjs"
-
-const atOnce = (count, make) => Promise.all(Array.from({ length: count }, (_, i) => make(i)))
 
 // Returns the announcement's id, and each person's address by their id.
 async function fillCompany(call) {
@@ -20,8 +19,7 @@ async function fillCompany(call) {
   })
 
   const content = { title: "📌".repeat(120), body: "Drive slowly.", audience: { departments: [], locations: [] } }
-  const draft = await call("drafts/add", { written: content })
-  return [await call("drafts/publish", { seen: { id: draft, content } }), emails]
+  return [await publish(call, content), emails]
 }
 
 // No cell here has a comma or a quote of its own.

@@ -4,6 +4,7 @@
 // has acknowledged it, at version 1.
 import assert from "node:assert/strict"
 import { execFileSync } from "node:child_process"
+import { revise } from "./helpers/company.mjs"
 import { signedIn, withServer } from "./helpers/server.mjs"
 
 const saved = `${import.meta.dirname}/helpers/before_former_audiences.tar.gz`
@@ -23,9 +24,7 @@ async function check() {
   assert.equal(await cy("board/owed_count"), 1)
 
   // Version 3 keeps its audience once it's no longer the newest.
-  const was = await admin("publishing/current", { id })
-  const change = { was, now: { ...was, body: "Take 4" } }
-  await admin("publishing/revise", { id, change, kind: "minor", note: "" })
+  await revise(admin, id, { body: "Take 4" }, "minor")
   assert.deepEqual(await readBy(cy, id), ["3: Take 3", "4: Take 4"])
 }
 

@@ -3,6 +3,7 @@
 // "Outlook", so VPN belongs on the side that its line starts from.
 import assert from "node:assert/strict"
 import { withBrowser } from "./helpers/browser.mjs"
+import { revise } from "./helpers/company.mjs"
 import { password, signedIn, withServer } from "./helpers/server.mjs"
 
 const title = "יש להפעיל VPN לפני Outlook"
@@ -100,11 +101,6 @@ async function check(openTab) {
   const was = await admin("publishing/current", { id })
   assert.deepEqual([was.title, was.body], [title, lines.join("\n")])
 
-  async function revise(changes, kind) {
-    const was = await admin("publishing/current", { id })
-    await admin("publishing/revise", { id, change: { was, now: { ...was, ...changes } }, kind, note })
-  }
-
   await checkAt("/", lines)
   await checkAt("/publishing", [title])
   await checkAt(`/people/${me.id}`, [title])
@@ -126,7 +122,7 @@ async function check(openTab) {
   await checkScreen("another tab", other, laterLines)
 
   // The title now runs the other way from most of the lines.
-  await revise({ title: laterTitle, body: laterLines.toReversed().join("\n") }, "substantial")
+  await revise(admin, id, { title: laterTitle, body: laterLines.toReversed().join("\n") }, "substantial", note)
   await tab.click(".editor .primary")
   await tab.waitFor("form blockquote")
   await checkScreen("a clash", tab, [laterTitle, ...laterLines])
@@ -140,7 +136,7 @@ async function check(openTab) {
   await checkAt(`/announcements/${id}`, samples)
   await checkAt("/", [laterTitle, ...laterLines])
 
-  await revise({ title }, "minor")
+  await revise(admin, id, { title }, "minor", note)
   await admin("archive/set_archived", { seen: { id, version: 3, archived_at: null }, is_archived: true })
   await checkAt("/publishing?shelf=archived", [title])
 
