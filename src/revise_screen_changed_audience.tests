@@ -1,4 +1,4 @@
-// Coming back to a revision that was left unsaved.
+// Stopping a revision once if its audience has changed since it was begun.
 import test_tabs { BrowserTab, css }
 import server/scenarios { wait }
 import ./audience { Audience }
