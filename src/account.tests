@@ -3,7 +3,7 @@ import test_tabs { open_tab }
 import server/scenarios { TestClient, anonymous, as_user }
 import ./main { play }
 import ./page_helpers { sign_in_by_form }
-import ./company { hired }
+import ./company { Company, hired, policy }
 
 // The settings in `play` add an admin, who is `signed_in("admin")`.
 pub fn signed_in(name: Str) -> TestClient {
@@ -22,5 +22,16 @@ test "signing in takes the right password, which its owner can change" with scen
     tab.type("New password", "another-password")
     tab.click("Change password")
     expect tab.is_visible("Your password has been changed.")
+  })
+}
+
+test "signing out clears every tab" with scenarios, test_tabs {
+  play(() => {
+    _ = (hired("ann"), Company().publish(policy("Parking")))
+    tab = open_tab("/")
+    sign_in_by_form(tab, "ann@example.com")
+    expect tab.is_visible("Parking")
+    open_tab("/").click("Sign out")
+    expect tab.is_visible("Sign in") and not tab.is_visible("Parking")
   })
 }

@@ -1,17 +1,64 @@
-// The board of someone who has no department and location, as the first administrator hasn't.
+// What an employee's board shows.
 import calls { Edit }
 import test_tabs { css }
-import server/scenarios { kill, start }
+import server/scenarios { kill, start, wait }
 import ./account { signed_in }
 import ./audience { Placement }
-import ./company { Company, policy }
+import ./company { Company, day, hired, policy }
+import ./content { Content }
 import ./main { play }
+import ./page_helpers { sign_in_by_form }
 import ./people
 import ./reports
 import ./roles { Role }
 import ./tally { Tally }
 
 with scenarios
+
+test "the board lists what's owed by its due date, and notices when that passes" with test_tabs {
+  set_time_limit(120s)
+  play(() => {
+    (firm, ann) = (Company(), hired("ann"))
+    tab = ann.open_tab("/")
+    expect tab.is_visible("You're up to date") and tab.texts(css("nav a")) == ["Notice board"]
+    _ = firm.publish(Content {
+      ..policy("Soon", departments: [firm.sales]),
+      due: day("2027-03-01"),
+    })
+
+    _ = firm.publish(Content { ..policy("Later"), due: day("2027-04-01") })
+    _ = firm.publish(policy("Whenever", locations: [firm.leeds, firm.york]))
+    _ = firm.publish(policy("Not hers", locations: [firm.york]))
+    ann.acknowledge(firm.publish(policy("Done")), 1)
+    wait(15s)
+    expect tab.texts(css(".notice h2")) == ["Soon", "Later", "Whenever"]
+    expect tab.texts(css(".notice .badge")) == ["Due today", "Due Apr 1, 2027"]
+    expect tab.is_visible("Everyone in Leeds or York · Mar 1, 2027")
+    expect tab.texts(css(".acknowledged a")) == ["Done"] and tab.texts(css("nav .badge")) == ["3"]
+    expect tab.is_visible("3 announcements need your acknowledgment.")
+
+    wait(24h)
+    expect tab.is_visible("Overdue, was due Mar 1, 2027")
+    expect tab.is_visible("3 announcements need your acknowledgment, and 1 is overdue.")
+  })
+}
+
+test "an announcement is overdue by the reader's own calendar" with test_tabs {
+  play(() => {
+    ann = hired("ann")
+    _ = Company().publish(Content { ..policy("Parking"), due: day("2027-02-28") })
+    tab = ann.open_tab("/")
+    expect tab.texts(css(".notice .badge")) == ["Overdue, was due Feb 28, 2027"]
+
+    abroad = test_tabs.open_blank_tab()
+    abroad.set_time_zone("Pacific/Honolulu")  // It's 23:00 on February 28 there.
+    abroad.visit("/")
+    sign_in_by_form(abroad, "ann@example.com")
+    expect abroad.texts(css(".notice .badge")) == ["Due today"]
+  })
+}
+
+// ## Someone who has no department and location, as the first administrator hasn't
 
 const warning = "No announcement reaches you until you have a department and a location."
 

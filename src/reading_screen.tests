@@ -1,40 +1,11 @@
-// What an employee sees and does through the page.
-import test_tabs { css, open_tab }
+// Reading an announcement and acknowledging it, through the page.
+import test_tabs { css }
 import server/scenarios { becomes_true, wait }
 import ./company { Company, day, hired, policy }
 import ./content { Content }
 import ./main { play }
-import ./page_helpers { sign_in_by_form }
 
 with scenarios
-
-test "the board lists what's owed by its due date, and notices when that passes" with test_tabs {
-  set_time_limit(120s)
-  play(() => {
-    (firm, ann) = (Company(), hired("ann"))
-    tab = ann.open_tab("/")
-    expect tab.is_visible("You're up to date") and tab.texts(css("nav a")) == ["Notice board"]
-    _ = firm.publish(Content {
-      ..policy("Soon", departments: [firm.sales]),
-      due: day("2027-03-01"),
-    })
-
-    _ = firm.publish(Content { ..policy("Later"), due: day("2027-04-01") })
-    _ = firm.publish(policy("Whenever", locations: [firm.leeds, firm.york]))
-    _ = firm.publish(policy("Not hers", locations: [firm.york]))
-    ann.acknowledge(firm.publish(policy("Done")), 1)
-    wait(15s)
-    expect tab.texts(css(".notice h2")) == ["Soon", "Later", "Whenever"]
-    expect tab.texts(css(".notice .badge")) == ["Due today", "Due Apr 1, 2027"]
-    expect tab.is_visible("Everyone in Leeds or York · Mar 1, 2027")
-    expect tab.texts(css(".acknowledged a")) == ["Done"] and tab.texts(css("nav .badge")) == ["3"]
-    expect tab.is_visible("3 announcements need your acknowledgment.")
-
-    wait(24h)
-    expect tab.is_visible("Overdue, was due Mar 1, 2027")
-    expect tab.is_visible("3 announcements need your acknowledgment, and 1 is overdue.")
-  })
-}
 
 test "an employee acknowledges, whatever the network does" with test_tabs {
   play(() => {
@@ -183,32 +154,6 @@ test "a card, a heading and the history each give their own version's date" with
     tab.click("Parking")
     expect tab.is_visible("Version 2 · Admin · Mar 4, 2027")
     expect tab.texts(css(".history small")) == ["Admin · Mar 4, 2027", "Admin · Mar 1, 2027"]
-  })
-}
-
-test "an announcement is overdue by the reader's own calendar" with test_tabs {
-  play(() => {
-    ann = hired("ann")
-    _ = Company().publish(Content { ..policy("Parking"), due: day("2027-02-28") })
-    tab = ann.open_tab("/")
-    expect tab.texts(css(".notice .badge")) == ["Overdue, was due Feb 28, 2027"]
-
-    abroad = test_tabs.open_blank_tab()
-    abroad.set_time_zone("Pacific/Honolulu")  // It's 23:00 on February 28 there.
-    abroad.visit("/")
-    sign_in_by_form(abroad, "ann@example.com")
-    expect abroad.texts(css(".notice .badge")) == ["Due today"]
-  })
-}
-
-test "signing out clears every tab" with test_tabs {
-  play(() => {
-    _ = (hired("ann"), Company().publish(policy("Parking")))
-    tab = open_tab("/")
-    sign_in_by_form(tab, "ann@example.com")
-    expect tab.is_visible("Parking")
-    open_tab("/").click("Sign out")
-    expect tab.is_visible("Sign in") and not tab.is_visible("Parking")
   })
 }
 
