@@ -6,8 +6,9 @@ import ./account { signed_in }
 import ./audience { Placement }
 import ./company { Company, day, hired, policy }
 import ./content { Content }
+import ./groups
 import ./main { play }
-import ./page_helpers { sign_in_by_form }
+import ./page_helpers { pick_by_enter, sign_in_by_form }
 import ./people
 import ./reports
 import ./roles { Role }
@@ -55,6 +56,34 @@ test "an announcement is overdue by the reader's own calendar" with test_tabs {
     abroad.visit("/")
     sign_in_by_form(abroad, "ann@example.com")
     expect abroad.texts(css(".notice .badge")) == ["Due today"]
+  })
+}
+
+test "a card names its audience in the order that it was picked, and drops empty lines"
+    with test_tabs {
+  set_time_limit(2m)
+  play(() => {
+    firm = Company()
+    ann = firm.hire("ann", firm.warehouse, firm.leeds)
+    _ = firm.admin.send(Server.groups.add(:department, "Legal"))
+    editor = hired("pat", :publisher).open_tab("/publishing/new")
+    editor.type("Title", "Forklift")
+    editor.type("Text", "Slow down.\n\n\nSound the horn.")
+    for name in ["Sales", "Legal", "Warehouse"] { pick_by_enter(editor, "Departments", name) }
+    for name in ["Leeds", "York"] { pick_by_enter(editor, "Locations", name) }
+    editor.click("Save and preview")
+    editor.click("Publish to 2 people")
+
+    tab = ann.open_tab("/")
+    expect tab.texts(css(".notice small"))
+      == ["Sales, Legal and Warehouse in Leeds or York · Mar 1, 2027"]
+    expect tab.texts(css(".excerpt")) == ["Slow down. Sound the horn."]
+
+    // `texts` runs lines together, so they're counted against a card that has one.
+    height = tab.bounding_box(css(".excerpt")).height
+    firm.revise(firm.admin.send(Server.reports.overview())[0].id, :minor, "Slow down.")
+    tab.reload()
+    expect (height / tab.bounding_box(css(".excerpt")).height).round() == 2.0
   })
 }
 

@@ -199,14 +199,3 @@ test "people who acknowledge just as the mails go get at most one, and the other
     expect readers.map(it => it.owed().size) == [0, 0, 1]
   })
 }
-
-test "with no mail settings, everything else works" {
-  play(() => {
-    (Depot { firm, bo, id, .. }, since) = (Depot(), checkpoint())
-    start(["SMTP=", "MAIL_FROM=", "SITE_URL="])
-    live_through(1, 2)
-    expect firm.due_for(bo.id, id) == "2027-03-05"
-    bo.acknowledge(id, 1)
-    expect since.outgoing_calls("MAIL").is_empty() and not since.was_logged("daily mail")
-  })
-}

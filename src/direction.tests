@@ -1,7 +1,8 @@
-// A title's direction where there's only plain text. test/word_order.mjs measures the screens.
-import test_tabs
+// Hebrew and Arabic in plain text and in comparisons. test/word_order.mjs measures the screens.
+import test_tabs { css }
 import server/scenarios { checkpoint, wait }
 import ./company { Company, hired, policy }
+import ./content { Content }
 import ./drafts
 import ./main { play }
 import ./reminders
@@ -34,5 +35,19 @@ test "a title with Hebrew or Arabic in it is set apart in mail and in a tab's na
     first_lines = since.outgoing_calls("MAIL ann@example.com").map(it => Text(it.body.lines()[0]))
     expect first_lines[first_lines.size - 2..]
       == ["Please read and acknowledge \"{wanted}\".", wanted]
+  })
+}
+
+test "a comparison shows a line that has changed direction as removed and added" with test_tabs {
+  play(() => {
+    firm = Company()
+    ann = firm.hire("ann", firm.warehouse, firm.leeds)
+    line = "יש להפעיל VPN"
+    id = firm.publish(Content { ..policy("Remote work"), body: line })
+    ann.acknowledge(id, 1)
+    firm.revise(id, :substantial, "Outlook {line}")
+    tab = ann.open_tab("/announcements/{id}")
+    expect tab.texts(css(".changes del")) == [line]
+    expect tab.texts(css(".changes ins")) == ["Outlook {line}"]
   })
 }

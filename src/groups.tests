@@ -2,8 +2,11 @@ import test_tabs { css }
 import server/scenarios
 import ./account { signed_in }
 import ./main { play }
-import ./company { Company, hired }
+import ./company { Company, hired, policy }
 import ./people
+import ./report_sheet
+import ./reports
+import ./tally { Tally }
 
 with scenarios
 
@@ -44,6 +47,25 @@ test "a department can't be renamed to another's name, but may share one with a 
     clash = Server.groups.rename(firm.sales, Edit.of("Sales", "WAREHOUSE"))
     expect firm.admin.send(clash) fails e and e.field == "name"
     expect firm.admin.send(Server.groups.rename(firm.sales, Edit.of("Sales", "York"))) == "York"
+  })
+}
+
+test "a department's new name is in reports and the CSV, but not in anyone's history" {
+  play(() => {
+    firm = Company()
+    ann = firm.hire("ann", firm.warehouse, firm.leeds)
+    id = firm.publish(policy("Forklift", departments: [firm.warehouse]))
+    ann.acknowledge(id, 1)
+    _ = firm.admin.send(Server.groups.rename(firm.warehouse, Edit.of("Warehouse", "Logistics")))
+
+    report = firm.admin.send(Server.reports.report(id))
+    expect report.summary.audience.departments == ["Logistics"]
+    expect report.departments.map(it => it.name) == ["Logistics"]
+    expect report.summary.total == Tally { acknowledged: 1 } and ann.owed().is_empty()
+    [_, row] = report_sheet.download(firm.admin, id) else panic("she's the whole audience")
+    expect row[..4] == ["ann", "Logistics", "Leeds", "Acknowledged"]
+    expect firm.admin.send(Server.people.profile(ann.id)).moves.map(it => it.department)
+      == ["Warehouse"]
   })
 }
 

@@ -75,6 +75,26 @@ test "after Back on a slow connection, only a substantial revision takes the but
   })
 }
 
+test "a change that's waiting to be shown holds up just that announcement, in just that tab"
+    with test_tabs {
+  play(() => {
+    firm = Company()
+    (ann, id) = (firm.hire("ann", firm.warehouse, firm.leeds), publish_forklift(firm))
+    _ = firm.publish(policy("Parking"))
+    tab = ann.open_tab("/announcements/{id}")
+    firm.revise(id, :substantial, limit(5))
+    wait_for_text(tab, limit(5))
+    expect tab.texts(css(".sign-off button")) == ["Show me what changed"]
+    for (title, button) in [("Parking", "Acknowledge"), ("Forklift", "Show me what changed")] {
+      tab.click(css("nav a"))
+      tab.click(title)
+      expect tab.texts(css(".sign-off button")) == [button]
+    }
+
+    expect ann.open_tab("/announcements/{id}").texts(css(".sign-off button")) == ["Acknowledge"]
+  })
+}
+
 type Trip = stay | by_link | by_back | by_forward
 type Delay = brief | outage | long_absence
 type Change = unchanged | minor | substantial

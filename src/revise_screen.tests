@@ -1,5 +1,5 @@
 // Revising an announcement through the page.
-import test_tabs { css }
+import test_tabs { BrowserTab, css }
 import server/scenarios
 import ./board
 import ./company { Company, hired, policy }
@@ -75,4 +75,40 @@ test "a revision's refusal is by its button, and all on the screen" with test_ta
     expect button.y >= 0.0 and refusal.y + refusal.height <= F64(height)
     expect refusal.x + refusal.width <= F64(width)
   })
+}
+
+test "a title, a text and a note are each taken up to their limit, in characters" with test_tabs {
+  set_time_limit(5m)
+  play(() => {
+    (firm, pat) = (Company(), hired("pat", :publisher))
+    id = firm.publish(policy("Parking"))
+    limits = [
+      ("Title", 120, "Enter a title of up to 120 characters."),
+      ("Text", 20_000, "Enter a text of up to 20,000 characters."),
+      ("What changed", 300, "Keep this to 300 characters."),
+    ]
+
+    tab = pat.open_tab("/publishing/{id}/report")
+    for (field, limit, _) in limits { revise_with_pins(tab, field, limit) }
+    newest = pat.client.send(Server.board.reading(id)).current
+    expect newest.number == 4
+    expect [newest.title, newest.body, newest.note] == limits.map(it => "📌".repeat(it.1))
+
+    for (field, limit, refusal) in limits {
+      revise_with_pins(tab, field, limit + 1)
+      expect tab.texts(css(".field-error")) == [refusal]
+      tab.click("Cancel")
+    }
+
+    expect pat.versions_of(id) == [1, 2, 3, 4]
+  })
+}
+
+// A pin takes four bytes, and two of JavaScript's characters.
+fn revise_with_pins(report: BrowserTab, field: Str, count: Int) {
+  report.click("Revise")
+  report.type(field, "")
+  report.paste(field, "📌".repeat(count))
+  mark_revision(report, :minor)
+  report.click("Publish revision")
 }

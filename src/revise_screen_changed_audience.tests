@@ -1,6 +1,6 @@
 // Stopping a revision once if its audience has changed since it was begun.
 import test_tabs { BrowserTab, css }
-import server/scenarios { wait }
+import server/scenarios { becomes_true, wait }
 import ./audience { Audience }
 import ./board
 import ./company { Colleague, Company, hired, policy }
@@ -9,6 +9,8 @@ import ./main { play }
 import ./page_helpers { mark_revision, pick_by_enter }
 
 with scenarios
+
+const secret = "Sales get 20%."
 
 // Pat is a publisher in Sales, and Ann is an employee in Warehouse. `id` is that of "Bonus", which
 // is published to Sales.
@@ -71,12 +73,41 @@ test "a revision that was left unsaved doesn't take on a wider audience at one p
   })
 }
 
+test "a change of audience that's undone stops a press only if the editor showed it"
+    with test_tabs {
+  set_time_limit(2m)
+  play(() => {
+    office = Office()
+    (tab, is_open) = (office.pat.open_tab(office.editor()), each(true, false))
+    tab.type("Text", secret)
+    if not is_open { tab.click(css("a.brand")) }
+    sales = Audience { departments: [office.firm.sales] }
+    for (audience, reach) in [
+      (Audience {}, "Everyone: 2 people today"),
+      (sales, "Sales: 1 person today"),
+    ] {
+      office.readdress(audience)
+      if is_open { expect becomes_true(15s, () => tab.is_visible(reach)) } else { wait(15s) }
+    }
+
+    if not is_open { tab.back() }
+    publish(tab)
+    if is_open {
+      expect office.firm.current(office.id).body == "To follow."
+      expect tab.screen().contains("The audience has changed since you began this revision.")
+      publish(tab)
+    }
+
+    published = office.firm.current(office.id)
+    expect published.body == secret and published.audience == sales
+    expect office.pat.versions_of(office.id) == [1, 2]
+  })
+}
+
 type Writing = text | only_a_note | text_and_location
 type Absence = stays | goes_back | follows_link | reloads | closes_tab | moves_tab
 type Change = nothing | days | departments | departments_and_text | locations
 type Timing = before_leaving | while_away | after_returning
-
-const secret = "Sales get 20%."
 
 fn Office.change(self, change: Change) {
   was = @firm.current(@id)

@@ -3,7 +3,7 @@ import calls { Seen }
 import test_tabs { css }
 import server/scenarios
 import ./audience { Audience }
-import ./company { Company, day }
+import ./company { Company, day, hired }
 import ./content { Content }
 import ./drafts
 import ./editor_helpers { Editor, Form }
@@ -81,6 +81,27 @@ test "what's unsaved doesn't outlast Cancel or signing out" with test_tabs {
 
     tab.visit(form.address)
     expect tab.is_visible(form.editor.button) and not tab.screen().contains("Layoffs")
+  })
+}
+
+test "Cancel leads back from a draft or a revision, and leaves its text as it was" with test_tabs {
+  set_time_limit(2m)
+  play(() => {
+    (firm, pat) = (Company(), hired("pat", :publisher))
+    tea = Content { title: "Tea", body: "At 4." }
+    (draft, id) = (pat.client.send(Server.drafts.add(tea)), firm.publish(tea))
+    (editor, destination) = each<(Text, Text)>(
+      ("/publishing/new", "/publishing"),
+      ("/publishing/{draft}/edit", "/publishing"),
+      ("/publishing/{id}/revise", "/publishing/{id}/report"),
+    )
+
+    tab = pat.open_tab(editor)
+    tab.type("Text", "At 5.")
+    tab.click("Cancel")
+    expect tab.address() == destination
+    expect pat.client.send(Server.drafts.mine()).map(it => it.draft.content) == [tea]
+    expect firm.current(id) == tea
   })
 }
 
