@@ -1,6 +1,7 @@
-// The fields for writing an announcement, and for revising one.
+// The fields and buttons for writing an announcement, and for revising one.
 import editing { Draft }
 import icons { Icon }
+import router
 import text_search
 import unicode
 import widgets/combobox { MultiSelect, Option }
@@ -59,6 +60,22 @@ pub view AudienceFields(edit draft: Draft<Content>, all_groups: [Group]) {
     <small id="newcomer-hint" class="muted">
       "If there's a due date, anyone who joins the audience later gets at least this long."
     </small>
+  </div>
+}
+
+// Cancel empties the form first, or else what was typed would be back when it's next opened.
+pub view EditorButtons(label: Str, cancel_to: Href) {
+  <div class="row">
+    <button class="primary">{label}</button>
+    <button
+      type="button"
+      on.click={
+        form.reset()
+        router.push(cancel_to)
+      }
+    >
+      "Cancel"
+    </button>
   </div>
 }
 

@@ -10,10 +10,12 @@ import ../../share/direction
 import ../../src/content { Content }
 import ../../src/drafts
 import ../../src/groups { Group }
-import ./content_fields { AudienceFields, WordingFields }
+import ./content_fields { AudienceFields, EditorButtons, WordingFields }
 import ./labels { audience_label, DueBadge }
 import ./layout { Shell }
 
+// This and EditDraftScreen share their parts, but not the form, in whose own markup Stet needs the
+// Autosave. One form for both would edit a `Content?`, which a device stores in another shape.
 view NewDraftScreen() at "/publishing/new" in Shell {
   live all_groups = await Server.groups.list()
   var draft = Draft<Content>.blank()
@@ -30,19 +32,7 @@ view NewDraftScreen() at "/publishing/new" in Shell {
     }
   >
     <div class="stack"><Autosave name="draft"/><WordingFields draft={edit @draft}/></div>
-    <AudienceFields draft={edit @draft} all_groups={@all_groups}/>
-    <div class="row">
-      <button class="primary">"Save and preview"</button>
-      <button
-        type="button"
-        on.click={
-          form.reset()
-          router.push("/publishing")
-        }
-      >
-        "Cancel"
-      </button>
-    </div>
+    <AudienceAndButtons draft={edit @draft} all_groups={@all_groups}/>
   </form>
 }
 
@@ -63,20 +53,13 @@ view EditDraftScreen(id: Text) at "/publishing/{id}/edit" in Shell {
     }
   >
     <div class="stack"><Autosave name="draft"/><WordingFields draft={edit @draft}/></div>
-    <AudienceFields draft={edit @draft} all_groups={@all_groups}/>
-    <div class="row">
-      <button class="primary">"Save and preview"</button>
-      <button
-        type="button"
-        on.click={
-          form.reset()
-          router.push("/publishing")
-        }
-      >
-        "Cancel"
-      </button>
-    </div>
+    <AudienceAndButtons draft={edit @draft} all_groups={@all_groups}/>
   </form>
+}
+
+view AudienceAndButtons(edit draft: Draft<Content>, all_groups: [Group]) {
+  <AudienceFields draft={edit @draft} all_groups={all_groups}/>
+  <EditorButtons label="Save and preview" cancel_to="/publishing"/>
 }
 
 view PreviewScreen(id: Text) at "/publishing/{id}/preview" in Shell {

@@ -10,7 +10,7 @@ import ../../src/groups
 import ../../src/publishing
 import ../../src/versions { Kind }
 import ./audience_watch { audience_watch }
-import ./content_fields { AudienceFields, WordingFields }
+import ./content_fields { AudienceFields, EditorButtons, WordingFields }
 import ./layout { Field, Shell }
 
 view ReviseScreen(id: Text) at "/publishing/{id}/revise" in Shell {
@@ -92,18 +92,7 @@ view ReviseScreen(id: Text) at "/publishing/{id}/revise" in Shell {
         "The audience has changed since you began this revision. Check who must read it, and then publish again."
       </p>
     }
-    <div class="row">
-      <button class="primary">"Publish revision"</button>
-      <button
-        type="button"
-        on.click={
-          form.reset()
-          router.push("/publishing/{id}/report")
-        }
-      >
-        "Cancel"
-      </button>
-    </div>
+    <EditorButtons label="Publish revision" cancel_to="/publishing/{id}/report"/>
   </form>
 }
 
