@@ -13,34 +13,31 @@ import ./audience_watch { audience_watch }
 import ./content_fields { AudienceFields, EditorButtons, WordingFields }
 import ./layout { Field, Shell }
 
+// This deliberately repeats what Stet's form says of a change that came while it was open, so that
+// a press reads the same whether the form or the watch stops it.
+const changed_since_opened =
+  "That wasn't saved, because this has changed since you opened it. Please check it and try again."
+
 view ReviseScreen(id: Text) at "/publishing/{id}/revise" in Shell {
   live current = await Server.publishing.current(id)
   live all_groups = await Server.groups.list()
   var draft = Draft.of(@current)
-  var has_note = false
-  var is_warned = false
-  live watch = audience_watch(id, @current.audience, @has_note)
+  live watch = audience_watch(id, @current.audience)
 
-  fn finish() {
-    @has_note = false
-    @is_warned = false
-    @watch.finish()
-  }
-
-  fn publish(is_stopped: Bool, change: Edit<Content>, kind: Kind?, note: ChangeNote) {
-    if is_stopped {
-      fail calls.invalid(
-        "That wasn't saved, because this has changed since you opened it. Please check it and try again."
-      )
-    }
-
+  // A press takes these steps, and a change of audience stops just one press.
+  // 1. The form's handler has the watch warn of any change. That comes before step 2, or else one
+  //    change could stop a press there, and the next press at step 3.
+  // 2. Stet reads the form, and stops the press if something changed while the form was open.
+  // 3. This function stops it if the warning is up.
+  // 4. The server refuses it if there's a change that hadn't reached the page.
+  fn publish(change: Edit<Content>, kind: Kind?, note: ChangeNote) {
+    if @watch.is_warning { fail calls.invalid(changed_since_opened) }
     await Server.publishing.revise(id, change, kind, note) catch refusal {
-      // The server has told them of a change that hadn't reached the page.
-      if refusal.code == "changed_elsewhere" { @watch.accept() }
+      if refusal.code == "changed_elsewhere" { @watch.mark_as_told() }
       fail refusal
     }
 
-    finish()
+    @watch.forget_revision()
     toasts.show("The revision is published.", kind: :success)
     router.push("/publishing/{id}/report")
   }
@@ -52,12 +49,10 @@ view ReviseScreen(id: Text) at "/publishing/{id}/revise" in Shell {
     edits={edit @draft}
     key={id}
     on.submit={
-      // This comes first, since reading the form may stop the press too, and once is enough.
-      @is_warned = @watch.has_changed
-      if @is_warned { @watch.accept() }
-      await publish(@is_warned, form)
+      @watch.warn_if_changed()
+      await publish(form)
     }
-    on.reset={finish()}
+    on.reset={@watch.forget_revision()}
   >
     <div class="stack">
       <Autosave name="revision"/>
@@ -83,11 +78,11 @@ view ReviseScreen(id: Text) at "/publishing/{id}/revise" in Shell {
         placeholder="One sentence, which readers will see"
         autocomplete="off"
         dir="auto"
-        on.input={@has_note = not value.is_blank()}
+        on.input={@watch.follow_note(value)}
       />
     </div>
     <AudienceFields draft={edit @draft} all_groups={@all_groups}/>
-    if @is_warned {
+    if @watch.is_warning {
       <p class="alert warning readdressed" role="alert">
         "The audience has changed since you began this revision. Check who must read it, and then publish again."
       </p>
