@@ -5,7 +5,7 @@ import extra/prose_diff { Piece, Row }
 import ../../share/direction
 import ../../src/board { Receipt, Revision }
 
-// Draws nothing if none of these versions has that number, as for someone who hasn't read one.
+// Draws nothing if none of these versions has that number, as when a transfer has hidden it.
 pub view ChangesSince(number: Int, revisions: [Revision]) {
   was = revisions.first_where(it => it.number == number) else return
   now = revisions.last() else return

@@ -9,17 +9,19 @@ import ./labels { audience_label, DueBadge }
 import ./layout { Shell }
 
 // How far someone has got with an announcement. `opened` is the version that they began to read,
-// and `was_reading` is the one that it replaced, if they've asked to see that change.
-data Bookmark { opened: Int, was_reading: Int = 0, is_interrupted: Bool = false }
+// and `replaced` is the one that they were reading before, if they've asked to see that change.
+data Bookmark { opened: Int, replaced: Int? = none }
 
-// By the announcement's id. A screen's own vars can't keep this, since they're lost when it's left,
-// and again when Back or Forward has shown an old result and the new one arrives.
-var left_off = Map<Text, Bookmark>()
+// The bookmark that each announcement was left with, by its id, and whether a change was waiting to
+// be shown. A screen's own var is lost when it's left, and again when Back or Forward has shown an
+// old result and the new one arrives.
+var left_off = Map<Text, (Bookmark, Bool)>()
 
 // A link starts a new reading from the top, unless a change is still waiting to be shown. Back and
 // Forward go on with the last one, and may show an even earlier version.
 fn starting_point(id: Str, shown: Int) -> Bookmark {
-  if @left_off.get(id) is some(last) and (last.is_interrupted or router.arrival == :back_forward) {
+  if @left_off.get(id) is some((last, was_interrupted))
+      and (was_interrupted or router.arrival == :back_forward) {
     return Bookmark { ..last, opened: min(last.opened, shown) }
   }
 
@@ -31,27 +33,21 @@ view ReadingScreen(id: Text) at "/announcements/{id}" in Shell {
   live current = @reading.current
   live revisions = @reading.earlier + [@current]
   live is_owed = @reading.duty is some(duty) and duty.standing != :acknowledged
+  live last_acknowledged = @reading.receipts.last()?.version
 
   // The text follows the server, so it can change under someone who has just finished reading it.
   // Their button is then taken away until they've been shown the change.
-  var opened = starting_point(id, @current.number).opened
-  var was_reading = starting_point(id, @current.number).was_reading
-  live is_interrupted = @is_owed and @reading.last_substantial > @opened
-  live last_acknowledged = @reading.receipts.last()?.version else 0
+  var bookmark = starting_point(id, @current.number)
+  live is_interrupted = @is_owed and @reading.last_substantial > @bookmark.opened
 
   task remember {
-    restart on @opened, @is_interrupted
+    restart on @bookmark, @is_interrupted
 
-    @left_off[id] = Bookmark {
-      opened: @opened,
-      was_reading: @was_reading,
-      is_interrupted: @is_interrupted,
-    }
+    @left_off[id] = (@bookmark, @is_interrupted)
   }
 
   fn show_changes() {
-    @was_reading = @opened
-    @opened = @current.number
+    @bookmark = Bookmark { opened: @current.number, replaced: @bookmark.opened }
     Window.focus("announcement")
     Window.scroll_to("announcement")
   }
@@ -61,10 +57,12 @@ view ReadingScreen(id: Text) at "/announcements/{id}" in Shell {
     <Heading reading={@reading} is_owed={@is_owed}/>
     if @is_owed {
       // They need both, since a revision can undo the one that they were reading.
-      if @was_reading > @last_acknowledged {
-        <ChangesSince number={@was_reading} revisions={@revisions}/>
+      if @bookmark.replaced is some(number) and number > (@last_acknowledged else 0) {
+        <ChangesSince number={number} revisions={@revisions}/>
       }
-      <ChangesSince number={@last_acknowledged} revisions={@revisions}/>
+      if @last_acknowledged is some(number) {
+        <ChangesSince number={number} revisions={@revisions}/>
+      }
     }
     <div class="wording lines">{@current.body}</div>
     <div class="card sign-off" class.is-owed={@is_owed} aria-live="polite">
