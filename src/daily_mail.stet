@@ -5,9 +5,9 @@ import server/jobs
 import server/mail
 import server/saved_state { Tx }
 import ./access
-import ./account_mail
 import ./due_dates
 import ./mail_settings { Mailer }
+import ./outgoing_mail
 import ./state { DailyMail, database, Occasion, State }
 import ./versions
 import ../share/direction
@@ -69,7 +69,7 @@ DailyMails is jobs.Queue { name = "daily mails" }
 
 // Decides who gets each day's mail, until the server stops.
 pub fn queue_daily() {
-  _ = account_mail.read_settings() catch _ { return }
+  _ = mail_settings.load() catch _ { return }
   jobs.daily(database, "daily mail", zone.Zone.new_utc(), queue_todays, hour: hour)
 }
 
@@ -156,7 +156,7 @@ fn paragraph(item: Item, today: time.Date, site_url: Href) -> Text {
 // Sends the mails until the server stops. `account_mail.send_links` logs what's wrong with the
 // settings.
 pub fn send_queued() {
-  (mailer, site_url) = account_mail.read_settings() catch _ { return }
+  (mailer, site_url) = mail_settings.load() catch _ { return }
 
   // With the usual waits, a relay that came back just before midnight would be missed.
   options = jobs.Options { waits: jobs.doubling(1s, 1m) }
@@ -175,7 +175,7 @@ fn deliver(mailer: Mailer, site_url: Href, employee_id: Str, day: time.Date) -> 
   if items.is_empty() { return none }
   member = try database.members().get(employee_id)
   text = items.map(item => paragraph(item, day, site_url)).join("\n")
-  message = account_mail.message(mailer, member.name, subject(items), text)
+  message = outgoing_mail.message(mailer, member.name, subject(items), text)
 
   // A relay can be slow, so this looks again just before it has the whole mail.
   jobs.require_sent(mail.try_send_smtp_if(mailer.relay, "", message, confirm: () => {

@@ -9,10 +9,11 @@ import server/backend { After, Staff, Tx }
 import server/members { Member }
 import server/password_reset
 import ./account { UserName }
-import ./account_mail
 import ./audience { Placement }
 import ./groups
+import ./mail_settings
 import ./newcomers
+import ./outgoing_mail
 import ./roles { Role }
 import ./state { database, Employee, State }
 
@@ -176,14 +177,14 @@ pub data Invitation { name: UserName, email: Text, role: Role, department: Text,
 // which a transaction can't use. So this returns `After`, and Invitation's `save` is the
 // transaction.
 export mutation invite(_: Staff, invitation: Invitation) -> After<Invitation, Text> {
-  account_mail.check_can_send()
+  mail_settings.check_can_send()
   After(invitation)
 }
 
 Invitation is backend.Change {
   fn save(self, staff: Staff, edit db: State, edit tx: Tx) -> Text {
     address = unicode.trim(@email)
-    account_mail.check_address(address)
+    outgoing_mail.check_address(address)
     member = password_reset.invite(edit tx, address, members.as_staff(staff), database)
     if db.employees.has(member.id) {
       fail calls.invalid(

@@ -6,8 +6,8 @@ import server/jobs
 import server/mail
 import ../share/direction
 import ./access
-import ./account_mail
 import ./mail_settings { Mailer }
+import ./outgoing_mail
 import ./state { database, State }
 import ./versions
 
@@ -27,7 +27,7 @@ Reminders is jobs.Queue {
 // Returns how many people will be reminded.
 export mutation send(user: User, id: Text) -> After<Round, Int> {
   access.check_publisher(user.role)
-  account_mail.check_can_send()
+  mail_settings.check_can_send()
   After(Round { id })
 }
 
@@ -66,7 +66,7 @@ Round is backend.Change {
 // Sends reminders until the server stops. `account_mail.send_links` logs what's wrong with the
 // settings.
 pub fn send_queued() {
-  (mailer, site_url) = account_mail.read_settings() catch _ { return }
+  (mailer, site_url) = mail_settings.load() catch _ { return }
   Reminders {}.run_calls(database, :one_peer, job => deliver(mailer, site_url, job.value))
 }
 
@@ -78,6 +78,6 @@ fn deliver(mailer: Mailer, site_url: Href, reminder: Reminder) {
   link: Href = "{site_url}/announcements/{announcement_id}"
   text = "Please read and acknowledge \"{direction.isolated(title)}\".\n\n{link}\n"
   message =
-    account_mail.message(mailer, member.name, "An announcement needs your acknowledgment", text)
+    outgoing_mail.message(mailer, member.name, "An announcement needs your acknowledgment", text)
   with mail.Transport = mailer.relay { jobs.require_sent(mail.try_send("", message)) }
 }
