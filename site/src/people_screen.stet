@@ -101,6 +101,8 @@ view InviteDialog(all_groups: [Group], on.close) {
     >
       <h2>"Invite someone"</h2>
       <Field label="Their name" name="name" required autocomplete="off"/>
+      // Only administrators may see an address, so it's kept off a device that may be shared. Stet
+      // does that by itself for type="email", which EmailField isn't.
       <EmailField label="Their email" autocomplete="off" data-never-store=""/>
       <label>
         "Their department"
