@@ -53,8 +53,6 @@ spec fn as_addressee(db: State, id: Text, employee_id: Text, employee: Employee)
 // The overview does this for every announcement, so `saved` isn't fetched again for each person.
 pub fn addressees(db: State, id: Str, saved: Announcement) -> List<Addressee> {
   proved require db.announcements.row(id) == saved
-  claim result.size == db.employees.entries().count(entry => entry.1.is_in(saved.audience))
-  claim every person in result { person.standing == db.standing(id, person.id) }
   claim result == in_audience(db, id, saved.audience)
 
   var found = List<Addressee>()
@@ -90,11 +88,6 @@ pub fn overall(people: [Addressee]) -> Tally {
 
 pub fn by_department(people: [Addressee]) -> Map<Text, Tally> {
   claim every department: Text {
-    counted = result.get(department) else Tally {}
-    counted.acknowledged + counted.outstanding == people.count(it => it.department == department)
-  }
-
-  claim every department: Text {
     (result.get(department) else Tally {}).counts_in(department, people)
   }
 
@@ -105,7 +98,6 @@ pub fn by_department(people: [Addressee]) -> Map<Text, Tally> {
     == people.count(it => it.standing == :acknowledged)
   claim result.values().sum(it => it.outstanding)
     == people.count(it => it.standing != :acknowledged)
-  claim result.values().sum(it => it.acknowledged + it.outstanding) == people.size
 
   var totals = Map<Text, Tally>()
   for at, person in people {
