@@ -8,7 +8,7 @@ pub fn is_overdue(due: time.Date?, today: time.Date) -> Bool {
 }
 
 // `due_on` says how many outstanding people have each date as their own.
-pub fn headcount(due_on: Map<time.Date, Int>, today: time.Date) -> Int {
+pub fn count_people(due_on: Map<time.Date, Int>, today: time.Date) -> Int {
   claim result == due_before(due_on, today)
 
   due_on.map((day, people) => if is_overdue(day, today) { people } else { 0 }).sum()

@@ -85,9 +85,9 @@ export query overview(user: User, db: State) -> List<Summary> {
 export query report(user: User, db: State, id: Text) -> Report {
   // Those who have acknowledged and those who are outstanding add up to the audience as it is now.
   claim if succeeds and db.announcements.row(id) is some(saved) {
-    headcount = db.employees.entries().count(entry => entry.1.is_in(saved.audience))
+    audience_size = db.employees.entries().count(entry => entry.1.is_in(saved.audience))
     total = result.summary.total
-    total.acknowledged + total.outstanding == headcount and result.people.size == headcount
+    total.acknowledged + total.outstanding == audience_size and result.people.size == audience_size
   }
 
   // It names just the people who are in the audience, and tells the truth about each.

@@ -22,7 +22,7 @@ fn local_day() -> time.Date {
 
 pub fn has_passed(due: time.Date?) -> Bool { overdue.is_overdue(due, @today) }
 
-pub fn overdue_count(total: Tally) -> Int { overdue.headcount(total.due_on, @today) }
+pub fn overdue_count(total: Tally) -> Int { overdue.count_people(total.due_on, @today) }
 
 pub view DueBadge(due: time.Date?) {
   day = due else return

@@ -11,7 +11,7 @@ import ../../src/drafts { Preview }
 import ../../src/reports { Summary }
 import ./labels { AnnouncementDueBadge, audience_label, overdue_count }
 import ./layout { Shell }
-import ./progress { headcount, percent, Progress }
+import ./progress { audience_size, percent, Progress }
 
 data Row {
   id: Text,
@@ -34,7 +34,7 @@ fn Row.new(summary: Summary) -> Row {
     title,
     audience,
     due,
-    people: headcount(total),
+    people: audience_size(total),
     outstanding: total.outstanding,
     overdue: overdue_count(total),
     share: percent(total),

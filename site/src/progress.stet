@@ -1,7 +1,7 @@
 // Shows how much of an audience has acknowledged.
 import ../../src/tally { Tally }
 
-pub fn headcount(total: Tally) -> Int { total.acknowledged + total.outstanding }
+pub fn audience_size(total: Tally) -> Int { total.acknowledged + total.outstanding }
 
 // This rounds down, so that 100% means everyone. It's none if there's nobody to count.
 pub fn percent(total: Tally) -> Int? {
@@ -9,7 +9,7 @@ pub fn percent(total: Tally) -> Int? {
     (result == 100) == (total.acknowledged > 0 and total.outstanding == 0)
   }
 
-  if headcount(total) == 0 { none } else { total.acknowledged * 100 / headcount(total) }
+  if audience_size(total) == 0 { none } else { total.acknowledged * 100 / audience_size(total) }
 }
 
 pub view Progress(share: Int?) {

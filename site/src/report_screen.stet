@@ -4,7 +4,7 @@ import ../../share/direction
 import ../../src/reports
 import ./labels { AnnouncementDueBadge, audience_label, overdue_count }
 import ./layout { Shell }
-import ./progress { headcount, percent, Progress }
+import ./progress { audience_size, percent, Progress }
 import ./report_actions { ReportActions }
 import ./report_tables { DepartmentTable, PeopleTable }
 
@@ -32,7 +32,7 @@ view ReportScreen(id: Text) at "/publishing/{id}/report" in Shell {
     </p>
   }
   <dl class="stats">
-    <div><dt>"Audience"</dt><dd>"{headcount(@total)}"</dd></div>
+    <div><dt>"Audience"</dt><dd>"{audience_size(@total)}"</dd></div>
     <div><dt>"Acknowledged"</dt><dd>"{@total.acknowledged}"</dd></div>
     <div><dt>"Outstanding"</dt><dd>"{@total.outstanding}"</dd></div>
     <div><dt>"Overdue"</dt><dd>"{overdue_count(@total)}"</dd></div>

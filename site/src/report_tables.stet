@@ -5,7 +5,7 @@ import locale
 import extra/data_table { DataTable }
 import ../../src/reports { DepartmentTotal, Recipient }
 import ./labels { DueBadge, has_passed, overdue_count }
-import ./progress { headcount, percent, Progress }
+import ./progress { audience_size, percent, Progress }
 
 data DepartmentRow {
   name: Text,
@@ -22,7 +22,7 @@ fn DepartmentRow.new(department: DepartmentTotal) -> DepartmentRow {
   DepartmentTotal { name, total } = department
   DepartmentRow {
     name,
-    people: headcount(total),
+    people: audience_size(total),
     acknowledged: total.acknowledged,
     outstanding: total.outstanding,
     overdue: overdue_count(total),
