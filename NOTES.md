@@ -40,7 +40,7 @@
 - With departments and locations both chosen, a person has to match both. Choosing neither reaches everyone.
 - Someone who has been invited is in their audiences at once, even before they've signed in. Inviting them again sends a new link, and leaves their record as it is.
 - Inviting, signing in and "Forgot your password?" take an address in any script, and ignore the spaces around it.
-- An administrator who has no department and location is in no audience. Their board says so in place of "You're up to date", and links to their record. If they've since lost that role, it tells them to ask an administrator.
+- Someone who has left the company is in no audience. Nor is an administrator who has no department and location, whose board says so in place of "You're up to date", and links to their record. If they've since lost that role, it tells them to ask an administrator.
 - Publishers owe the announcements that are addressed to them, including their own.
 - An acknowledgment survives a transfer out of the audience and back.
 - Two departments can't share a name, whatever its capitals, and nor can two locations. Renaming one changes no audience.
@@ -74,5 +74,5 @@
 ### Mail
 - A reminder and the daily mail go only to current employees who have accepted their invitation, and neither has any effect on the other.
 - A reminder goes to those who still owe the announcement when it's sent. One that can't be sent is tried for three days, or until that announcement's next round replaces it.
-- The daily mail lists all that's owed at the moment it's sent, in the board's order, each with its title, the own date, whether that has passed in UTC, and a link. Its subject gives the count. One that's held up goes so long as they owe anything, even if not what it was for.
+- The daily mail goes by calendar days in UTC. It lists all that's owed at the moment it's sent, in the board's order, each with its title, the own date, whether that has passed, and a link. Its subject gives the count. One that's held up goes so long as they owe anything, even if not what it was for.
 - If the server or the relay is down, that day's mail is tried until midnight UTC. Then it's dropped, and counts as never sent, as does one that the relay refuses for good. Missed days aren't made up. One that the relay only confirms after midnight counts as the new day's mail.
