@@ -151,6 +151,7 @@ For a hosting service, run `stet release --verify --target x86_64-linux-gnu` and
 ## Upgrading
 Data that an earlier build saved still opens. Once this build has saved anything, going back to an earlier one may take a backup.
 
+- **Unsaved text** in an editor comes back after an upgrade. If the revision form has changed, a revision's marking has to be chosen again, and its note is quoted in a notice in place of being put back.
 - **Addresses** that are already saved stay as they are, even one that an earlier form rewrote, such as ute@xn--bcher-kva.example for ute@bücher.example. Those people sign in with what the People screen shows.
 - **Announcements from before former audiences were recorded** have no record of them. Their newest version counts as addressed to their audience as saved, and earlier versions as addressed to nobody, so an employee reads one of those only if they acknowledged it.
 - **Drafts and announcements from before own due dates** get 14 days for newcomers. Everyone already in an audience counts as there since publishing, and as never yet mailed. So all who owe anything get a daily mail at the first noon after the upgrade.
